@@ -1,0 +1,104 @@
+// One loop of rope around two pulleys, and the weights that move it.
+import ./cargo { Load }
+import ./hill { Place }
+
+pub type Side = up | down
+pub type Length = Int where 1 <= it <= 24
+
+// `height` is how far along the rope it hangs from the bottom pulley, in meters.
+pub data Basket { load: Load, side: Side, height: Int }
+
+pub type Loop {
+  pub readonly bottom: Place,
+  pub readonly top: Place,
+  pub readonly length: Length,
+  pub readonly baskets: List<Basket> = [],
+  pub readonly is_running: Bool = false,
+}
+  // Every basket is on the rope, and has some way still to go.
+  claim every basket in @baskets {
+    if basket.side is :up { 0 <= basket.height < @length } else { 0 < basket.height <= @length }
+  }
+
+pub fn Loop.new(bottom: Place, top: Place, length: Length) -> Loop { Loop { bottom, top, length } }
+
+// The place where baskets clip on to this side.
+pub fn Loop.start(self, side: Side) -> Place {
+  if side is :up { @bottom } else { @top }
+}
+
+// The place where baskets come off this side.
+pub fn Loop.end(self, side: Side) -> Place {
+  if side is :up { @top } else { @bottom }
+}
+
+// One kilo for every eight meters or part of that.
+pub fn Loop.friction(self) -> Int { (@length + 7) / 8 }
+
+pub fn Loop.weight(self, side: Side) -> Int {
+  @baskets.sum(basket => if basket.side == side { Int(basket.load.kilos()) } else { 0 })
+}
+
+// The kilos that the descending side needs before the loop moves. At 0 or less, it has enough.
+pub fn Loop.shortfall(self) -> Int {
+  drag = if @is_running { @friction() / 2 } else { @friction() }
+  @weight(:up) + drag + 1 - @weight(:down)
+}
+
+pub fn Loop.clip_on(edit self, load: Load, side: Side) {
+  @baskets.push(Basket { load, side, height: if side is :up { 0 } else { @length } })
+}
+
+spec fn kilos_going(baskets: [Basket], side: Side) -> Int {
+  baskets.sum(basket => if basket.side == side { Int(basket.load.kilos()) } else { 0 })
+}
+
+spec fn is_one_meter_on(before: Basket, after: Basket) -> Bool {
+  after.load == before.load
+    and after.side == before.side
+    and after.height - before.height == if before.side is :up { 1 } else { -1 }
+}
+
+// Every basket of `baskets` after the rope has moved a meter.
+fn hauled(baskets: [Basket]) -> List<Basket> {
+  claim result.size == baskets.size
+  claim every at in 0..baskets.size { is_one_meter_on(baskets[at], result[at]) }
+
+  baskets.map(basket => Basket {
+    ..basket,
+    height: basket.height + if basket.side is :up { 1 } else { -1 },
+  })
+}
+
+fn has_arrived(basket: Basket, length: Length) -> Bool {
+  basket.height == if basket.side is :up { length } else { 0 }
+}
+
+// Lets a minute pass, in which the loop moves a meter if it can. Returns the baskets that came off.
+pub fn Loop.turn(edit self) -> List<Basket> {
+  spec up = kilos_going(old @baskets, :up)
+  spec down = kilos_going(old @baskets, :down)
+
+  // A resting loop starts when, and only when, one side beats the other plus friction.
+  claim if not old @is_running { @is_running == (down > up + @friction()) }
+  claim if old @is_running { @is_running == (down > up + @friction() / 2) }
+
+  // Nothing is lifted for free.
+  claim if @baskets != old @baskets or not result.is_empty() { down > up }
+
+  // All the baskets move together, or none does.
+  claim if @is_running {
+    @baskets == hauled(old @baskets).filter(basket => not has_arrived(basket, @length))
+      and result == hauled(old @baskets).filter(basket => has_arrived(basket, @length))
+  } else {
+    @baskets == old @baskets and result.is_empty()
+  }
+
+  @is_running = @shortfall() <= 0
+  if not @is_running { return [] }
+
+  moved = hauled(@baskets)
+  length = @length
+  @baskets = moved.filter(basket => not has_arrived(basket, length))
+  moved.filter(basket => has_arrived(basket, length))
+}
