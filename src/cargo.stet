@@ -33,6 +33,10 @@ pub fn Load.cargo(self) -> Cargo {
   }
 }
 
+pub fn Load.parcel_inside(self) -> Parcel? {
+  if self is :parcel(parcel) { parcel } else { none }
+}
+
 pub fn Load.kilos(self) -> u16 {
   match self {
     :parcel(parcel) => parcel.cargo.kilos

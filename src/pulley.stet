@@ -53,6 +53,11 @@ spec fn kilos_going(baskets: [Basket], side: Side) -> Int {
   baskets.sum(basket => if basket.side == side { Int(basket.load.kilos()) } else { 0 })
 }
 
+// The number of baskets that hold the parcel with this id.
+pub spec fn in_baskets(baskets: [Basket], id: Int) -> Int {
+  baskets.count(basket => basket.load is :parcel(parcel) and parcel.id == id)
+}
+
 spec fn is_one_meter_on(before: Basket, after: Basket) -> Bool {
   after.load == before.load
     and after.side == before.side
@@ -63,6 +68,7 @@ spec fn is_one_meter_on(before: Basket, after: Basket) -> Bool {
 fn hauled(baskets: [Basket]) -> List<Basket> {
   claim result.size == baskets.size
   claim every at in 0..baskets.size { is_one_meter_on(baskets[at], result[at]) }
+  claim every id: Int { in_baskets(result, id) == in_baskets(baskets, id) }
 
   baskets.map(basket => Basket {
     ..basket,
@@ -92,6 +98,11 @@ pub fn Loop.turn(edit self) -> List<Basket> {
       and result == hauled(old @baskets).filter(basket => has_arrived(basket, @length))
   } else {
     @baskets == old @baskets and result.is_empty()
+  }
+
+  // A parcel either stays on the loop or comes off it.
+  claim every id: Int {
+    in_baskets(@baskets, id) + in_baskets(result, id) == in_baskets(old @baskets, id)
   }
 
   @is_running = @shortfall() <= 0

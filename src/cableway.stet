@@ -1,0 +1,139 @@
+// All the loops on the hill, and where every parcel is. Only this module can move a parcel.
+import ./butts { Butts }
+import ./cargo { Cargo, Load, Parcel }
+import ./hill { Place }
+import ./pulley { Basket, Length, Loop, Side, in_baskets }
+
+// A parcel that's on a landing or at a home.
+pub data Waiting { parcel: Parcel, place: Place }
+
+spec fn on_floors(waiting: [Waiting], id: Int) -> Int {
+  waiting.count(each => each.parcel.id == id)
+}
+
+spec fn on_loops(loops: [Loop], id: Int) -> Int { loops.sum(each => in_baskets(each.baskets, id)) }
+
+pub type Cableway {
+  pub readonly loops: List<Loop> = [],
+  pub readonly waiting: List<Waiting> = [],
+  pub readonly butts: Butts = Butts.new(),
+  pub readonly rope_owned: Size,
+  parcels_packed: Size = 0,
+  handed_over: ProofOnly<List<Parcel>> = proof_only([]),
+}
+  // Every parcel that was ever packed is in exactly one place, unless it has been handed over.
+  claim every id: Int {
+    on_floors(@waiting, id) + on_loops(@loops, id) + @handed_over.count(parcel => parcel.id == id)
+      == if 0 <= id < @parcels_packed { 1 } else { 0 }
+  }
+  // No more rope is strung than the village owns.
+  claim @loops.sum(each => Int(each.length)) <= @rope_owned
+
+pub fn Cableway.new(rope_owned: Size) -> Cableway { Cableway { rope_owned } }
+
+pub fn Cableway.spare_rope(self) -> Int { @rope_owned - @loops.sum(each => Int(each.length)) }
+
+pub fn Cableway.add_rope(edit self, meters: Size) { @rope_owned += meters }
+
+pub fn Cableway.fill_butt(edit self, place: Place, kilos: u16) { @butts.fill(place, kilos) }
+
+pub type Refusal = level | too_far | already_strung | short_of_rope(meters: Int)
+
+// Returns the loop that could be strung between two places, or fails with why none can.
+pub fn Cableway.plan(self, from: Place, to: Place) -> Loop {
+  if from.y == to.y { fail Refusal.level }
+  (bottom, top) = if from.y < to.y { (from, to) } else { (to, from) }
+  length = Length.of(hill.distance(from, to)) else fail Refusal.too_far
+  if @loops.any(each => each.bottom == bottom and each.top == top) { fail Refusal.already_strung }
+  if length > @spare_rope() { fail Refusal.short_of_rope(length - @spare_rope()) }
+  Loop.new(bottom, top, length)
+}
+
+pub fn Cableway.string(edit self, from: Place, to: Place) { @loops.push(@plan(from, to)) }
+
+// Empties each basket at `up_end` or `down_end`, by the side that it was on.
+fn unload(
+  edit waiting: List<Waiting>,
+  edit butts: Butts,
+  baskets: [Basket],
+  up_end: Place,
+  down_end: Place,
+) {
+  claim every id: Int {
+    on_floors(waiting, id) == on_floors(old waiting, id) + in_baskets(baskets, id)
+  }
+
+  for at, basket in baskets {
+    invariant every id: Int {
+      on_floors(waiting, id) == on_floors(old waiting, id) + in_baskets(baskets[..at], id)
+    }
+
+    place = if basket.side is :up { up_end } else { down_end }
+    match basket.load {
+      :parcel(parcel) => waiting.push(Waiting { parcel, place })
+      :water(kilos) => butts.fill(place, kilos)
+    }
+  }
+}
+
+// Takes a loop down. Its baskets are lowered to its bottom end, so nothing gets a free lift.
+pub fn Cableway.take_down(edit self, line: Size) {
+  require line < @loops.size
+  claim @spare_rope() == old @spare_rope() + (old @loops)[line].length
+
+  rope = @loops.remove(line)
+  unload(edit @waiting, edit @butts, rope.baskets, rope.bottom, rope.bottom)
+}
+
+// Makes a new parcel, which waits at its shop or at its home.
+pub fn Cableway.pack(edit self, cargo: Cargo, home: Place, now: Int) {
+  require cargo is not :water
+
+  parcel = Parcel { id: @parcels_packed, cargo, home, packed_at: now }
+  @waiting.push(Waiting { parcel, place: parcel.origin() })
+  @parcels_packed += 1
+}
+
+// Puts a parcel that's waiting at one end of a loop in a basket, bound for the other end.
+pub fn Cableway.clip_parcel(edit self, line: Size, side: Side, waiting: Waiting) {
+  require line < @loops.size and waiting.place == @loops[line].start(side)
+
+  at = @waiting.find(waiting) else panic("only a parcel that's waiting can clip on")
+  _ = @waiting.remove(at)
+  @loops[line].clip_on(:parcel(waiting.parcel), side)
+}
+
+// Pours water from the butt at the top of a loop into a descending basket.
+pub fn Cableway.clip_water(edit self, line: Size, kilos: u16) {
+  require line < @loops.size
+
+  @butts.draw(@loops[line].top, kilos)
+  @loops[line].clip_on(:water(kilos), :down)
+}
+
+// Lets a minute pass on one loop, and unloads the baskets that reach an end.
+pub fn Cableway.turn(edit self, line: Size) {
+  require line < @loops.size
+
+  arrived = @loops[line].turn()
+  unload(edit @waiting, edit @butts, arrived, @loops[line].top, @loops[line].bottom)
+}
+
+fn Waiting.has_arrived(self) -> Bool { @parcel.is_meant_for(@place) }
+
+// Removes and returns the parcels that have reached the place that they were meant for.
+pub fn Cableway.hand_over(edit self) -> List<Parcel> {
+  claim result == (old @waiting).filter(each => each.has_arrived()).map(each => each.parcel)
+  claim @handed_over == old @handed_over + result
+
+  arrived = @waiting.filter(each => each.has_arrived()).map(each => each.parcel)
+  @waiting.retain(each => not each.has_arrived())
+  @handed_over = proof_only(@handed_over + arrived)
+  arrived
+}
+
+// Every parcel that's on its way, whether it's waiting or in a basket.
+pub fn Cableway.parcels(self) -> List<Parcel> {
+  riding = @loops.flat_map(each => each.baskets.filter_map(basket => basket.load.parcel_inside()))
+  @waiting.map(each => each.parcel) + riding
+}
