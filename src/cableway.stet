@@ -3,6 +3,7 @@ import ./butts { Butts }
 import ./cargo { Cargo, Load, Parcel }
 import ./hill { Place }
 import ./pulley { Basket, Length, Loop, Side, in_baskets }
+import ./rules { Rules }
 
 // A parcel that's on a landing or at a home.
 pub data Waiting { parcel: Parcel, place: Place }
@@ -50,6 +51,8 @@ pub fn Cableway.plan(self, from: Place, to: Place) -> Loop {
 }
 
 pub fn Cableway.string(edit self, from: Place, to: Place) { @loops.push(@plan(from, to)) }
+
+pub fn Cableway.set_rules(edit self, line: Size, rules: Rules) { @loops[line].rules = rules }
 
 // Empties each basket at `up_end` or `down_end`, by the side that it was on.
 fn unload(

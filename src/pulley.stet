@@ -1,6 +1,7 @@
 // One loop of rope around two pulleys, and the weights that move it.
 import ./cargo { Load }
 import ./hill { Place }
+import ./rules { Rules }
 
 pub type Side = up | down
 pub type Length = Int where 1 <= it <= 24
@@ -14,6 +15,7 @@ pub type Loop {
   pub readonly length: Length,
   pub readonly baskets: List<Basket> = [],
   pub readonly is_running: Bool = false,
+  pub rules: Rules = Rules.new(),
 }
   // Every basket is on the rope, and has some way still to go.
   claim every basket in @baskets {
@@ -46,6 +48,8 @@ pub fn Loop.shortfall(self) -> Int {
 }
 
 pub fn Loop.clip_on(edit self, load: Load, side: Side) {
+  require @rules.allow(load.cargo())
+
   @baskets.push(Basket { load, side, height: if side is :up { 0 } else { @length } })
 }
 
