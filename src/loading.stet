@@ -1,0 +1,119 @@
+// Decides what clips on to a loop, by the player's rules, and says why a loop isn't moving.
+import ./cableway { Cableway, Waiting }
+import ./cargo { Cargo }
+import ./pulley { Loop, Side }
+import ./routes
+import ./rules { may_help }
+
+data Rider { waiting: Waiting, side: Side }
+
+fn Rider.cargo(self) -> Cargo { @waiting.parcel.cargo }
+
+// The parcels that are waiting for this loop. Bread comes first, and then the oldest.
+fn riders(cableway: Cableway, rope: Loop) -> List<Rider> {
+  found = cableway.waiting.filter_map(waiting => Rider {
+    waiting,
+    side: try routes.side_to_ride(cableway.loops, rope, waiting.parcel, waiting.place),
+  })
+
+  found.sorted_by(rider => (rider.cargo() is not :bread, rider.waiting.parcel.id))
+}
+
+// The laundry and jars at the top of a loop that may go down to move this shopping.
+fn counterweights(cableway: Cableway, rope: Loop, shopping: Cargo) -> List<Rider> {
+  riders(cableway, rope).filter(
+    rider => not rider.cargo().is_shopping() and may_help(rope.rules.on(rider.cargo()), shopping)
+  )
+}
+
+fn spare_water(cableway: Cableway, rope: Loop, shopping: Cargo) -> u16 {
+  if may_help(rope.rules.on(:water), shopping) { cableway.butts.kilos(rope.top) } else { 0 }
+}
+
+fn spare_kilos(cableway: Cableway, rope: Loop, shopping: Cargo) -> Int {
+  counterweights(cableway, rope, shopping).sum(rider => Int(rider.cargo().kilos))
+    + spare_water(cableway, rope, shopping)
+}
+
+// The most urgent shopping that's on a loop.
+fn shopping_aboard(rope: Loop) -> Cargo? {
+  Cargo.all.first_where(
+    cargo => cargo.is_shopping() and rope.baskets.any(basket => basket.load.cargo() == cargo)
+  )
+}
+
+// The kilos that are lacking to take this shopping all the way. Counterweights that have already
+// set off don't count, since they'll come off first and could leave it hanging.
+fn kilos_lacking(cableway: Cableway, rope: Loop, shopping: Rider) -> Int {
+  under_way = rope.baskets.filter(basket => basket.side is :down and basket.height < rope.length)
+  own = Int(shopping.cargo().kilos)
+  needed = rope.shortfall()
+    + under_way.sum(basket => Int(basket.load.kilos()))
+    + if shopping.side is :up { own } else { -own }
+  needed - spare_kilos(cableway, rope, shopping.cargo())
+}
+
+// Clips on just enough to move the shopping that's aboard, or nothing if there isn't enough.
+// Laundry and jars go before water, since they have to go down anyway.
+fn balance(edit cableway: Cableway, line: Size) {
+  rope = copy cableway.loops[line]
+  shopping = shopping_aboard(rope) else return
+  if not 0 < rope.shortfall() <= spare_kilos(cableway, rope, shopping) { return }
+
+  for rider in counterweights(cableway, rope, shopping) {
+    cableway.clip_parcel(line, :down, rider.waiting)
+    if cableway.loops[line].shortfall() <= 0 { return }
+  }
+
+  cableway.clip_water(line, u16(cableway.loops[line].shortfall()))
+}
+
+// Clips on whatever may ride this loop now.
+pub fn load(edit cableway: Cableway, line: Size) {
+  rope = copy cableway.loops[line]
+  queue = riders(cableway, rope)
+  for rider in queue {
+    if not rider.cargo().is_shopping() and rope.rules.on(rider.cargo()) is :always {
+      cableway.clip_parcel(line, rider.side, rider.waiting)
+    }
+  }
+
+  water = cableway.butts.kilos(rope.top)
+  if water > 0 and rope.rules.on(:water) is :always { cableway.clip_water(line, water) }
+
+  // Balancing after each parcel means that heavy groceries can't take the weight that bread needs.
+  balance(edit cableway, line)
+  for rider in queue {
+    if not rider.cargo().is_shopping() { continue }
+    if rope.rules.on(rider.cargo()) is :always
+        or kilos_lacking(cableway, cableway.loops[line], rider) <= 0 {
+      cableway.clip_parcel(line, rider.side, rider.waiting)
+      balance(edit cableway, line)
+    }
+  }
+}
+
+pub type Status = running | resting | stalled(kilos_short: Int)
+
+// A loop is stalled if a parcel is hanging on it or shopping is waiting for it, and it can't move.
+pub fn status(cableway: Cableway, rope: Loop) -> Status {
+  if rope.shortfall() <= 0 { return :running }
+  if rope.baskets.any(basket => basket.load is :parcel(_)) {
+    spare = if shopping_aboard(rope) is some(shopping) {
+      spare_kilos(cableway, rope, shopping)
+    } else {
+      0
+    }
+
+    return stalled_by(rope.shortfall() - spare)
+  }
+
+  shopping = riders(cableway, rope).filter(rider => rider.cargo().is_shopping())
+  least = shopping.map(rider => kilos_lacking(cableway, rope, rider)).min() else return :resting
+  stalled_by(least)
+}
+
+// Nothing is lacking if the player has just changed a rule, and the loop hasn't been loaded since.
+fn stalled_by(kilos: Int) -> Status {
+  if kilos > 0 { :stalled(kilos) } else { :resting }
+}

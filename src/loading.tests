@@ -1,0 +1,109 @@
+import ./rules { Rule }
+
+// One loop from the bakery to Ada's, whose friction is 2, with this much water at the top.
+fn adas_loop(water: u16, parcels: [Cargo], settings: [(Cargo, Rule)] = []) -> Cableway {
+  var cableway = Cableway.new(100)
+  cableway.string(:bakery, :ada)
+  cableway.fill_butt(:ada, water)
+  for cargo in parcels { cableway.pack(cargo, :ada, 0) }
+  for (cargo, rule) in settings {
+    var changed = copy cableway.loops[0].rules
+    while changed.on(cargo) != rule { changed.step(cargo) }
+    cableway.set_rules(0, changed)
+  }
+
+  cableway
+}
+
+// Loads the first loop, and describes its baskets and its status.
+fn loaded(take cableway: Cableway) -> Text {
+  var after = cableway
+  load(edit after, 0)
+  rope = after.loops[0]
+  baskets = rope.baskets.map(basket => "{basket.load.cargo().name} {basket.load.kilos()}")
+  state = match status(after, rope) {
+    :running => "running"
+    :resting => "resting"
+    :stalled(kilos) => "{kilos} short"
+  }
+
+  "{baskets.join(", ")}: {state}"
+}
+
+// Brings groceries to the foot of that loop, by lifting them to the well and lowering them again.
+fn with_groceries(take cableway: Cableway, groceries: [Cargo]) -> Cableway {
+  var after = cableway
+  after.string(:grocer, :well)
+  for cargo in groceries {
+    after.pack(cargo, :ada, 0)
+    after.clip_parcel(1, :up, after.waiting[after.waiting.size - 1])
+  }
+
+  after.fill_butt(:well, 60)
+  after.clip_water(1, 60)
+  for _ in 0..14 { after.turn(1) }
+  after.take_down(1)
+  after.string(:bakery, :well)
+  for waiting in after.waiting.filter(other => other.place is :well) {
+    after.clip_parcel(1, :down, waiting)
+  }
+
+  after.take_down(1)
+  after
+}
+
+test "just enough water is poured, or none if there isn't enough" {
+  expect loaded(adas_loop(20, [:bread])) == "bread 1, water 4: running"
+  expect loaded(adas_loop(4, [:bread])) == "bread 1, water 4: running"
+  expect loaded(adas_loop(3, [:bread])) == "bread 1: 1 short"
+}
+
+test "jars go before water, and wait until there's shopping to lift" {
+  expect loaded(adas_loop(20, [:jars, :bread])) == "bread 1, jars 2, water 2: running"
+  expect loaded(adas_loop(20, [:jars])) == ": resting"
+}
+
+test "what always clips on goes down with nothing to lift, if it's heavy enough" {
+  expect loaded(adas_loop(0, [:laundry])) == "laundry 5: running"
+  expect loaded(adas_loop(0, [:jars], [(:jars, :always)])) == "jars 2: 1 short"
+  expect loaded(adas_loop(9, [], [(:water, :always)])) == "water 9: running"
+}
+
+test "what's barred never clips on" {
+  expect loaded(adas_loop(20, [:bread, :laundry], [(:water, :barred), (:laundry, :barred)]))
+    == "bread 1: 4 short"
+  expect loaded(adas_loop(20, [:bread], [(:bread, :barred)])) == ": resting"
+}
+
+test "potatoes that always clip on hold up the bread" {
+  cableway = with_groceries(adas_loop(6, [:bread]), [:potatoes])
+  expect loaded(cableway) == "bread 1, water 4, potatoes 5: 3 short"
+}
+
+test "potatoes that only clip on if they lift let the bread go first" {
+  cableway = with_groceries(adas_loop(8, [], [(:potatoes, :if_it_lifts)]), [:potatoes])
+  expect loaded(cableway) == "potatoes 5, water 8: running"
+
+  var with_bread = cableway
+  with_bread.pack(:bread, :ada, 0)
+  expect loaded(with_bread) == "bread 1, water 4: running"
+}
+
+test "a loop is stalled while shopping waits at its foot" {
+  cableway = with_groceries(adas_loop(5, [], [(:potatoes, :if_it_lifts)]), [:potatoes])
+  expect loaded(cableway) == ": 3 short"
+}
+
+test "water that's kept for bread isn't spent on milk" {
+  expect loaded(with_groceries(adas_loop(20, [], [(:water, :for_bread)]), [:milk]))
+    == "milk 3: 6 short"
+  expect loaded(adas_loop(20, [:bread], [(:water, :for_bread)])) == "bread 1, water 4: running"
+}
+
+test "shopping that must lift doesn't trust laundry that's already on its way down" {
+  var cableway = adas_loop(0, [:laundry], [(:bread, :if_it_lifts)])
+  load(edit cableway, 0)
+  cableway.turn(0)
+  cableway.pack(:bread, :ada, 0)
+  expect loaded(cableway) == "laundry 5: running"
+}
