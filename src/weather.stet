@@ -1,0 +1,63 @@
+// The village's clock, and the rain that fills its butts. Time is in minutes from the first
+// midnight.
+import random { Rng }
+import ./hill
+
+pub const hour = 60
+pub const day = 24 * hour
+
+pub fn clock_face(now: Int) -> Text {
+  "{(now % day / hour).zero_pad(2)}:{(now % hour).zero_pad(2)}"
+}
+
+pub table Outlook | wet_hours: u8 {
+  dry             | 0
+  showers         | 4
+  rain            | 9
+}
+
+pub type Weather {
+  pub readonly today: Outlook,
+  pub readonly tomorrow: Outlook,
+  wet_hours: List<Int>,
+}
+
+fn pick_outlook(edit rng: Rng) -> Outlook { Outlook.all[rng.below(Outlook.all.size)] }
+
+// A day that has this outlook, with a forecast for the next.
+pub fn Weather.new(today: Outlook, edit rng: Rng) -> Weather {
+  wet_hours = rng.sample(List.filled_by(24, at => Int(at)), today.wet_hours)
+  Weather { today, tomorrow: pick_outlook(edit rng), wet_hours }
+}
+
+pub fn Weather.is_raining(self, now: Int) -> Bool { @wet_hours.has(now % day / hour) }
+
+// A landing has a wider roof than a home, so it catches more.
+table minutes_per_kilo(role: hill.Role) -> Int {
+  :landing       => 10
+  :home or :shop => 15
+}
+
+const dew_time = 4 * hour
+const dew_kilos = 3
+
+// The kilos of rain or dew that run into a butt in this minute.
+pub fn Weather.catch_at(self, role: hill.Role, now: Int) -> u16 {
+  rain: u16 = if @is_raining(now) and now % minutes_per_kilo(role) == 0 { 1 } else { 0 }
+  if now % day == dew_time { rain + dew_kilos } else { rain }
+}
+
+expect clock_face(3 * day + 6 * hour + 5) == "06:05"
+
+test "a day's catch follows its outlook" (seed: u8) {
+  (outlook, at_home, on_landing) =
+    each((Outlook.dry, 3, 3), (Outlook.showers, 19, 27), (Outlook.rain, 39, 57))
+  var rng = random.new(seed), home = 0, landing = 0
+  weather = Weather.new(outlook, edit rng)
+  for now in day..2 * day {
+    home += weather.catch_at(:home, now)
+    landing += weather.catch_at(:landing, now)
+  }
+
+  expect (home, landing) == (at_home, on_landing)
+}
