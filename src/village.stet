@@ -1,0 +1,108 @@
+// The village, a minute at a time. It knows nothing about the screen, and a seed decides its luck.
+import random { Rng }
+import ./cableway { Cableway }
+import ./cargo { Parcel }
+import ./hill { Place }
+import ./household { Errand, Household, Loaf }
+import ./loading
+import ./weather { Weather, day, hour }
+
+const first_minute = 5 * hour + 40
+const first_rope = 90
+const first_water = 15
+
+const first_loops = [
+  (Place.bakery, Place.well),
+  (Place.grocer, Place.well),
+  (Place.well, Place.cleo),
+]
+
+// How a day went. A feast day is one on which every household was content.
+pub data Report { warm_loaves: Int, content_homes: Int, feast_days_running: Int }
+
+pub type Village {
+  pub cableway: Cableway,
+  pub readonly now: Int,
+  pub readonly weather: Weather,
+  pub readonly households: List<Household>,
+  pub readonly yesterday: Report? = none,
+  errands: List<Errand> = [],
+  rng: Rng,
+}
+
+pub fn Village.new(seed: Int) -> Village {
+  var rng = random.new(seed), cableway = Cableway.new(first_rope)
+  for place in Place.all { cableway.fill_butt(place, first_water) }
+  for (from, to) in first_loops {
+    cableway.string(from, to) catch _ { panic("the first loops fit the first rope") }
+  }
+
+  weather = Weather.new(:showers, edit rng)
+  households = hill.homes().map(home => Household { home })
+  var village = Village { cableway, now: first_minute, weather, households, rng }
+  village.plan_errands()
+  village
+}
+
+pub fn Village.day_number(self) -> Int { @now / day + 1 }
+
+fn Village.plan_errands(edit self) {
+  for home in hill.homes() {
+    @errands += household.plan_day(home, @now - @now % day, edit @rng)
+  }
+}
+
+fn Village.begin_day(edit self) {
+  parcels = @cableway.parcels()
+  content_homes = @households.count(family => family.is_content(parcels))
+  feasts_before = @yesterday?.feast_days_running else 0
+  @yesterday = Report {
+    warm_loaves: @households.sum(family => family.warm_loaves()),
+    content_homes,
+    feast_days_running: if content_homes == @households.size { feasts_before + 1 } else { 0 },
+  }
+
+  for edit family in @households { family.loaves.clear() }
+  @weather = Weather.new(@weather.tomorrow, edit @rng)
+  @plan_errands()
+}
+
+fn Village.run_errands(edit self) {
+  now = @now
+  for errand in @errands {
+    if errand.due <= now and errand.is_needed(@cableway.parcels()) {
+      @cableway.pack(errand.cargo, errand.home, now)
+    }
+  }
+
+  @errands.retain(errand => errand.due > now)
+}
+
+// Each warm loaf earns a meter of rope.
+fn Village.receive(edit self, parcel: Parcel) {
+  if parcel.cargo is :milk {
+    @errands.push(household.empty_jars(parcel.home, @now, edit @rng))
+  }
+
+  if parcel.cargo is not :bread { return }
+
+  loaf = Loaf { came_at: @now, was_warm: household.is_warm(parcel, @now) }
+  edit family = @households.first_where(each => each.home == parcel.home)
+    else panic("bread is only baked for a household")
+  family.loaves.push(loaf)
+  if loaf.was_warm { @cableway.add_rope(1) }
+}
+
+// Loading comes last, so that between minutes each loop shows what it's about to do.
+pub fn Village.pass_minute(edit self) {
+  @now += 1
+  for line in 0..@cableway.loops.size { @cableway.turn(line) }
+  for parcel in @cableway.hand_over() { @receive(parcel) }
+  if @now % day == 0 { @begin_day() }
+  for place in Place.all {
+    @cableway.fill_butt(place, @weather.catch_at(place.role, @now))
+  }
+
+  @run_errands()
+  for line in 0..@cableway.loops.size { loading.load(edit @cableway, line) }
+}

@@ -1,0 +1,147 @@
+import ./cargo { Cargo }
+import ./pulley { Basket, Loop }
+import ./routes
+import ./rules { Rule }
+
+const whole_hill = [
+  (Place.bakery, Place.ada),
+  (Place.grocer, Place.bruno),
+  (Place.well, Place.chapel),
+  (Place.chapel, Place.dov),
+  (Place.cleo, Place.edda),
+  (Place.chapel, Place.finn),
+  (Place.edda, Place.gita),
+]
+
+fn Village.run_until(edit self, minute: Int) {
+  while @now < minute { @pass_minute() }
+}
+
+fn Village.set_everywhere(edit self, cargo: Cargo, rule: Rule) {
+  for line in 0..@cableway.loops.size {
+    var changed = copy @cableway.loops[line].rules
+    while changed.on(cargo) != rule { changed.step(cargo) }
+    @cableway.set_rules(line, changed)
+  }
+}
+
+fn connected_village(seed: Int) -> Village {
+  var village = Village.new(seed)
+  village.cableway.add_rope(40)
+  for (from, to) in whole_hill { village.cableway.string(from, to) }
+  village
+}
+
+fn Village.loaves_at(self, home: Place) -> List<Loaf> {
+  @households.filter(family => family.home == home).flat_map(family => family.loaves)
+}
+
+test "the first loops bring Cleo a warm loaf, which earns a meter of rope" {
+  var village = Village.new(each(0..4))
+  village.run_until(7 * hour)
+  expect village.loaves_at(:cleo) == [Loaf { came_at: 6 * hour + 28, was_warm: true }]
+  expect village.loaves_at(:ada).is_empty() and village.cableway.rope_owned == 91
+}
+
+test "a loaf that waited for its loop arrives cold, and earns nothing" {
+  var village = Village.new(0)
+  village.run_until(8 * hour)
+  village.cableway.string(:bakery, :ada)
+  village.run_until(9 * hour)
+  expect village.loaves_at(:ada).map(loaf => loaf.was_warm) == [false]
+  expect village.cableway.rope_owned == 91
+}
+
+test "parcels don't pile up for ever in a village with no loops" {
+  var village = Village.new(0)
+  for _ in first_loops { village.cableway.take_down(0) }
+  village.run_until(4 * day)
+
+  // Each of the seven households waits for three things, and has two loads of laundry.
+  expect village.cableway.parcels().size == 7 * 5
+  expect village.yesterday == Report { warm_loaves: 0, content_homes: 0, feast_days_running: 0 }
+}
+
+test "feast days can be won, and a poor day ends the run" {
+  var village = connected_village(1)
+  village.set_everywhere(:laundry, :for_shopping)
+  village.run_until(2 * day)
+  expect village.yesterday == Report { warm_loaves: 21, content_homes: 7, feast_days_running: 2 }
+
+  village.set_everywhere(:bread, :barred)
+  village.run_until(3 * day)
+  expect village.yesterday == Report { warm_loaves: 0, content_homes: 0, feast_days_running: 0 }
+}
+
+// Does something that a careless player might.
+fn Village.meddle(edit self, edit luck: Rng) {
+  (from, to) = (Place.all[luck.below(Place.all.size)], Place.all[luck.below(Place.all.size)])
+  @cableway.string(from, to) catch _ {}  // Many pairs of places are rightly refused.
+  if @cableway.loops.is_empty() { return }
+
+  line = luck.below(@cableway.loops.size)
+  var changed = copy @cableway.loops[line].rules
+  changed.step(Cargo.all[luck.below(Cargo.all.size)])
+  @cableway.set_rules(line, changed)
+  if luck.below(12) == 0 { @cableway.take_down(line) }
+}
+
+fn carries(baskets: [Basket], cargoes: [Cargo]) -> Bool {
+  baskets.any(basket => cargoes.has(basket.load.cargo()))
+}
+
+// Whether the basket at this position, which has just clipped on, was allowed to.
+fn kept_its_rule(rope: Loop, at: Size) -> Bool {
+  shopping: List<Cargo> = [:bread, :milk, :potatoes]
+  match rope.rules.on(rope.baskets[at].load.cargo()) {
+    :always => true
+    :barred => false
+    :for_bread => carries(rope.baskets, [:bread])
+    :for_shopping => carries(rope.baskets, shopping)
+    :if_it_lifts => {
+      // Shopping that clipped on after it may still have stalled the loop.
+      later = rope.baskets[at + 1..].filter(basket => basket.side is :up)
+      rope.shortfall() <= later.sum(basket => Int(basket.load.kilos()))
+    }
+  }
+}
+
+fn is_holding_anything_up(cableway: Cableway, rope: Loop) -> Bool {
+  rope.baskets.any(basket => basket.load is :parcel(_))
+    or cableway.waiting.any(
+      waiting => waiting.parcel.cargo.is_shopping()
+        and routes.side_to_ride(cableway.loops, rope, waiting.parcel, waiting.place) is not none
+    )
+}
+
+fn water_on_the_hill(cableway: Cableway) -> Int {
+  baskets = cableway.loops.flat_map(rope => rope.baskets).filter(basket => basket.load is :water(_))
+  baskets.sum(basket => Int(basket.load.kilos()))
+    + Place.all.sum(place => Int(cableway.butts.kilos(place)))
+}
+
+test "whatever the player does, rules are kept, stalls are shown and water only comes from the sky" {
+  set_time_limit(120s)
+  seed = each(0..8)
+  var village = connected_village(seed), luck = random.new(seed + 100)
+  for _ in 0..3 * day {
+    if luck.below(20) == 0 { village.meddle(edit luck) }
+    before = copy village.cableway
+    village.pass_minute()
+
+    caught = Place.all.sum(place => Int(village.weather.catch_at(place.role, village.now)))
+    expect water_on_the_hill(village.cableway) <= water_on_the_hill(before) + caught
+
+    for line, rope in village.cableway.loops {
+      var turned = copy before.loops[line], next = copy rope
+      _ = turned.turn()
+      for at in turned.baskets.size..rope.baskets.size { expect kept_its_rule(rope, at) }
+
+      _ = next.turn()
+      status = loading.status(village.cableway, rope)
+      expect (status is :running) == next.is_running
+      expect (status is :stalled(_))
+        == (not next.is_running and is_holding_anything_up(village.cableway, rope))
+    }
+  }
+}
