@@ -52,6 +52,18 @@ pub fn Canvas.write(
   }
 }
 
+// The bit of a braille character for each of its dots, by row and then column.
+const dot_bits: [[u32; 2]; 4] = [[1, 8], [2, 16], [4, 32], [64, 128]]
+const blank_braille: u32 = 0x2800
+
+// Adds one dot. A cell is two dots wide and four high, so dots are about square.
+pub fn Canvas.dot(edit self, x: Int, y: Int, ink: Rgb) {
+  edit cell = @cell(x.floor_div(2), y.floor_div(4)) else return
+  had = if cell.glyph is '\u{2800}'..='\u{28ff}' { u32(Int(cell.glyph)) } else { blank_braille }
+  glyph = Char.of(had | dot_bits[y.floor_mod(4)][x.floor_mod(2)]) else panic("all braille is valid")
+  cell = Cell { glyph, ink, paper: cell.paper }
+}
+
 pub fn Canvas.paint(self, edit frame: Frame) {
   for at, cell in @cells {
     style = Style { color: cell.ink.color(), background: cell.paper.color(), bold: cell.is_bold }
@@ -65,6 +77,14 @@ test "text is clipped at the edges, and doesn't wrap" {
   canvas.write(0, 2, "below", rgb(0))
   canvas.paint(edit frame)
   expect frame.text().trim() == "bcd"
+}
+
+test "dots in one cell add up" {
+  var canvas = Canvas.new(1, 1), frame = Frame.new((1, 1))
+  canvas.dot(0, 0, rgb(0))
+  canvas.dot(1, 3, rgb(0))
+  canvas.paint(edit frame)
+  expect frame.text().trim() == "⢁"
 }
 
 expect rgb(0x00ff10).toward(rgb(0xc80010), 50) == rgb(0x648010)

@@ -6,19 +6,25 @@ import io
 import screen_io { ScreenIo }
 import terminal
 import extra/term_ui as ui
+import ./app { App }
 import ./view
 
 // Supply a hillside village with motorless loops of rope.
-data Options is cli.Cli {}
+data Options {
+  seed: Int?,  // play the same weather and errands again
+}
+
+Options is cli.Cli {}
 
 // How long the program has to finish after a signal such as SIGTERM.
 const time_to_stop = 5s
 
 // Takes over the terminal, runs the view until it ends, and then puts the terminal back.
-fn run_on_screen() -> ui.Ending {
+fn run_on_screen(edit app: App) -> ui.Ending {
   (ending, received) = terminal.full_screen(time_to_stop, screen => with ScreenIo = screen.io() {
-    var state = 0
-    ui.run(edit state, (edit _draft, edit provider) => with ui.View = edit provider { view.show() })
+    ui.run(edit app, (edit draft, edit provider) => with ui.View = edit provider {
+      view.show(edit draft)
+    })
   })
 
   // If a signal stopped the program, it exits by that signal once main has returned.
@@ -27,8 +33,11 @@ fn run_on_screen() -> ui.Ending {
 }
 
 fn main() -> u8 {
-  _ = cli.read<Options>("cableway") catch e { return cli.report(e) }
-  ending = run_on_screen() catch e { return io.report(1, "cableway: can't use the terminal: {e}") }
+  options = cli.read<Options>("cableway") catch e { return cli.report(e) }
+  var app = App.new(options.seed else Random.below(1_000_000))
+  ending = run_on_screen(edit app) catch e {
+    return io.report(1, "cableway: can't use the terminal: {e}")
+  }
 
   match ending {
     :quit => 0

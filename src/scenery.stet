@@ -5,9 +5,13 @@ import ./hill { Place }
 // The height of the hill's outline at every fifth meter across.
 const skyline = [17, 21, 27, 31, 36, 39, 40, 39, 37, 32, 29]
 
-// The cell that a place's pulleys hang from. Its building stands on the two rows above.
-pub fn anchor(canvas: Canvas, place: Place) -> (Int, Int) {
-  (place.x * canvas.columns / hill.width, canvas.rows - 1 - place.y * canvas.rows / hill.height)
+// The cells of a building's front, which has its name. Its roof is on the row above.
+pub data Front { left: Int, size: Int, row: Int }
+
+pub fn front(canvas: Canvas, place: Place) -> Front {
+  size = place.title.size
+  row = canvas.rows - 1 - place.y * canvas.rows / hill.height
+  Front { left: place.x * canvas.columns / hill.width - size / 2, size, row }
 }
 
 // The first row of this column that's ground and not sky.
@@ -41,10 +45,7 @@ table roof(role: hill.Role) -> Rgb {
 }
 
 pub fn draw_building(edit canvas: Canvas, place: Place) {
-  (column, row) = anchor(canvas, place)
-  size = place.title.size
-  left = column - size / 2
-  canvas.write(left - 1, row - 2, "▗{"▄".repeat(size)}▖", roof(place.role))
-  canvas.write(left, row - 1, place.title, rgb(0x30241c), rgb(0xeadfc4))
-  canvas.write(column, row, "o", rgb(0xffffff), is_bold: true)
+  Front { left, size, row } = front(canvas, place)
+  canvas.write(left - 1, row - 1, "▗{"▄".repeat(size)}▖", roof(place.role))
+  canvas.write(left, row, place.title, rgb(0x30241c), rgb(0xeadfc4))
 }

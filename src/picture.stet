@@ -1,0 +1,128 @@
+// Draws the cableway on the hillside: ropes, baskets, and what's waiting at each place.
+import ./canvas { Canvas, Rgb, rgb }
+import ./cargo { Load }
+import ./hill { Place }
+import ./loading { Status }
+import ./pulley { Loop, Side }
+import ./scenery
+import ./tokens
+import ./village { Village }
+
+// A position in the canvas's dots.
+data Dot { x: Int, y: Int }
+
+fn middle_of(column: Int, row: Int) -> Dot { Dot { x: column * 2 + 1, y: row * 4 + 2 } }
+
+// The point that's `part` of `whole` along the way to `other`.
+fn Dot.toward(self, other: Dot, part: Int, whole: Int) -> Dot {
+  Dot { x: @x + (other.x - @x) * part / whole, y: @y + (other.y - @y) * part / whole }
+}
+
+// A loop runs from a corner of the lower roof to the near side of the upper building.
+fn pulleys(canvas: Canvas, bottom: Place, top: Place) -> (Dot, Dot) {
+  (low, high) = (scenery.front(canvas, bottom), scenery.front(canvas, top))
+  (from, to) = if top.x > bottom.x + 5 {
+    (low.left + low.size, high.left - 1)
+  } else if top.x < bottom.x - 5 {
+    (low.left - 1, high.left + high.size)
+  } else {
+    (low.left + low.size, high.left + high.size)
+  }
+
+  (middle_of(from, low.row - 1), middle_of(to, high.row))
+}
+
+// Draws a loop's two strands. If it has `travel`, gaps run up one strand and down the other.
+fn draw_strands(edit canvas: Canvas, bottom: Place, top: Place, color: Rgb, travel: Int?) {
+  (from, to) = pulleys(canvas, bottom, top)
+  (across, up) = ((to.x - from.x).abs(), (to.y - from.y).abs())
+  steps = max(max(across, up), 1)
+  for step in 0..=steps {
+    dot = from.toward(to, step, steps)
+    for side in [-1, 1] {
+      if travel is some(meters) and (step + side * meters).floor_mod(4) == 0 { continue }
+      if across > up {
+        canvas.dot(dot.x, dot.y + side, color)
+      } else {
+        canvas.dot(dot.x + side, dot.y, color)
+      }
+    }
+  }
+}
+
+pub table status_color(status: Status) -> Rgb {
+  :running    => rgb(0xffffff)
+  :resting    => rgb(0xb8ab8c)
+  :stalled(_) => rgb(0xff5f52)
+}
+
+// Climbing baskets hang to the left of the rope, and descending ones to its right.
+fn draw_baskets(edit canvas: Canvas, rope: Loop, now: Int) {
+  (from, to) = pulleys(canvas, rope.bottom, rope.top)
+  var bunches = Map<(Side, Int, Int), List<Load>>()
+  for basket in rope.baskets {
+    dot = from.toward(to, basket.height + 2, rope.length + 4)
+    bunches.get_or_insert((basket.side, dot.x / 2, dot.y / 4), []).push(basket.load)
+  }
+
+  for (side, column, row), loads in bunches {
+    tiles = tokens.of_loads(loads, now)
+    tokens.draw(
+      edit canvas,
+      if side is :up { column + 1 - tokens.width(tiles) } else { column + 1 },
+      row,
+      tiles,
+    )
+  }
+}
+
+fn draw_stall_flag(edit canvas: Canvas, rope: Loop, status: Status) {
+  (from, to) = pulleys(canvas, rope.bottom, rope.top)
+  dot = from.toward(to, 1, 2)
+  canvas.write(dot.x / 2, dot.y / 4, "!", rgb(0xffffff), status_color(status), is_bold: true)
+}
+
+// The parcels that wait at a place are under its name, and the water in its butt is on its roof.
+fn draw_stores(edit canvas: Canvas, village: Village, place: Place) {
+  front = scenery.front(canvas, place)
+  here = village.cableway.waiting.filter(waiting => waiting.place == place)
+  tiles = tokens.of_loads(here.map(waiting => Load.parcel(waiting.parcel)), village.now)
+  tokens.draw(
+    edit canvas,
+    front.left + (front.size - tokens.width(tiles)) / 2,
+    front.row + 1,
+    tiles,
+  )
+
+  water = village.cableway.butts.kilos(place)
+  if water > 0 {
+    canvas.write(
+      front.left + (front.size - 2) / 2,
+      front.row - 1,
+      "{water}".pad_start(2),
+      rgb(0xd8ecff),
+      rgb(0x2a5f9e),
+    )
+  }
+}
+
+pub fn draw(edit canvas: Canvas, village: Village) {
+  loops = village.cableway.loops
+  statuses = loops.map(rope => loading.status(village.cableway, rope))
+  scenery.draw_land(edit canvas)
+  for line, rope in loops {
+    travel = if statuses[line] is :running { village.now } else { none }
+    draw_strands(edit canvas, rope.bottom, rope.top, status_color(statuses[line]), travel)
+  }
+
+  for place in Place.all {
+    scenery.draw_building(edit canvas, place)
+    draw_stores(edit canvas, village, place)
+  }
+
+  for line, rope in loops {
+    if statuses[line] is :stalled(_) { draw_stall_flag(edit canvas, rope, statuses[line]) }
+  }
+
+  for rope in loops { draw_baskets(edit canvas, rope, village.now) }
+}
