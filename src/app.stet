@@ -1,4 +1,8 @@
 // The game as the player sees it, and what they can do to it. It knows nothing about the screen.
+import ./cableway { Refusal }
+import ./cargo { Cargo }
+import ./hill { Direction, Place }
+import ./pulley
 import ./village { Village }
 
 // At each beat of the timer, `minutes` pass in the village.
@@ -9,7 +13,21 @@ pub table Speed | title: Str | beat: Duration | minutes: u8 {
   fastest       | "12×"      | 50ms           | 4
 }
 
-pub data App { village: Village, speed: Speed = :usual, is_paused: Bool = false }
+pub data App {
+  village: Village,
+  speed: Speed = :usual,
+  is_paused: Bool = false,
+  cursor: Place = :bakery,
+
+  // The first end of a loop that's being strung.
+  tied_at: Place? = none,
+
+  // The position of the selected loop. It's none only if there are no loops.
+  selected: Size? = 0,
+
+  // What the last key did, or why it did nothing.
+  notice: Text = "",
+}
 
 pub fn App.new(seed: Int) -> App { App { village: Village.new(seed) } }
 
@@ -19,4 +37,74 @@ pub fn App.beat(edit self) {
 
 pub fn App.change_speed(edit self, steps: Int) {
   @speed = Speed.all.get(Int(@speed) + steps) else @speed
+}
+
+// Moving to a place selects a loop there, and best of all one that comes up to it.
+pub fn App.move_cursor(edit self, direction: Direction) {
+  place = hill.neighbor(@cursor, direction) else return
+  @cursor = place
+  if @tied_at is not none { return }
+  loops = @village.cableway.loops
+  found =
+    loops.find_where(rope => rope.top == place) else loops.find_where(rope => rope.bottom == place)
+  if found is some(line) { @selected = line }
+}
+
+pub fn App.select_next(edit self, steps: Int) {
+  line = @selected else return
+  @selected = (line + steps).floor_mod(@village.cableway.loops.size)
+}
+
+pub fn explain(refusal: Refusal) -> Text {
+  match refusal {
+    :level => "One end has to be higher than the other."
+    :too_far => "That's too far. A loop can span {pulley.max_length} m."
+    :already_strung => "There's a loop there already."
+    :short_of_rope(meters) => "You need {meters} m more rope. Each warm loaf earns 1 m."
+  }
+}
+
+// Ties the first end of a new loop at the cursor, or else the second. Tying both at one place
+// cancels.
+pub fn App.tie(edit self) {
+  from = @tied_at else {
+    @tied_at = @cursor
+    return
+  }
+
+  if from != @cursor {
+    @village.cableway.string(from, @cursor) catch refusal {
+      @notice = explain(refusal)
+      return
+    }
+
+    @selected = @village.cableway.loops.size - 1
+    @notice = "Strung a loop from {from.title} to {@cursor.title}."
+  }
+
+  @tied_at = none
+}
+
+pub fn App.take_down(edit self) {
+  line = @selected else return
+  rope = @village.cableway.loops[line]
+  @notice = "Took down {rope.title()}, and got {rope.length} m of rope back."
+  @village.cableway.take_down(line)
+  @selected = Size.of(min(line, @village.cableway.loops.size - 1))
+}
+
+pub fn App.step_rule(edit self, cargo: Cargo) {
+  line = @selected else return
+  var rules = copy @village.cableway.loops[line].rules
+  rules.step(cargo)
+  @village.cableway.set_rules(line, rules)
+  @notice = "On this loop, {cargo.name} ({cargo.kilos} kg) {rules.on(cargo).meaning}."
+}
+
+// Gives every loop the selected loop's rules.
+pub fn App.share_rules(edit self) {
+  line = @selected else return
+  rules = copy @village.cableway.loops[line].rules
+  for other in 0..@village.cableway.loops.size { @village.cableway.set_rules(other, rules) }
+  @notice = "Every loop now has these rules."
 }

@@ -30,6 +30,37 @@ pub fn distance(from: Place, to: Place) -> Int {
   (across * across + up * up).isqrt()
 }
 
+pub table Direction | x: Int | y: Int {
+  left              | -1     | 0
+  right             | 1      | 0
+  up                | 0      | 1
+  down              | 0      | -1
+}
+
+// The nearest place in a direction, preferring those that are straight ahead.
+pub fn neighbor(from: Place, direction: Direction) -> Place? {
+  candidates = Place.all.filter_map(place => {
+    (x, y) = (Int(place.x) - from.x, Int(place.y) - from.y)
+    ahead = x * direction.x + y * direction.y
+    aside = (x * direction.y + y * direction.x).abs()
+    if ahead > 0 and aside <= 2 * ahead { (place, 4 * ahead + 5 * aside) } else { none }
+  })
+
+  (nearest, _) = try candidates.min_by(((_, cost)) => cost)
+  nearest
+}
+
+test "the arrows lead from every place to every other" {
+  var reached = Set.of([each(Place.all)])
+  for _ in Place.all {
+    for place in reached.keys() {
+      reached.extend(Direction.all.filter_map(way => neighbor(place, way)))
+    }
+  }
+
+  expect reached.size == Place.all.size
+}
+
 test "every home and landing is above every shop" {
   (shop, other) = (each(Place.all), each(Place.all))
   if shop.role is :shop and other.role is not :shop { expect other.y > shop.y }

@@ -1,4 +1,5 @@
 // Draws the cableway on the hillside: ropes, baskets, and what's waiting at each place.
+import ./app { App }
 import ./canvas { Canvas, Rgb, rgb }
 import ./cargo { Load }
 import ./hill { Place }
@@ -106,20 +107,35 @@ fn draw_stores(edit canvas: Canvas, village: Village, place: Place) {
   }
 }
 
-pub fn draw(edit canvas: Canvas, village: Village) {
+// The loop that's being strung, which is red where it can't go.
+fn draw_loose_end(edit canvas: Canvas, app: App) {
+  from = app.tied_at else return
+  if from == app.cursor { return }
+  var color = rgb(0x7cf5e8)
+  _ = app.village.cableway.plan(from, app.cursor) catch _ { color = status_color(:stalled(0)) }
+  (bottom, top) = if from.y < app.cursor.y { (from, app.cursor) } else { (app.cursor, from) }
+  draw_strands(edit canvas, bottom, top, color, 0)
+}
+
+pub fn draw(edit canvas: Canvas, app: App) {
+  village = app.village
   loops = village.cableway.loops
   statuses = loops.map(rope => loading.status(village.cableway, rope))
   scenery.draw_land(edit canvas)
   for line, rope in loops {
     travel = if statuses[line] is :running { village.now } else { none }
-    draw_strands(edit canvas, rope.bottom, rope.top, status_color(statuses[line]), travel)
+    color = if line == app.selected { scenery.highlight } else { status_color(statuses[line]) }
+    draw_strands(edit canvas, rope.bottom, rope.top, color, travel)
   }
+
+  draw_loose_end(edit canvas, app)
 
   for place in Place.all {
     scenery.draw_building(edit canvas, place)
     draw_stores(edit canvas, village, place)
   }
 
+  scenery.draw_cursor(edit canvas, app.cursor)
   for line, rope in loops {
     if statuses[line] is :stalled(_) { draw_stall_flag(edit canvas, rope, statuses[line]) }
   }

@@ -3,8 +3,10 @@ import ./cargo { Load }
 import ./hill { Place }
 import ./rules { Rules }
 
+pub const max_length = 24
+
 pub type Side = up | down
-pub type Length = Int where 1 <= it <= 24
+pub type Length = Int where 1 <= it <= max_length
 
 // `height` is how far along the rope it hangs from the bottom pulley, in meters.
 pub data Basket { load: Load, side: Side, height: Int }
@@ -23,6 +25,8 @@ pub type Loop {
   }
 
 pub fn Loop.new(bottom: Place, top: Place, length: Length) -> Loop { Loop { bottom, top, length } }
+
+pub fn Loop.title(self) -> Text { "{@bottom.title}-{@top.title}" }
 
 // The place where baskets clip on to this side.
 pub fn Loop.start(self, side: Side) -> Place {

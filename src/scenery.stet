@@ -44,8 +44,15 @@ table roof(role: hill.Role) -> Rgb {
   :landing => rgb(0x8d99a6)
 }
 
+pub const highlight = rgb(0xffe94a)
+
 pub fn draw_building(edit canvas: Canvas, place: Place) {
   Front { left, size, row } = front(canvas, place)
   canvas.write(left - 1, row - 1, "▗{"▄".repeat(size)}▖", roof(place.role))
   canvas.write(left, row, place.title, rgb(0x30241c), rgb(0xeadfc4))
+}
+
+pub fn draw_cursor(edit canvas: Canvas, place: Place) {
+  Front { left, row, .. } = front(canvas, place)
+  canvas.write(left - 1, row, "[{place.title}]", rgb(0), highlight, is_bold: true)
 }

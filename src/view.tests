@@ -1,5 +1,9 @@
 // A Session runs the view with no terminal.
-import ./hill { Place }
+
+const up = "\x1b[A"
+const right = "\x1b[C"
+const left = "\x1b[D"
+const shift_tab = "\x1b[Z"
 
 type Game { app: App, session: ui.Session }
 
@@ -49,4 +53,73 @@ test "the loaves that have no loop wait at the bakery, and go cold" {
   var game = Game()
   expect game.skip_to(7 * 60).contains("B6")
   expect game.skip_to(7 * 60 + 1).contains("b6")
+}
+
+fn Game.loop_titles(self) -> Text {
+  @app.village.cableway.loops.map(rope => rope.title()).join(" ")
+}
+
+test "a loop is previewed, strung and taken down again" {
+  var game = Game()
+  expect game.press("\r{up}").contains("Bakery-Ada would take 13 m of rope, with 2 kg of friction.")
+  expect game.press("\r").contains("Rope 35 m") and game.app.selected == 3
+  expect game.press("x").contains("Rope 48 m")
+  expect game.loop_titles() == "Bakery-Well Grocer-Well Well-Cleo"
+}
+
+test "a loop that can't be strung says why, and can be given up" {
+  var game = Game()
+  expect game.press("\r{right}\r").contains("One end has to be higher")
+  expect game.press("{up}{up}{up}\r").contains("too far")
+  game.session.send_event(:key(:escape, :plain))
+  expect game.screen().contains("arrows move") and game.app.village.cableway.loops.size == 3
+}
+
+test "Tab goes around the loops, and moving to a home selects its loop" {
+  var game = Game()
+  _ = game.press("\t")
+  expect game.app.selected == 1
+  _ = game.press("{shift_tab}{shift_tab}")
+  expect game.app.selected == 2
+  _ = game.press("\t{up}{up}")
+  expect game.app.cursor == :cleo and game.app.selected == 2
+}
+
+test "the keys still work when every loop is gone" {
+  var game = Game()
+  expect game.press("xxxx\t1a{left}").contains("Rope 90 m") and game.app.selected is none
+  _ = game.press("\r{up}\r")
+  expect game.app.selected == 0 and game.app.village.cableway.loops.size == 1
+}
+
+test "the status line counts what's at the cursor" {
+  var game = Game()
+  expect game.skip_to(6 * 60).contains("Bakery: bread ×6")
+  expect game.press(up).contains("Ada: water 15/20 kg")
+}
+
+test "a digit changes one loop's rule, and `a` gives its rules to every loop" {
+  var game = Game()
+  expect game.press("44").contains("4 L laundry  for bread")
+  expect game.press("\t").contains("4 L laundry  always")
+  expect game.press("{shift_tab}a\t").contains("4 L laundry  for bread")
+}
+
+test "the panel shows who got their bread warm, and who got it cold" {
+  var game = Game()
+  expect game.skip_to(8 * 60).contains("Cleo   ●·· warm")
+  _ = game.press("\r{up}\r")
+  expect game.skip_to(9 * 60).contains("Ada    ○·· cold")
+  expect game.skip_to(13 * 60).contains("Ada    ○●· warm")
+}
+
+test "a stalled loop is named with what it lacks, and starts when it's given that" {
+  var game = Game()
+  expect game.press("66").contains("6 ~ water    never")
+  screen = game.skip_to(6 * 60)
+  expect screen.contains("1 loop has stalled") and screen.contains("! Bakery-Well   4 kg short")
+  expect screen.contains("↓0 ↑1 friction 2 kg")
+
+  _ = game.press("66")
+  expect game.wait(150ms).contains("No loop is stalled.") and game.screen().contains("running")
 }

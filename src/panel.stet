@@ -1,0 +1,112 @@
+// The panel beside the picture: the households, the selected loop and its rules, and any stalls.
+import extra/term_ui as ui
+import extra/tui { Run, Style }
+import ./app { App }
+import ./cableway { Cableway }
+import ./cargo { Cargo }
+import ./household
+import ./loading
+import ./pulley { Loop }
+import ./tokens { Token }
+import ./village { Village }
+
+const heading = Style { bold: true, underline: true }
+const muted = Style { dim: true }
+const alarm = Style { color: :red, bold: true }
+
+pub fn tile(token: Token) -> Run {
+  Run {
+    text: token.text,
+    style: Style { color: tokens.ink.color(), background: token.color.color() },
+  }
+}
+
+pub fn show(app: App) {
+  cableway = app.village.cableway
+  ui.column(width: :fixed(28), padding: (1, 0), () => {
+    households(app.village)
+    ui.label("")
+    if app.selected is some(line) {
+      selected_loop(cableway, cableway.loops[line])
+    } else {
+      ui.label("No loops are strung.")
+    }
+
+    ui.label("")
+    stalls(cableway)
+  })
+}
+
+fn households(village: Village) {
+  ui.label("Home   Bread     Waits for", style: heading)
+  parcels = village.cableway.parcels()
+  for family in village.households {
+    var runs: List<Run> = [Run { text: family.home.title.pad_end(7) }]
+    runs += bread_today(family)
+    awaited = family.awaited(parcels).map(parcel => cargo.Load.parcel(parcel))
+    runs += tokens.of_loads(awaited, village.now).map(token => tile(token))
+    ui.styled_text(runs, wraps: false)
+  }
+}
+
+// A mark for each of today's loaves, and a word for the latest.
+fn bread_today(family: household.Household) -> List<Run> {
+  warm = Style { color: tokens.of_cargo(:bread).color.color(), bold: true }
+  cold = Style { color: tokens.cold_bread.color.color() }
+  shown = family.loaves.last_items(household.bakings.size)
+  var runs = shown.map(loaf => if loaf.was_warm {
+    Run { text: "●", style: warm }
+  } else {
+    Run { text: "○", style: cold }
+  })
+
+  runs.push(Run { text: "·".repeat(household.bakings.size - shown.size), style: muted })
+  runs.push(match shown.last() {
+    none => Run { text: "       " }
+    some(loaf) if loaf.was_warm => Run { text: " warm  ", style: warm }
+    some(_) => Run { text: " cold  ", style: cold }
+  })
+
+  runs
+}
+
+fn selected_loop(cableway: Cableway, rope: Loop) {
+  ui.label("{rope.title()} {rope.length} m".pad_end(26), style: heading)
+  match loading.status(cableway, rope) {
+    :running => ui.label("running", style: Style { color: :green })
+    :resting => ui.label("resting", style: muted)
+    :stalled(kilos) => ui.label("stalled, {kilos} kg short", style: alarm)
+  }
+
+  ui.label("↓{rope.weight(:down)} ↑{rope.weight(:up)} friction {rope.friction()} kg")
+  for at, kind in Cargo.all {
+    rule = rope.rules.on(kind)
+    ui.styled_text(
+      [
+        Run { text: "{at + 1} ", style: Style { bold: true } },
+        tile(tokens.of_cargo(kind)),
+        Run { text: " {kind.name.pad_end(9)}" },
+        Run {
+          text: rule.title,
+          style: if rule is :barred { alarm } else { Style { color: :cyan } },
+        },
+      ],
+      wraps: false,
+    )
+  }
+}
+
+fn stalls(cableway: Cableway) {
+  var lines = List<Text>()
+  for rope in cableway.loops {
+    if loading.status(cableway, rope) is :stalled(kilos) {
+      lines.push("! {rope.title().pad_end(14)}{kilos} kg short")
+    }
+  }
+
+  if lines.is_empty() { return ui.label("No loop is stalled.", style: muted) }
+  ui.label("{lines.size.with_noun("loop has", "loops have")} stalled", style: alarm)
+  ui.with_size((_, rows) => {
+    for line in lines.first_items(rows) { ui.label(line, style: Style { color: :red }) }
+  })
+}
