@@ -3,9 +3,11 @@ import ./app { App }
 import ./canvas { Canvas, Rgb, rgb }
 import ./cargo { Load }
 import ./hill { Place }
+import ./household { Household }
 import ./loading { Status }
 import ./pulley { Loop, Side }
 import ./scenery
+import ./sky { Sky }
 import ./tokens
 import ./village { Village }
 
@@ -107,6 +109,29 @@ fn draw_stores(edit canvas: Canvas, village: Village, place: Place) {
   }
 }
 
+const shout_minutes = 25
+
+// A household calls out from its roof for a while after its bread has come.
+fn draw_shout(edit canvas: Canvas, family: Household, now: Int) {
+  loaf = family.loaves.last() else return
+  if now - loaf.came_at > shout_minutes { return }
+  front = scenery.front(canvas, family.home)
+  (words, token) = if loaf.was_warm {
+    ("warm!", tokens.of_cargo(:bread))
+  } else {
+    ("cold…", tokens.cold_bread)
+  }
+
+  canvas.write(
+    front.left + front.size / 2 - 2,
+    front.row - 2,
+    words,
+    token.color,
+    tokens.ink,
+    is_bold: true,
+  )
+}
+
 // The loop that's being strung, which is red where it can't go.
 fn draw_loose_end(edit canvas: Canvas, app: App) {
   from = app.tied_at else return
@@ -121,7 +146,8 @@ pub fn draw(edit canvas: Canvas, app: App) {
   village = app.village
   loops = village.cableway.loops
   statuses = loops.map(rope => loading.status(village.cableway, rope))
-  scenery.draw_land(edit canvas)
+  sky = Sky { now: village.now, is_raining: village.weather.is_raining(village.now) }
+  scenery.draw_land(edit canvas, sky)
   for line, rope in loops {
     travel = if statuses[line] is :running { village.now } else { none }
     color = if line == app.selected { scenery.highlight } else { status_color(statuses[line]) }
@@ -131,10 +157,11 @@ pub fn draw(edit canvas: Canvas, app: App) {
   draw_loose_end(edit canvas, app)
 
   for place in Place.all {
-    scenery.draw_building(edit canvas, place)
+    scenery.draw_building(edit canvas, place, sky)
     draw_stores(edit canvas, village, place)
   }
 
+  for family in village.households { draw_shout(edit canvas, family, village.now) }
   scenery.draw_cursor(edit canvas, app.cursor)
   for line, rope in loops {
     if statuses[line] is :stalled(_) { draw_stall_flag(edit canvas, rope, statuses[line]) }

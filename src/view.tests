@@ -123,3 +123,21 @@ test "a stalled loop is named with what it lacks, and starts when it's given tha
   _ = game.press("66")
   expect game.wait(150ms).contains("No loop is stalled.") and game.screen().contains("running")
 }
+
+test "a household calls out when its bread comes" {
+  var game = Game()
+  expect not game.skip_to(6 * 60 + 27).contains("warm!")
+  expect game.skip_to(6 * 60 + 28).contains("warm!")
+  expect not game.skip_to(7 * 60).contains("warm!")
+}
+
+test "the moon comes out on a clear night, and rain is drawn when it falls" {
+  var game = Game(), has_seen_moon = false
+  for hour in 6..50 {
+    screen = game.skip_to(hour * 60)
+    expect screen.contains("╎") == game.app.village.weather.is_raining(hour * 60)
+    if screen.contains("☾") { has_seen_moon = true }
+  }
+
+  expect has_seen_moon
+}
