@@ -17,6 +17,7 @@ pub data App {
   village: Village,
   speed: Speed = :usual,
   is_paused: Bool = false,
+  shows_help: Bool = true,
   cursor: Place = :bakery,
 
   // The first end of a loop that's being strung.

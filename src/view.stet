@@ -6,16 +6,32 @@ import ./butts
 import ./cableway { Cableway }
 import ./canvas { Canvas }
 import ./cargo { Cargo }
+import ./help
 import ./hill { Place }
 import ./panel
 import ./picture
 import ./weather
 
+const min_columns = 80
+const min_rows = 24
+
 // This runs again after every key or timer, so the state only changes inside a handler.
 pub fn show(edit app: App) {
-  if not app.is_paused and ui.every("clock", app.speed.beat) { app.beat() }
   ui.intercept_keys(event => handle_key(edit app, event))
+  ui.with_size((columns, rows) => {
+    if columns < min_columns or rows < min_rows {
+      return ui.text(
+        "The village is waiting for a terminal of at least {min_columns} by {min_rows}. Press q to quit."
+      )
+    }
 
+    if not app.is_paused and not app.shows_help and ui.every("clock", app.speed.beat) { app.beat() }
+    game(app)
+    if app.shows_help { help.show() }
+  })
+}
+
+fn game(app: App) {
   header(app)
   ui.row(height: :fill, () => {
     ui.canvas((edit frame) => {
@@ -36,6 +52,11 @@ fn handle_key(edit app: App, event: tui.Event) -> Bool {
   :key(key, mods) = event else return false
   if mods is not :plain | :shift { return false }
 
+  if app.shows_help and key is not :char('q') {
+    app.shows_help = false
+    return true
+  }
+
   app.notice.clear()
   match key {
     :left | :char('h') => app.move_cursor(:left)
@@ -51,6 +72,7 @@ fn handle_key(edit app: App, event: tui.Event) -> Bool {
     :char(' ') => app.is_paused = not app.is_paused
     :char('+') | :char('=') => app.change_speed(1)
     :char('-') => app.change_speed(-1)
+    :char('?') => app.shows_help = true
     :char('q') => ui.quit()
     else => return false
   }
@@ -82,7 +104,7 @@ fn describe_place(cableway: Cableway, place: Place) -> Text {
 
 fn key_line(app: App) -> Str {
   if app.tied_at is not none { return "arrows other end  enter string it  esc cancel" }
-  "arrows move  enter string  tab loop  1-6 rules  space pause  q quit"
+  "arrows move  enter string  tab loop  1-6 rules  space pause  ? help  q quit"
 }
 
 fn header(app: App) {

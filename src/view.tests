@@ -7,9 +7,11 @@ const shift_tab = "\x1b[Z"
 
 type Game { app: App, session: ui.Session }
 
+// A game whose opening page has been dismissed.
 fn Game.new(size: (Int, Int) = (80, 24)) -> Game {
   var game = Game { app: App.new(1), session: ui.Session.new(size) }
   _ = game.screen()
+  _ = game.press(" ")
   game
 }
 
@@ -140,4 +142,21 @@ test "the moon comes out on a clear night, and rain is drawn when it falls" {
   }
 
   expect has_seen_moon
+}
+
+test "the village waits while the help is open, and the key that closes it does nothing else" {
+  var game = Game()
+  expect game.press("?").contains("Press any key to play.") and game.wait(1s).contains("05:40")
+  expect not game.press("x").contains("Press any key") and game.app.village.cableway.loops.size == 3
+  _ = game.press("?q")
+  expect game.session.has_quit()
+}
+
+test "the village waits while the terminal is too small" {
+  var game = Game()
+  game.session.resize(each((79, 24), (80, 23), (20, 6)))
+  expect game.screen().contains("The village is")
+  _ = game.wait(1s)
+  game.session.resize((80, 24))
+  expect game.screen().contains("05:40") and game.wait(150ms).contains("05:41")
 }
