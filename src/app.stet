@@ -3,7 +3,7 @@ import ./cableway { Refusal }
 import ./cargo { Cargo }
 import ./hill { Direction, Place }
 import ./pulley
-import ./village { Village }
+import ./village { Report, Village }
 
 // At each beat of the timer, `minutes` pass in the village.
 pub table Speed | title: Str | beat: Duration | minutes: u8 {
@@ -26,14 +26,27 @@ pub data App {
   // The position of the selected loop. It's none only if there are no loops.
   selected: Size? = 0,
 
-  // What the last key did, or why it did nothing.
+  // What the last key did, why it did nothing, or how the last day went.
   notice: Text = "",
 }
 
 pub fn App.new(seed: Int) -> App { App { village: Village.new(seed) } }
 
 pub fn App.beat(edit self) {
+  today = @village.day_number()
   for _ in 0..@speed.minutes { @village.pass_minute() }
+  if @village.day_number() != today and @village.yesterday is some(report) {
+    @notice = sum_up(today, report, @village.households.size)
+  }
+}
+
+fn sum_up(day: Int, report: Report, homes: Int) -> Text {
+  loaves = report.warm_loaves.with_noun("warm loaf", "warm loaves")
+  if report.feast_days_running > 0 {
+    return "Day {day} was a feast day! {loaves}, and everyone is content."
+  }
+
+  "Day {day}: {loaves}, and {report.content_homes} of {homes} households content."
 }
 
 pub fn App.change_speed(edit self, steps: Int) {

@@ -7,6 +7,7 @@ import ./cargo { Cargo }
 import ./household
 import ./loading
 import ./pulley { Loop }
+import ./routes
 import ./tokens { Token }
 import ./village { Village }
 
@@ -32,19 +33,22 @@ pub fn show(app: App) {
       ui.label("No loops are strung.")
     }
 
-    ui.label("")
     stalls(cableway)
   })
 }
 
 fn households(village: Village) {
-  ui.label("Home   Bread     Waits for", style: heading)
+  ui.label("Home   Bread    Waits for ", style: heading)
   parcels = village.cableway.parcels()
   for family in village.households {
     var runs: List<Run> = [Run { text: family.home.title.pad_end(7) }]
     runs += bread_today(family)
     awaited = family.awaited(parcels).map(parcel => cargo.Load.parcel(parcel))
     runs += tokens.of_loads(awaited, village.now).map(token => tile(token))
+    if routes.is_cut_off(village.cableway, family.home) {
+      runs.push(Run { text: " no way", style: Style { color: :yellow } })
+    }
+
     ui.styled_text(runs, wraps: false)
   }
 }
@@ -62,9 +66,9 @@ fn bread_today(family: household.Household) -> List<Run> {
 
   runs.push(Run { text: "·".repeat(household.bakings.size - shown.size), style: muted })
   runs.push(match shown.last() {
-    none => Run { text: "       " }
-    some(loaf) if loaf.was_warm => Run { text: " warm  ", style: warm }
-    some(_) => Run { text: " cold  ", style: cold }
+    none => Run { text: "      " }
+    some(loaf) if loaf.was_warm => Run { text: " warm ", style: warm }
+    some(_) => Run { text: " cold ", style: cold }
   })
 
   runs
@@ -100,12 +104,19 @@ fn stalls(cableway: Cableway) {
   var lines = List<Text>()
   for rope in cableway.loops {
     if loading.status(cableway, rope) is :stalled(kilos) {
-      lines.push("! {rope.title().pad_end(14)}{kilos} kg short")
+      lines.push("{rope.title().pad_end(14)}{kilos} kg short")
     }
   }
 
-  if lines.is_empty() { return ui.label("No loop is stalled.", style: muted) }
-  ui.label("{lines.size.with_noun("loop has", "loops have")} stalled", style: alarm)
+  if lines.is_empty() {
+    return ui.label("No loop is stalled.".pad_end(26), style: heading)
+  }
+
+  ui.label("{lines.size.with_noun("loop has", "loops have")} stalled".pad_end(26), style: Style {
+    ..heading,
+    color: :red,
+  })
+
   ui.with_size((_, rows) => {
     for line in lines.first_items(rows) { ui.label(line, style: Style { color: :red }) }
   })

@@ -1,4 +1,5 @@
 // Which loops take a parcel toward the place that it's meant for.
+import ./cableway { Cableway }
 import ./cargo { Parcel }
 import ./hill { Place }
 import ./pulley { Loop, Side }
@@ -28,8 +29,13 @@ fn meters_left(loops: [Loop], parcel: Parcel) -> Map<Place, Int> {
   }
 }
 
-pub fn has_route(loops: [Loop], parcel: Parcel, from: Place) -> Bool {
-  meters_left(loops, parcel).has(from)
+// Whether some of a household's shopping is waiting where no loops can bring it from.
+pub fn is_cut_off(cableway: Cableway, home: Place) -> Bool {
+  cableway.waiting.any(
+    each => each.parcel.home == home
+      and each.parcel.cargo.is_shopping()
+      and not meters_left(cableway.loops, each.parcel).has(each.place)
+  )
 }
 
 // Returns the side of `rope` that a parcel at `place` should ride, or none if that's not its way.

@@ -109,14 +109,19 @@ fn key_line(app: App) -> Str {
 
 fn header(app: App) {
   village = app.village
-  ui.row(gap: 3, padding: (1, 0), () => {
-    ui.label("Day {village.day_number()}  {weather.clock_face(village.now)}", style: Style {
+  ui.row(gap: 2, padding: (1, 0), () => {
+    ui.label("Day {village.day_number()} {weather.clock_face(village.now)}", style: Style {
       bold: true,
     })
 
     ui.label(if app.is_paused { "PAUSED" } else { app.speed.title }, width: :fixed(6))
-    ui.label("Today {village.weather.today.name}, tomorrow {village.weather.tomorrow.name}")
+    ui.label("Today {village.weather.today.name}, then {village.weather.tomorrow.name}")
     ui.spacer()
+    feasts = village.yesterday?.feast_days_running else 0
+    if feasts > 0 {
+      ui.label("Feasts {feasts}", style: Style { color: :yellow, bold: true })
+    }
+
     ui.label("Rope {village.cableway.spare_rope()} m", style: Style { bold: true })
   })
 }

@@ -1,4 +1,5 @@
 // A Session runs the view with no terminal.
+import random
 
 const up = "\x1b[A"
 const right = "\x1b[C"
@@ -119,7 +120,7 @@ test "a stalled loop is named with what it lacks, and starts when it's given tha
   var game = Game()
   expect game.press("66").contains("6 ~ water    never")
   screen = game.skip_to(6 * 60)
-  expect screen.contains("1 loop has stalled") and screen.contains("! Bakery-Well   4 kg short")
+  expect screen.contains("1 loop has stalled") and screen.contains("Bakery-Well   4 kg short")
   expect screen.contains("↓0 ↑1 friction 2 kg")
 
   _ = game.press("66")
@@ -159,4 +160,80 @@ test "the village waits while the terminal is too small" {
   _ = game.wait(1s)
   game.session.resize((80, 24))
   expect game.screen().contains("05:40") and game.wait(150ms).contains("05:41")
+}
+
+test "a household that no loop reaches is marked" {
+  var game = Game()
+  expect game.skip_to(6 * 60).contains("Ada    ···      B no way")
+  expect not game.screen().contains("Cleo   ···      B no way")
+  expect not game.press("\r{up}\r").contains("Ada    ···      B no way")
+}
+
+test "each day is summed up at midnight" {
+  var game = Game()
+  _ = game.skip_to(24 * 60 - 1)
+  expect game.wait(150ms).contains("Day 1: 3 warm loaves, and 1 of 7 households content.")
+}
+
+test "a feast day is announced" {
+  var game = Game()
+  edit cableway = game.app.village.cableway
+  cableway.add_rope(40)
+  for (from, to) in [
+    (Place.bakery, Place.ada),
+    (Place.grocer, Place.bruno),
+    (Place.well, Place.chapel),
+    (Place.chapel, Place.dov),
+    (Place.cleo, Place.edda),
+    (Place.chapel, Place.finn),
+    (Place.edda, Place.gita),
+  ] {
+    cableway.string(from, to)
+  }
+
+  _ = game.press("4a")
+  _ = game.skip_to(24 * 60 - 1)
+  screen = game.wait(150ms)
+  expect screen.contains("Day 1 was a feast day! 21 warm loaves") and screen.contains("Feasts 1")
+}
+
+test "no keys lose a parcel or a meter of rope, or leave a loop selected that isn't there" {
+  set_time_limit(120s)
+  seed = each(0..4)
+  keys = [
+    "h",
+    "j",
+    "k",
+    "l",
+    "\r",
+    "\r",
+    "\r",
+    "\t",
+    shift_tab,
+    "x",
+    "a",
+    "1",
+    "2",
+    "3",
+    "4",
+    "5",
+    "6",
+    "?",
+  ]
+  var game = Game(), luck = random.new(seed)
+  for _ in 0..150 {
+    before = copy game.app.village.cableway
+    _ = game.press(keys[luck.below(keys.size)])
+    after = copy game.app.village.cableway
+    expect after.parcels().sorted_by(parcel => parcel.id)
+      == before.parcels().sorted_by(parcel => parcel.id)
+    expect after.spare_rope() + after.loops.sum(rope => Int(rope.length)) == before.rope_owned
+    expect if game.app.selected is some(line) {
+      line < after.loops.size
+    } else {
+      after.loops.is_empty()
+    }
+
+    _ = game.skip_to(game.app.village.now + luck.below(30))
+  }
 }
