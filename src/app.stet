@@ -18,6 +18,10 @@ pub data App {
   speed: Speed = :usual,
   is_paused: Bool = false,
   shows_help: Bool = true,
+
+  // How much longer the village waits for the player to settle on a rule.
+  held_for: Duration = 0s,
+
   cursor: Place = :bakery,
 
   // The first end of a loop that's being strung.
@@ -33,6 +37,11 @@ pub data App {
 pub fn App.new(seed: Int) -> App { App { village: Village.new(seed) } }
 
 pub fn App.beat(edit self) {
+  if @held_for > 0s {
+    @held_for -= @speed.beat
+    return
+  }
+
   today = @village.day_number()
   for _ in 0..@speed.minutes { @village.pass_minute() }
   if @village.day_number() != today and @village.yesterday is some(report) {
@@ -107,8 +116,11 @@ pub fn App.take_down(edit self) {
   @selected = Size.of(min(line, @village.cableway.loops.size - 1))
 }
 
+// The village waits a moment, or stepping past "always" would empty a butt on the way to another
+// rule.
 pub fn App.step_rule(edit self, cargo: Cargo) {
   line = @selected else return
+  @held_for = 900ms
   var rules = copy @village.cableway.loops[line].rules
   rules.step(cargo)
   @village.cableway.set_rules(line, rules)

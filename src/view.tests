@@ -124,6 +124,7 @@ test "a stalled loop is named with what it lacks, and starts when it's given tha
   expect screen.contains("↓0 ↑1 friction 2 kg")
 
   _ = game.press("66")
+  for _ in 0..6 { _ = game.wait(150ms) }
   expect game.wait(150ms).contains("No loop is stalled.") and game.screen().contains("running")
 }
 
@@ -192,6 +193,7 @@ test "a feast day is announced" {
   }
 
   _ = game.press("4a")
+  for _ in 0..6 { _ = game.wait(150ms) }
   _ = game.skip_to(24 * 60 - 1)
   screen = game.wait(150ms)
   expect screen.contains("Day 1 was a feast day! 21 warm loaves") and screen.contains("Feasts 1")
@@ -236,4 +238,14 @@ test "no keys lose a parcel or a meter of rope, or leave a loop selected that is
 
     _ = game.skip_to(game.app.village.now + luck.below(30))
   }
+}
+
+test "stepping through the rules for water doesn't pour any away" {
+  var game = Game()
+  for _ in 0..4 {
+    _ = game.press("6")
+    for _ in 0..3 { _ = game.wait(150ms) }
+  }
+
+  expect game.app.village.cableway.butts.kilos(:well) == 15
 }
