@@ -22,14 +22,17 @@ fn legend(title: Str, cargoes: [Cargo]) {
   var runs: List<Run> = [Run { text: title.pad_end(6) }]
   for kind in cargoes {
     runs.push(panel.tile(tokens.of_cargo(kind)))
-    if kind is :bread { runs.push(panel.tile(tokens.cold_bread)) }
     runs.push(Run {
       text: if kind is :water {
-        " water, from the blue butts"
+        " rainwater, stored on roofs"
       } else {
         " {kind.name} {kind.kilos} kg   "
       },
     })
+  }
+
+  if cargoes.has(:bread) {
+    runs += [panel.tile(tokens.cold_bread), Run { text: " cold bread" }]
   }
 
   ui.styled_text(runs)

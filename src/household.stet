@@ -29,9 +29,9 @@ pub fn plan_day(home: Place, midnight: Int, edit rng: Rng) -> List<Errand> {
   times.map(((minute, cargo)) => Errand { due: midnight + minute, cargo, home })
 }
 
-// Milk comes in jars, which are empty some hours later.
-pub fn empty_jars(home: Place, now: Int, edit rng: Rng) -> Errand {
-  Errand { due: now + rng.between(4 * hour, 10 * hour), cargo: :jars, home }
+// Milk comes in jars, which are empty six hours later.
+pub fn empty_jars(home: Place, now: Int) -> Errand {
+  Errand { due: now + 6 * hour, cargo: :jars, home }
 }
 
 // Nobody orders again before their last order has come, or has more than two loads to send down.

@@ -11,7 +11,7 @@ import ./view
 
 // Supply a hillside village with motorless loops of rope.
 data Options {
-  seed: Int?,  // play the same weather and errands again
+  seed: Int?,  // a number that decides the weather and the errands
 }
 
 Options is cli.Cli {}
@@ -22,9 +22,12 @@ const time_to_stop = 5s
 // Takes over the terminal, runs the view until it ends, and then puts the terminal back.
 fn run_on_screen(edit app: App) -> ui.Ending {
   (ending, received) = terminal.full_screen(time_to_stop, screen => with ScreenIo = screen.io() {
-    ui.run(edit app, (edit draft, edit provider) => with ui.View = edit provider {
-      view.show(edit draft)
-    })
+    // Without this option, a key that's pressed just after Esc would swallow it.
+    ui.run(
+      edit app,
+      ui.Options { uses_alt: false },
+      (edit draft, edit provider) => with ui.View = edit provider { view.show(edit draft) },
+    )
   })
 
   // If a signal stopped the program, it exits by that signal once main has returned.

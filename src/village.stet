@@ -80,9 +80,7 @@ fn Village.run_errands(edit self) {
 
 // Each warm loaf earns a meter of rope.
 fn Village.receive(edit self, parcel: Parcel) {
-  if parcel.cargo is :milk {
-    @errands.push(household.empty_jars(parcel.home, @now, edit @rng))
-  }
+  if parcel.cargo is :milk { @errands.push(household.empty_jars(parcel.home, @now)) }
 
   if parcel.cargo is not :bread { return }
 

@@ -145,3 +145,25 @@ test "whatever the player does, rules are kept, stalls are shown and water only 
     }
   }
 }
+
+test "a seed gives the same weather however the game is played" {
+  var idle = Village.new(7), busy = connected_village(7)
+  idle.run_until(3 * day)
+  busy.run_until(3 * day)
+  expect idle.weather == busy.weather
+}
+
+test "the village runs with every loop that can be strung" {
+  set_time_limit(120s)
+  var village = Village.new(2)
+  village.cableway.add_rope(1000)
+  for from in Place.all {
+    // Some are level or too far.
+    for to in Place.all {
+      village.cableway.string(from, to) catch _ {}
+    }
+  }
+
+  village.run_until(day)
+  expect village.cableway.loops.size > 25 and village.yesterday?.warm_loaves == 21
+}
