@@ -14,3 +14,19 @@
 5. No basket clips on against the rules that I set.
 6. The village tells me the truth: bread is only called warm if it came in time, and a loop that's stuck is shown as stalled.
 7. I can't string more rope than I own, and taking a loop down gives all of its rope back.
+
+## Other rules
+- A loop joins two places at different heights, at most 24 m apart, and two places have at most one loop.
+- A loop moves 1 m a minute. Its friction is 1 kg for every 8 m or part of that. Empty baskets weigh nothing, and any number can clip on.
+- Shopping takes the shortest way that the rules allow, even if that's stalled or partly downhill. Laundry and jars only go down, by any loop that leads to a shop.
+- Bread clips on before other shopping, and otherwise the oldest parcel goes first.
+- Weight that waits for shopping clips on only if there's enough to move the loop, and no more than is needed. Laundry and jars go before water.
+- A new loop's rules are "always", except that jars and water go "for shopping".
+- A loop is stalled if it can't move while a parcel hangs on it or shopping waits for it. One that holds only water is resting.
+- Taking a loop down lowers all its baskets to its bottom end.
+- Ballast is emptied into the butt below. A home's holds 20 kg, a public landing's 60 kg and a shop has none. The rest runs away.
+- A day is dry, or has 4 or 9 wet hours. An hour's rain gives a home 4 kg and a landing 6 kg, and dew gives each 3 kg at 04:00.
+- A household orders milk every morning and potatoes every other afternoon. It sends laundry once or twice a day, and jars six hours after its milk comes.
+- A household doesn't order something again until the last one has come, so a late loaf costs it the next baking. It has at most two loads each of laundry and jars under way.
+- Contentment is judged at midnight.
+- The clock stops while the help is open or the terminal is too small, and for about a second after a rule is changed.
