@@ -8,11 +8,13 @@ import ./rules { Rules }
 // A parcel that's on a landing or at a home.
 pub data Waiting { parcel: Parcel, place: Place }
 
-spec fn on_floors(waiting: [Waiting], id: Int) -> Int {
-  waiting.count(each => each.parcel.id == id)
+spec fn on_floors(waiting: [Waiting], parcel: Parcel) -> Int {
+  waiting.count(each => each.parcel == parcel)
 }
 
-spec fn on_loops(loops: [Loop], id: Int) -> Int { loops.sum(each => in_baskets(each.baskets, id)) }
+spec fn on_loops(loops: [Loop], parcel: Parcel) -> Int {
+  loops.sum(each => in_baskets(each.baskets, parcel))
+}
 
 pub type Cableway {
   pub readonly loops: List<Loop> = [],
@@ -20,13 +22,20 @@ pub type Cableway {
   pub readonly butts: Butts = Butts.new(),
   pub readonly rope_owned: Size,
   parcels_packed: Size = 0,
-  handed_over: ProofOnly<List<Parcel>> = proof_only([]),
+  pub readonly packed: ProofOnly<List<Parcel>> = proof_only([]),
+  pub readonly handed_over: ProofOnly<List<Parcel>> = proof_only([]),
 }
   // Every parcel that was ever packed is in exactly one place, unless it has been handed over.
-  claim every id: Int {
-    on_floors(@waiting, id) + on_loops(@loops, id) + @handed_over.count(parcel => parcel.id == id)
-      == if 0 <= id < @parcels_packed { 1 } else { 0 }
+  // It's still just as it was packed, and there are no others.
+  claim every parcel: Parcel {
+    on_floors(@waiting, parcel)
+        + on_loops(@loops, parcel)
+        + @handed_over.count(each => each == parcel)
+      == if @packed.get(parcel.id) == parcel { 1 } else { 0 }
   }
+  // A parcel's id is its position among those that were packed, so an older one has a lower id.
+  claim @packed.size == @parcels_packed
+  claim every id, parcel in @packed { parcel.id == id }
   // No more rope is strung than the village owns.
   claim @loops.sum(each => Int(each.length)) <= @rope_owned
 
@@ -62,13 +71,14 @@ fn unload(
   up_end: Place,
   down_end: Place,
 ) {
-  claim every id: Int {
-    on_floors(waiting, id) == on_floors(old waiting, id) + in_baskets(baskets, id)
+  claim every parcel: Parcel {
+    on_floors(waiting, parcel) == on_floors(old waiting, parcel) + in_baskets(baskets, parcel)
   }
 
   for at, basket in baskets {
-    invariant every id: Int {
-      on_floors(waiting, id) == on_floors(old waiting, id) + in_baskets(baskets[..at], id)
+    invariant every parcel: Parcel {
+      on_floors(waiting, parcel)
+        == on_floors(old waiting, parcel) + in_baskets(baskets[..at], parcel)
     }
 
     place = if basket.side is :up { up_end } else { down_end }
@@ -91,10 +101,14 @@ pub fn Cableway.take_down(edit self, line: Size) {
 // Makes a new parcel, which waits at its shop or at its home.
 pub fn Cableway.pack(edit self, cargo: Cargo, home: Place, now: Int) {
   require cargo is not :water
+  spec made = Parcel { id: old @parcels_packed, cargo, home, packed_at: now }
+  claim @packed == old @packed + [made]
+  claim @waiting == old @waiting + [Waiting { parcel: made, place: made.origin() }]
 
   parcel = Parcel { id: @parcels_packed, cargo, home, packed_at: now }
   @waiting.push(Waiting { parcel, place: parcel.origin() })
   @parcels_packed += 1
+  @packed = proof_only(@packed + [parcel])
 }
 
 // Puts a parcel that's waiting at one end of a loop in a basket, bound for the other end.

@@ -50,3 +50,19 @@ test "ballast ends up in the lower butt, to be used again" {
   for _ in 0..14 { cableway.turn(0) }
   expect cableway.butts.kilos(:cleo) == 6 and cableway.butts.kilos(:well) == 4
 }
+
+test "a parcel that changes lines is handed over just as it was packed" {
+  var cableway = Cableway.new(40)
+  cableway.string(:bakery, :well)
+  cableway.string(:well, :cleo)
+  cableway.pack(:bread, :cleo, 360)
+  for line in 0..2 {
+    expect cableway.hand_over().is_empty()
+    cableway.clip_parcel(line, :up, cableway.waiting[0])
+    cableway.fill_butt(cableway.loops[line].top, 4)
+    cableway.clip_water(line, 4)
+    for _ in 0..14 { cableway.turn(line) }
+  }
+
+  expect cableway.hand_over() == [Parcel { id: 0, cargo: :bread, home: :cleo, packed_at: 360 }]
+}

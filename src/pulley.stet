@@ -1,5 +1,5 @@
 // One loop of rope around two pulleys, and the weights that move it.
-import ./cargo { Load }
+import ./cargo { Load, Parcel }
 import ./hill { Place }
 import ./rules { Rules }
 
@@ -61,9 +61,9 @@ spec fn kilos_going(baskets: [Basket], side: Side) -> Int {
   baskets.sum(basket => if basket.side == side { Int(basket.load.kilos()) } else { 0 })
 }
 
-// The number of baskets that hold the parcel with this id.
-pub spec fn in_baskets(baskets: [Basket], id: Int) -> Int {
-  baskets.count(basket => basket.load is :parcel(parcel) and parcel.id == id)
+// The number of baskets that hold this very parcel, with the same cargo, home and age.
+pub spec fn in_baskets(baskets: [Basket], parcel: Parcel) -> Int {
+  baskets.count(basket => basket.load is :parcel(inside) and inside == parcel)
 }
 
 spec fn is_one_meter_on(before: Basket, after: Basket) -> Bool {
@@ -76,7 +76,7 @@ spec fn is_one_meter_on(before: Basket, after: Basket) -> Bool {
 fn hauled(baskets: [Basket]) -> List<Basket> {
   claim result.size == baskets.size
   claim every at in 0..baskets.size { is_one_meter_on(baskets[at], result[at]) }
-  claim every id: Int { in_baskets(result, id) == in_baskets(baskets, id) }
+  claim every parcel: Parcel { in_baskets(result, parcel) == in_baskets(baskets, parcel) }
 
   baskets.map(basket => Basket {
     ..basket,
@@ -109,8 +109,8 @@ pub fn Loop.turn(edit self) -> List<Basket> {
   }
 
   // A parcel either stays on the loop or comes off it.
-  claim every id: Int {
-    in_baskets(@baskets, id) + in_baskets(result, id) == in_baskets(old @baskets, id)
+  claim every parcel: Parcel {
+    in_baskets(@baskets, parcel) + in_baskets(result, parcel) == in_baskets(old @baskets, parcel)
   }
 
   @is_running = @shortfall() <= 0

@@ -1,5 +1,3 @@
-import ./cargo { Parcel }
-
 const sack = Load.parcel(Parcel { id: 0, cargo: :potatoes, home: :ada, packed_at: 0 })
 
 // A loop of 12 meters, whose friction is 2, with 5 kilos going up.
