@@ -36,12 +36,20 @@ pub type Cableway {
   // A parcel's id is its position among those that were packed, so an older one has a lower id.
   claim @packed.size == @parcels_packed
   claim every id, parcel in @packed { parcel.id == id }
+  // Each loop goes uphill, and takes as much rope as its ends are apart.
+  claim every rope in @loops {
+    rope.bottom.y < rope.top.y and rope.length == hill.distance(rope.bottom, rope.top)
+  }
   // No more rope is strung than the village owns.
   claim @loops.sum(each => Int(each.length)) <= @rope_owned
 
 pub fn Cableway.new(rope_owned: Size) -> Cableway { Cableway { rope_owned } }
 
-pub fn Cableway.spare_rope(self) -> Int { @rope_owned - @loops.sum(each => Int(each.length)) }
+pub fn Cableway.spare_rope(self) -> Int {
+  claim result + @loops.sum(each => Int(each.length)) == @rope_owned
+
+  @rope_owned - @loops.sum(each => Int(each.length))
+}
 
 pub fn Cableway.add_rope(edit self, meters: Size) { @rope_owned += meters }
 
@@ -49,8 +57,19 @@ pub fn Cableway.fill_butt(edit self, place: Place, kilos: u16) { @butts.fill(pla
 
 pub type Refusal = level | too_far | already_strung | short_of_rope(meters: Int)
 
+spec fn is_between(rope: Loop, one: Place, other: Place) -> Bool {
+  (rope.bottom == one and rope.top == other) or (rope.bottom == other and rope.top == one)
+}
+
 // Returns the loop that could be strung between two places, or fails with why none can.
 pub fn Cableway.plan(self, from: Place, to: Place) -> Loop {
+  spec meters = hill.distance(from, to)
+  claim succeeds
+    == (from.y != to.y
+      and 1 <= meters <= 24
+      and meters <= @spare_rope()
+      and not @loops.any(each => is_between(each, from, to)))
+
   if from.y == to.y { fail Refusal.level }
   (bottom, top) = if from.y < to.y { (from, to) } else { (to, from) }
   length = Length.of(hill.distance(from, to)) else fail Refusal.too_far
@@ -59,9 +78,23 @@ pub fn Cableway.plan(self, from: Place, to: Place) -> Loop {
   Loop.new(bottom, top, length)
 }
 
-pub fn Cableway.string(edit self, from: Place, to: Place) { @loops.push(@plan(from, to)) }
+pub fn Cableway.string(edit self, from: Place, to: Place) {
+  claim @rope_owned == old @rope_owned
+  claim if succeeds { @spare_rope() == old @spare_rope() - hill.distance(from, to) }
+  claim if fails { identical(self, old self) }
+
+  @loops.push(@plan(from, to))
+}
 
 pub fn Cableway.set_rules(edit self, line: Size, rules: Rules) { @loops[line].rules = rules }
+
+// The parcels of these baskets, each at `up_end` or `down_end` by the side that it was on.
+spec fn set_down(baskets: [Basket], up_end: Place, down_end: Place) -> [Waiting] {
+  basket = baskets.last() else return []
+  earlier = set_down(baskets[..baskets.size - 1], up_end, down_end)
+  :parcel(parcel) = basket.load else return earlier
+  earlier + [Waiting { parcel, place: if basket.side is :up { up_end } else { down_end } }]
+}
 
 // Empties each basket at `up_end` or `down_end`, by the side that it was on.
 fn unload(
@@ -71,11 +104,13 @@ fn unload(
   up_end: Place,
   down_end: Place,
 ) {
+  claim waiting == old waiting + set_down(baskets, up_end, down_end)
   claim every parcel: Parcel {
     on_floors(waiting, parcel) == on_floors(old waiting, parcel) + in_baskets(baskets, parcel)
   }
 
   for at, basket in baskets {
+    invariant waiting == old waiting + set_down(baskets[..at], up_end, down_end)
     invariant every parcel: Parcel {
       on_floors(waiting, parcel)
         == on_floors(old waiting, parcel) + in_baskets(baskets[..at], parcel)
@@ -92,7 +127,9 @@ fn unload(
 // Takes a loop down. Its baskets are lowered to its bottom end, so nothing gets a free lift.
 pub fn Cableway.take_down(edit self, line: Size) {
   require line < @loops.size
-  claim @spare_rope() == old @spare_rope() + (old @loops)[line].length
+  spec gone = (old @loops)[line]
+  claim @spare_rope() == old @spare_rope() + gone.length and @rope_owned == old @rope_owned
+  claim @waiting == old @waiting + set_down(gone.baskets, gone.bottom, gone.bottom)
 
   rope = @loops.remove(line)
   unload(edit @waiting, edit @butts, rope.baskets, rope.bottom, rope.bottom)
@@ -128,9 +165,23 @@ pub fn Cableway.clip_water(edit self, line: Size, kilos: u16) {
   @loops[line].clip_on(:water(kilos), :down)
 }
 
+// A loop after a minute, and the baskets that came off it.
+fn turned(rope: Loop) -> (Loop, List<Basket>) {
+  var after = copy rope
+  arrived = after.turn()
+  (after, arrived)
+}
+
 // Lets a minute pass on one loop, and unloads the baskets that reach an end.
 pub fn Cableway.turn(edit self, line: Size) {
   require line < @loops.size
+  spec rope = (old @loops)[line]
+
+  // That loop turns once, and no other does.
+  claim identical(@loops, (old @loops).with_item_at(line, turned(rope).0))
+
+  // What climbed is set down at its top, and what descended at its bottom.
+  claim @waiting == old @waiting + set_down(turned(rope).1, rope.top, rope.bottom)
 
   arrived = @loops[line].turn()
   unload(edit @waiting, edit @butts, arrived, @loops[line].top, @loops[line].bottom)
@@ -140,11 +191,18 @@ fn Waiting.has_arrived(self) -> Bool { @parcel.is_meant_for(@place) }
 
 // Removes and returns the parcels that have reached the place that they were meant for.
 pub fn Cableway.hand_over(edit self) -> List<Parcel> {
-  claim result == (old @waiting).filter(each => each.has_arrived()).map(each => each.parcel)
+  claim result
+    == (old @waiting).filter(each => each.parcel.is_meant_for(each.place)).map(each => each.parcel)
+  claim @waiting == (old @waiting).filter(each => not each.parcel.is_meant_for(each.place))
   claim @handed_over == old @handed_over + result
 
   arrived = @waiting.filter(each => each.has_arrived()).map(each => each.parcel)
   @waiting.retain(each => not each.has_arrived())
+  prove every parcel: Parcel {
+    on_floors(@waiting, parcel) + arrived.count(each => each == parcel)
+      == on_floors(old @waiting, parcel)
+  }
+
   @handed_over = proof_only(@handed_over + arrived)
   arrived
 }

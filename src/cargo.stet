@@ -17,10 +17,21 @@ pub fn Cargo.is_shopping(self) -> Bool { @shop is not none }
 pub data Parcel { id: Int, cargo: Cargo, home: Place, packed_at: Int }
 
 // Shopping starts at its shop, and the rest starts at home.
-pub fn Parcel.origin(self) -> Place { @cargo.shop else @home }
+pub fn Parcel.origin(self) -> Place {
+  claim result == match @cargo {
+    :bread => Place.bakery
+    :milk | :potatoes => Place.grocer
+    :laundry | :jars | :water => @home
+  }
+
+  @cargo.shop else @home
+}
 
 // Shopping goes to the household that ordered it, and either shop takes laundry and jars.
 pub fn Parcel.is_meant_for(self, place: Place) -> Bool {
+  claim if @cargo is :bread | :milk | :potatoes { result == (place == @home) }
+  claim if @cargo is :laundry | :jars { result == (place is :bakery | :grocer) }
+
   if @cargo.is_shopping() { place == @home } else { place.role is :shop }
 }
 
@@ -38,6 +49,9 @@ pub fn Load.parcel_inside(self) -> Parcel? {
 }
 
 pub fn Load.kilos(self) -> u16 {
+  claim if self is :parcel(parcel) { result == parcel.cargo.kilos and result > 0 }
+  claim if self is :water(poured) { result == poured }
+
   match self {
     :parcel(parcel) => parcel.cargo.kilos
     :water(kilos) => kilos
@@ -50,4 +64,9 @@ test "shopping is meant for its own household, and laundry for either shop" {
   expect loaf.origin() == :bakery and wash.origin() == :ada
   expect Place.all.filter(place => loaf.is_meant_for(place)) == [Place.ada]
   expect Place.all.filter(place => wash.is_meant_for(place)) == [Place.bakery, Place.grocer]
+}
+
+test "each cargo has its weight" {
+  expect Cargo.all.map(cargo => "{cargo.name} {cargo.kilos}").join(", ")
+    == "bread 1, milk 3, potatoes 5, laundry 5, jars 2, water 1"
 }

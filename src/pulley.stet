@@ -39,7 +39,11 @@ pub fn Loop.end(self, side: Side) -> Place {
 }
 
 // One kilo for every eight meters or part of that.
-pub fn Loop.friction(self) -> Int { (@length + 7) / 8 }
+pub fn Loop.friction(self) -> Int {
+  claim 8 * (result - 1) < @length <= 8 * result
+
+  (@length + 7) / 8
+}
 
 pub fn Loop.weight(self, side: Side) -> Int {
   @baskets.sum(basket => if basket.side == side { Int(basket.load.kilos()) } else { 0 })
@@ -53,6 +57,11 @@ pub fn Loop.shortfall(self) -> Int {
 
 pub fn Loop.clip_on(edit self, load: Load, side: Side) {
   require @rules.allow(load.cargo())
+
+  // It starts from its own end of the rope, and moves nothing that's already there.
+  claim @baskets
+    == old @baskets + [Basket { load, side, height: if side is :up { 0 } else { @length } }]
+  claim @is_running == old @is_running
 
   @baskets.push(Basket { load, side, height: if side is :up { 0 } else { @length } })
 }
@@ -106,6 +115,11 @@ pub fn Loop.turn(edit self) -> List<Basket> {
       and result == hauled(old @baskets).filter(basket => has_arrived(basket, @length))
   } else {
     @baskets == old @baskets and result.is_empty()
+  }
+
+  // A basket only comes off at the far end.
+  claim every basket in result {
+    basket.height == if basket.side is :up { @length } else { 0 }
   }
 
   // A parcel either stays on the loop or comes off it.
