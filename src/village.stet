@@ -29,6 +29,10 @@ pub type Village {
   errands: List<Errand> = [],
   rng: Rng,
 }
+  // No two households share a home.
+  claim every at, family in @households {
+    every other in @households[..at] { other.home != family.home }
+  }
 
 pub fn Village.new(seed: Int) -> Village {
   var rng = random.new(seed), cableway = Cableway.new(first_rope)
@@ -67,9 +71,20 @@ fn Village.begin_day(edit self) {
   @plan_errands()
 }
 
+// Whether `after` is `before` and then some parcels that were all packed at this minute.
+spec fn only_adds_fresh(before: [Parcel], after: [Parcel], now: Int) -> Bool {
+  after.size >= before.size and every at, parcel in after {
+    if at < before.size { parcel == before[at] } else { parcel.packed_at == now }
+  }
+}
+
 fn Village.run_errands(edit self) {
+  claim only_adds_fresh(old @cableway.packed, @cableway.packed, @now)
+
   now = @now
   for errand in @errands {
+    invariant only_adds_fresh(old @cableway.packed, @cableway.packed, @now)
+
     if errand.due <= now and errand.is_needed(@cableway.parcels()) {
       @cableway.pack(errand.cargo, errand.home, now)
     }
@@ -78,8 +93,27 @@ fn Village.run_errands(edit self) {
   @errands.retain(errand => errand.due > now)
 }
 
+spec fn came_in_time(parcel: Parcel, now: Int) -> Bool {
+  parcel.cargo is :bread and now <= parcel.packed_at + 60
+}
+
 // Each warm loaf earns a meter of rope.
 fn Village.receive(edit self, parcel: Parcel) {
+  spec in_time = came_in_time(parcel, old @now)
+  claim @cableway.rope_owned == old @cableway.rope_owned + if in_time { 1 } else { 0 }
+
+  // A loaf is recorded by the household that ordered it, as warm only if it came in time.
+  claim @households.size == (old @households).size
+  claim every at, before in old @households {
+    @households[at].home == before.home
+      and @households[at].loaves
+        == if parcel.cargo is :bread and before.home == parcel.home {
+          before.loaves + [Loaf { came_at: @now, was_warm: in_time }]
+        } else {
+          before.loaves
+        }
+  }
+
   if parcel.cargo is :milk { @errands.push(household.empty_jars(parcel.home, @now)) }
 
   if parcel.cargo is not :bread { return }
@@ -91,11 +125,40 @@ fn Village.receive(edit self, parcel: Parcel) {
   if loaf.was_warm { @cableway.add_rope(1) }
 }
 
+// Hands over every parcel that has reached the place that it was meant for.
+fn Village.deliver(edit self) {
+  spec earlier = old @cableway.handed_over.size
+  claim @cableway.handed_over.size >= earlier
+  claim @cableway.rope_owned
+    == old @cableway.rope_owned
+      + @cableway.handed_over[earlier..].count(parcel => came_in_time(parcel, @now))
+
+  arrived = @cableway.hand_over()
+  for at, parcel in arrived {
+    invariant @cableway.rope_owned
+      == old @cableway.rope_owned + arrived[..at].count(each => came_in_time(each, @now))
+
+    @receive(parcel)
+  }
+}
+
 // Loading comes last, so that between minutes each loop shows what it's about to do.
 pub fn Village.pass_minute(edit self) {
+  claim @now == old @now + 1
+
+  // A parcel bears the minute at which it was really packed.
+  claim only_adds_fresh(old @cableway.packed, @cableway.packed, @now)
+
+  // Rope is earned by the loaves that have just been handed over in time, and by nothing else.
+  spec earlier = old @cableway.handed_over.size
+  claim @cableway.handed_over.size >= earlier
+  claim @cableway.rope_owned
+    == old @cableway.rope_owned
+      + @cableway.handed_over[earlier..].count(parcel => came_in_time(parcel, @now))
+
   @now += 1
   for line in 0..@cableway.loops.size { @cableway.turn(line) }
-  for parcel in @cableway.hand_over() { @receive(parcel) }
+  @deliver()
   if @now % day == 0 { @begin_day() }
   for place in Place.all {
     @cableway.fill_butt(place, @weather.catch_at(place.role, @now))

@@ -52,6 +52,32 @@ test "a loaf that waited for its loop arrives cold, and earns nothing" {
   expect village.cableway.rope_owned == 91
 }
 
+test "a loaf that comes an hour after its baking is warm, and one a minute later is cold" {
+  (came_at, was_warm, rope) = each((7 * hour, true, 91), (7 * hour + 1, false, 90))
+  var village = Village.new(0)
+  for _ in first_loops { village.cableway.take_down(0) }
+
+  // It clips on in the minute after the loop is strung, and then rides for 13.
+  village.run_until(came_at - 14)
+  village.cableway.string(:bakery, :ada)
+  village.run_until(8 * hour)
+  expect village.loaves_at(:ada) == [Loaf { came_at, was_warm }]
+  expect village.cableway.rope_owned == rope
+}
+
+test "a loaf goes on cooling while it waits to change lines" {
+  (came_at, was_warm) = each((7 * hour, true), (7 * hour + 1, false))
+  var village = Village.new(0)
+  village.run_until(6 * hour)
+  village.cableway.take_down(2)
+  village.run_until(came_at - 15)
+  expect village.cableway.waiting.any(each => each.place is :well and each.parcel.home is :cleo)
+
+  village.cableway.string(:well, :cleo)
+  village.run_until(8 * hour)
+  expect village.loaves_at(:cleo) == [Loaf { came_at, was_warm }]
+}
+
 test "parcels don't pile up for ever in a village with no loops" {
   var village = Village.new(0)
   for _ in first_loops { village.cableway.take_down(0) }
