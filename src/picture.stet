@@ -79,9 +79,22 @@ fn draw_baskets(edit canvas: Canvas, rope: Loop, now: Int) {
   }
 }
 
+// The places for a flag, in sixteenths of the way along a rope, from the middle outward.
+const flag_places = [8, 7, 9, 6, 10, 5, 11, 4, 12, 3, 13, 2, 14, 1, 15]
+
+// How bad it is to draw a flag over this. Rope is drawn in braille.
+table harm_of_covering(glyph: Char?) -> Int {
+  some('\u{2800}'..='\u{28ff}') => 0
+  some('!') or none             => 2
+  else                          => 1
+}
+
+// A flag goes on bare rope if there is any, so that it hides no basket, name or other flag.
 fn draw_stall_flag(edit canvas: Canvas, rope: Loop, status: Status) {
   (from, to) = pulleys(canvas, rope.bottom, rope.top)
-  dot = from.toward(to, 1, 2)
+  dots = flag_places.map(part => from.toward(to, part, 16))
+  dot = dots.min_by(each => harm_of_covering(canvas.glyph_at(each.x / 2, each.y / 4)))
+    else panic("there are places for a flag")
   canvas.write(dot.x / 2, dot.y / 4, "!", rgb(0xffffff), status_color(status), is_bold: true)
 }
 
@@ -163,9 +176,10 @@ pub fn draw(edit canvas: Canvas, app: App) {
 
   for family in village.households { draw_shout(edit canvas, family, village.now) }
   scenery.draw_cursor(edit canvas, app.cursor)
+  for rope in loops { draw_baskets(edit canvas, rope, village.now) }
+
+  // The flags come last, since the panel may not have room to name every stalled loop.
   for line, rope in loops {
     if statuses[line] is :stalled(_) { draw_stall_flag(edit canvas, rope, statuses[line]) }
   }
-
-  for rope in loops { draw_baskets(edit canvas, rope, village.now) }
 }

@@ -128,6 +128,27 @@ test "a stalled loop is named with what it lacks, and starts when it's given tha
   expect game.wait(150ms).contains("No loop is stalled.") and game.screen().contains("running")
 }
 
+test "every stalled loop is counted and flagged, and as many as fit are named" {
+  (rows, named) = each((24, 2), (25, 3))
+  var game = Game((80, rows))
+  _ = game.press("\r{up}\r4445566a")  // No laundry, jars or water may go down anywhere.
+  screen = game.skip_to(12 * 60)
+  expect screen.contains("3 loops have stalled") and screen.count("!") == 3
+
+  // The milk for both Cleo and Ada hangs below the well.
+  expect ["Bakery-Well   4", "Grocer-Well   9", "Bakery-Ada    4"].count(
+    start => screen.contains("{start} kg short")
+  ) == named
+}
+
+test "a household that gets cold bread doesn't call it warm" {
+  var game = Game()
+  _ = game.skip_to(7 * 60)
+  _ = game.press("\r{up}\r")
+  screen = game.skip_to(7 * 60 + 14)
+  expect screen.contains("cold…") and not screen.contains("warm!")
+}
+
 test "a household calls out when its bread comes" {
   var game = Game()
   expect not game.skip_to(6 * 60 + 27).contains("warm!")

@@ -1,0 +1,130 @@
+import random
+import extra/tui { Frame }
+import ./cableway { Cableway }
+import ./cargo { Cargo }
+
+// The canvas that a terminal of 80 by 24 leaves for the picture.
+const smallest = (52, 21)
+
+data Spot { column: Int, row: Int }
+
+// The cells that show a stall's flag, which is a `!` on red.
+fn flags_on(canvas: Canvas) -> List<Spot> {
+  var frame = Frame.new((canvas.columns, canvas.rows)), flags = List<Spot>()
+  canvas.paint(edit frame)
+  for row, runs in frame.runs() {
+    var column = 0
+    for run in runs {
+      for glyph in run.text.chars {
+        if glyph == '!' and run.style.background == :rgb(0xff, 0x5f, 0x52) {
+          flags.push(Spot { column, row })
+        }
+
+        column += 1
+      }
+    }
+  }
+
+  flags
+}
+
+fn drawn(app: App) -> Canvas {
+  var canvas = Canvas.new(Size(smallest.0), Size(smallest.1))
+  draw(edit canvas, app)
+  canvas
+}
+
+// Whether a flag is in the rows and columns that this loop's rope crosses.
+fn is_along(canvas: Canvas, flag: Spot, rope: Loop) -> Bool {
+  (from, to) = pulleys(canvas, rope.bottom, rope.top)
+  min(from.x, to.x) / 2 <= flag.column <= max(from.x, to.x) / 2
+    and to.y / 4 <= flag.row <= from.y / 4
+}
+
+fn string_every_loop(edit cableway: Cableway) {
+  cableway.add_rope(1000)
+  for from in Place.all {
+    // Some are level or too far.
+    for to in Place.all {
+      cableway.string(from, to) catch _ {}
+    }
+  }
+}
+
+test "a stalled loop's flag and its basket both show, wherever the basket hangs" {
+  height = each(1..13)
+  var app = App.new(0)
+  edit cableway = app.village.cableway
+  for _ in 0..3 { cableway.take_down(0) }
+  cableway.string(:bakery, :ada)
+
+  // The water sets off first, so it comes off first and leaves the loaf hanging.
+  cableway.pack(:bread, :ada, 340)
+  cableway.clip_water(0, 15)
+  for _ in height..13 { cableway.turn(0) }
+  cableway.clip_parcel(0, :up, cableway.waiting[0])
+  for _ in 0..13 { cableway.turn(0) }
+  expect cableway.loops[0].baskets.map(basket => basket.height) == [height]
+
+  canvas = drawn(app)
+  [flag] = flags_on(canvas) else panic("there should be one flag")
+  expect is_along(canvas, flag, app.village.cableway.loops[0])
+
+  // The other two are in "Bakery" and "Bruno".
+  var frame = Frame.new(smallest)
+  canvas.paint(edit frame)
+  expect frame.text().count("B") == 3
+}
+
+test "a rope is red when its loop has stalled, and not before" {
+  var app = App.new(0)
+  app.selected = 2
+  app.village.cableway.clip_water(0, 15)  // This leaves the well dry.
+  for minute in [5 * 60 + 59, 6 * 60] {
+    while app.village.now < minute { app.village.pass_minute() }
+    var frame = Frame.new(smallest)
+    drawn(app).paint(edit frame)
+    has_red_rope =
+      frame.runs().any(runs => runs.any(run => run.style.color == :rgb(0xff, 0x5f, 0x52)))
+    expect has_red_rope == (minute == 6 * 60)
+  }
+}
+
+test "loops that cross each have a flag of their own" {
+  // At the last two sizes, some loops cross in the middle.
+  (columns, rows) = each(smallest, (172, 57), (72, 27), (92, 37))
+  var cableway = Cableway.new(0), canvas = Canvas.new(Size(columns), Size(rows))
+  string_every_loop(edit cableway)
+  for line, rope in cableway.loops {
+    before = flags_on(canvas)
+    draw_stall_flag(edit canvas, rope, :stalled(1))
+    after = flags_on(canvas)
+    expect after.size == line + 1
+    expect after.all(flag => before.has(flag) or is_along(canvas, flag, rope))
+  }
+}
+
+test "on a crowded hill, the map flags each stalled loop and no other" {
+  set_time_limit(120s)
+  seed = each(0..3)
+  var app = App.new(seed), luck = random.new(seed), most_stalled = 0
+  string_every_loop(edit app.village.cableway)
+  for line in 0..app.village.cableway.loops.size {
+    var rules = copy app.village.cableway.loops[line].rules
+    for _ in 0..6 { rules.step(Cargo.all[luck.below(Cargo.all.size)]) }
+    app.village.cableway.set_rules(line, rules)
+  }
+
+  for _ in 0..40 {
+    for _ in 0..20 { app.village.pass_minute() }
+    cableway = app.village.cableway
+    stalled = cableway.loops.filter(rope => loading.status(cableway, rope) is :stalled(_))
+    canvas = drawn(app)
+    flags = flags_on(canvas)
+    expect flags.size == stalled.size
+    expect stalled.all(rope => flags.any(flag => is_along(canvas, flag, rope)))
+    most_stalled = max(most_stalled, stalled.size)
+  }
+
+  expect most_stalled > 2  // That's more than the panel can name.
+}
