@@ -151,6 +151,7 @@ pub fn Cableway.pack(edit self, cargo: Cargo, home: Place, now: Int) {
 // Puts a parcel that's waiting at one end of a loop in a basket, bound for the other end.
 pub fn Cableway.clip_parcel(edit self, line: Size, side: Side, waiting: Waiting) {
   require line < @loops.size and waiting.place == @loops[line].start(side)
+  proved require line < @loops.size and @loops[line].permits(:parcel(waiting.parcel), side)
 
   at = @waiting.find(waiting) else panic("only a parcel that's waiting can clip on")
   _ = @waiting.remove(at)
@@ -160,6 +161,7 @@ pub fn Cableway.clip_parcel(edit self, line: Size, side: Side, waiting: Waiting)
 // Pours water from the butt at the top of a loop into a descending basket.
 pub fn Cableway.clip_water(edit self, line: Size, kilos: u16) {
   require line < @loops.size
+  proved require line < @loops.size and @loops[line].permits(:water(kilos), :down)
 
   @butts.draw(@loops[line].top, kilos)
   @loops[line].clip_on(:water(kilos), :down)

@@ -9,8 +9,12 @@ data Rider { waiting: Waiting, side: Side }
 
 fn Rider.cargo(self) -> Cargo { @waiting.parcel.cargo }
 
+fn kilos_of(queue: [Rider]) -> Int { queue.sum(rider => Int(rider.cargo().kilos)) }
+
 // The parcels that are waiting for this loop. Bread comes first, and then the oldest.
 fn riders(cableway: Cableway, rope: Loop) -> List<Rider> {
+  claim every rider in result { rope.rules.allow(rider.cargo()) }
+
   found = cableway.waiting.filter_map(waiting => Rider {
     waiting,
     side: try routes.side_to_ride(cableway.loops, rope, waiting.parcel, waiting.place),
@@ -21,6 +25,8 @@ fn riders(cableway: Cableway, rope: Loop) -> List<Rider> {
 
 // The laundry and jars at the top of a loop that may go down to move this shopping.
 fn counterweights(cableway: Cableway, rope: Loop, shopping: Cargo) -> List<Rider> {
+  claim every rider in result { may_help(rope.rules.on(rider.cargo()), shopping) }
+
   riders(cableway, rope).filter(
     rider => not rider.cargo().is_shopping() and may_help(rope.rules.on(rider.cargo()), shopping)
   )
@@ -31,12 +37,13 @@ fn spare_water(cableway: Cableway, rope: Loop, shopping: Cargo) -> u16 {
 }
 
 fn spare_kilos(cableway: Cableway, rope: Loop, shopping: Cargo) -> Int {
-  counterweights(cableway, rope, shopping).sum(rider => Int(rider.cargo().kilos))
-    + spare_water(cableway, rope, shopping)
+  kilos_of(counterweights(cableway, rope, shopping)) + spare_water(cableway, rope, shopping)
 }
 
 // The most urgent shopping that's on a loop.
 fn shopping_aboard(rope: Loop) -> Cargo? {
+  claim if result is some(cargo) { cargo.is_shopping() and rope.carries(cargo) }
+
   Cargo.all.first_where(
     cargo => cargo.is_shopping() and rope.baskets.any(basket => basket.load.cargo() == cargo)
   )
@@ -56,15 +63,29 @@ fn kilos_lacking(cableway: Cableway, rope: Loop, shopping: Rider) -> Int {
 // Clips on just enough to move the shopping that's aboard, or nothing if there isn't enough.
 // Laundry and jars go before water, since they have to go down anyway.
 fn balance(edit cableway: Cableway, line: Size) {
+  require line < cableway.loops.size
+  claim cableway.loops.size == (old cableway).loops.size
+  claim identical(cableway.loops[line].rules, (old cableway).loops[line].rules)
+
+  // No weight is spent unless the loop then moves.
+  claim identical(cableway, old cableway) or cableway.loops[line].shortfall() <= 0
+
   rope = copy cableway.loops[line]
   shopping = shopping_aboard(rope) else return
   if not 0 < rope.shortfall() <= spare_kilos(cableway, rope, shopping) { return }
 
-  for rider in counterweights(cableway, rope, shopping) {
+  weights = counterweights(cableway, rope, shopping)
+  for at, rider in weights {
+    invariant cableway.loops.size == (old cableway).loops.size
+    invariant cableway.loops[line].shortfall() == rope.shortfall() - kilos_of(weights[..at])
+    invariant identical(cableway.loops[line].rules, rope.rules)
+    invariant cableway.loops[line].carries(shopping) and cableway.loops[line].shortfall() > 0
+
     cableway.clip_parcel(line, :down, rider.waiting)
     if cableway.loops[line].shortfall() <= 0 { return }
   }
 
+  prove may_help(rope.rules.on(:water), shopping)
   cableway.clip_water(line, u16(cableway.loops[line].shortfall()))
 }
 
@@ -73,6 +94,8 @@ pub fn load(edit cableway: Cableway, line: Size) {
   rope = copy cableway.loops[line]
   queue = riders(cableway, rope)
   for rider in queue {
+    invariant line < cableway.loops.size and identical(cableway.loops[line].rules, rope.rules)
+
     if not rider.cargo().is_shopping() and rope.rules.on(rider.cargo()) is :always {
       cableway.clip_parcel(line, rider.side, rider.waiting)
     }
@@ -84,6 +107,8 @@ pub fn load(edit cableway: Cableway, line: Size) {
   // Balancing after each parcel means that heavy groceries can't take the weight that bread needs.
   balance(edit cableway, line)
   for rider in queue {
+    invariant line < cableway.loops.size and identical(cableway.loops[line].rules, rope.rules)
+
     if not rider.cargo().is_shopping() { continue }
     if rope.rules.on(rider.cargo()) is :always
         or kilos_lacking(cableway, cableway.loops[line], rider) <= 0 {

@@ -63,6 +63,20 @@ test "jars go before water, and wait until there's shopping to lift" {
   expect loaded(adas_loop(20, [:jars])) == ": resting"
 }
 
+test "once there's enough weight, the rest keeps waiting" {
+  held = [(Cargo.laundry, Rule.for_shopping)]
+  expect loaded(adas_loop(20, [:laundry, :laundry, :jars, :bread], held))
+    == "bread 1, laundry 5: running"
+
+  // Two loads of jars are just enough, so no water is poured.
+  expect loaded(adas_loop(20, [:jars, :jars, :laundry, :bread], held))
+    == "bread 1, jars 2, jars 2: running"
+}
+
+test "laundry and jars aren't spent if all of them together aren't enough" {
+  expect loaded(adas_loop(1, [:jars, :bread])) == "bread 1: 1 short"
+}
+
 test "what always clips on goes down with nothing to lift, if it's heavy enough" {
   expect loaded(adas_loop(0, [:laundry])) == "laundry 5: running"
   expect loaded(adas_loop(0, [:jars], [(:jars, :always)])) == "jars 2: 1 short"

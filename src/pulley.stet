@@ -1,5 +1,5 @@
 // One loop of rope around two pulleys, and the weights that move it.
-import ./cargo { Load, Parcel }
+import ./cargo { Cargo, Load, Parcel }
 import ./hill { Place }
 import ./rules { Rules }
 
@@ -49,24 +49,59 @@ pub fn Loop.weight(self, side: Side) -> Int {
   @baskets.sum(basket => if basket.side == side { Int(basket.load.kilos()) } else { 0 })
 }
 
+// What the descending side has to outweigh.
+pub spec fn Loop.kilos_to_beat(self) -> Int {
+  kilos_going(@baskets, :up) + if @is_running { @friction() / 2 } else { @friction() }
+}
+
 // The kilos that the descending side needs before the loop moves. At 0 or less, it has enough.
 pub fn Loop.shortfall(self) -> Int {
+  claim result == @kilos_to_beat() + 1 - kilos_going(@baskets, :down)
+
   drag = if @is_running { @friction() / 2 } else { @friction() }
   @weight(:up) + drag + 1 - @weight(:down)
 }
 
+pub spec fn Loop.carries(self, cargo: Cargo) -> Bool {
+  @baskets.any(basket => basket.load.cargo() == cargo)
+}
+
+// Whether the loop can't move without more weight, and this isn't more water than it lacks.
+spec fn Loop.needs(self, load: Load, side: Side) -> Bool {
+  down = kilos_going(@baskets, :down)
+  poured = if load is :water(kilos) { Int(kilos) } else { 1 }
+  side is :down and down <= @kilos_to_beat() and down + poured <= @kilos_to_beat() + 1
+}
+
+// Whether the player's rule lets this load clip on now. For "if it lifts", that also depends on
+// the weight that's waiting at the top, so `loading.load` has a claim of its own.
+pub spec fn Loop.permits(self, load: Load, side: Side) -> Bool {
+  match @rules.on(load.cargo()) {
+    :always => true
+    :if_it_lifts => load.cargo().is_shopping()
+    :for_shopping =>
+      @needs(load, side) and (@carries(:bread) or @carries(:milk) or @carries(:potatoes))
+    :for_bread => @needs(load, side) and @carries(:bread)
+    :barred => false
+  }
+}
+
+// This is the only way onto a loop, so no basket clips on against the rules.
 pub fn Loop.clip_on(edit self, load: Load, side: Side) {
   require @rules.allow(load.cargo())
+  proved require @permits(load, side)
 
   // It starts from its own end of the rope, and moves nothing that's already there.
   claim @baskets
     == old @baskets + [Basket { load, side, height: if side is :up { 0 } else { @length } }]
   claim @is_running == old @is_running
+  claim @shortfall()
+    == old @shortfall() + if side is :up { Int(load.kilos()) } else { -Int(load.kilos()) }
 
   @baskets.push(Basket { load, side, height: if side is :up { 0 } else { @length } })
 }
 
-spec fn kilos_going(baskets: [Basket], side: Side) -> Int {
+pub spec fn kilos_going(baskets: [Basket], side: Side) -> Int {
   baskets.sum(basket => if basket.side == side { Int(basket.load.kilos()) } else { 0 })
 }
 

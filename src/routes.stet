@@ -41,6 +41,12 @@ pub fn is_cut_off(cableway: Cableway, home: Place) -> Bool {
 // Returns the side of `rope` that a parcel at `place` should ride, or none if that's not its way.
 // Shopping keeps to the shortest way. The rest takes any way down to a shop, wherever it's needed.
 pub fn side_to_ride(loops: [Loop], rope: Loop, parcel: Parcel, place: Place) -> Side? {
+  claim if result is some(side) {
+    rope.start(side) == place
+      and rope.rules.allow(parcel.cargo)
+      and (side is :down or parcel.cargo.is_shopping())
+  }
+
   side = try Side.all.first_where(each => rope.start(each) == place)
   if not may_ride(parcel, rope, side) { return none }
   meters = meters_left(loops, parcel)

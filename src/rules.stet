@@ -31,6 +31,14 @@ pub table may_help(rule: Rule, shopping: Cargo) -> Bool {
 }
 
 pub type Rules { changed: Map<Cargo, Rule> = Map() }
+  // Each cargo has a rule that makes sense for it.
+  claim every cargo, rule in @changed {
+    if cargo.is_shopping() {
+      rule is not :for_shopping | :for_bread
+    } else {
+      rule is not :if_it_lifts
+    }
+  }
 
 pub fn Rules.new() -> Rules { Rules {} }
 
