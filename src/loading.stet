@@ -49,9 +49,35 @@ fn shopping_aboard(rope: Loop) -> Cargo? {
   )
 }
 
+// The weight on the descending side that hasn't left the top yet, and so will last a whole climb.
+spec fn kilos_at_top(rope: Loop) -> Int {
+  rope.baskets.sum(basket => if basket.side is :down and basket.height >= rope.length {
+    Int(basket.load.kilos())
+  } else {
+    0
+  })
+}
+
+// Whether the weight at hand beats all that's climbing, with this shopping aboard too.
+spec fn would_lift(cableway: Cableway, rope: Loop, shopping: Cargo, side: Side) -> Bool {
+  at_hand = kilos_at_top(rope) + spare_kilos(cableway, rope, shopping)
+  if side is :up {
+    at_hand > rope.kilos_to_beat() + shopping.kilos
+  } else {
+    at_hand + shopping.kilos > rope.kilos_to_beat()
+  }
+}
+
+spec fn waited_if_it_must(cableway: Cableway, line: Size, side: Side, cargo: Cargo) -> Bool {
+  rope = cableway.loops.get(line) else return false
+  rope.rules.on(cargo) is not :if_it_lifts or would_lift(cableway, rope, cargo, side)
+}
+
 // The kilos that are lacking to take this shopping all the way. Counterweights that have already
 // set off don't count, since they'll come off first and could leave it hanging.
 fn kilos_lacking(cableway: Cableway, rope: Loop, shopping: Rider) -> Int {
+  claim (result <= 0) == would_lift(cableway, rope, shopping.cargo(), shopping.side)
+
   under_way = rope.baskets.filter(basket => basket.side is :down and basket.height < rope.length)
   own = Int(shopping.cargo().kilos)
   needed = rope.shortfall()
@@ -66,6 +92,9 @@ fn balance(edit cableway: Cableway, line: Size) {
   require line < cableway.loops.size
   claim cableway.loops.size == (old cableway).loops.size
   claim identical(cableway.loops[line].rules, (old cableway).loops[line].rules)
+  claim before Cableway.clip_parcel(state, chosen, side, waiting) {
+    waited_if_it_must(state, chosen, side, waiting.parcel.cargo)
+  }
 
   // No weight is spent unless the loop then moves.
   claim identical(cableway, old cableway) or cableway.loops[line].shortfall() <= 0
@@ -91,6 +120,11 @@ fn balance(edit cableway: Cableway, line: Size) {
 
 // Clips on whatever may ride this loop now.
 pub fn load(edit cableway: Cableway, line: Size) {
+  // Shopping under "if it lifts" doesn't count on any weight that's already on its way down.
+  claim before Cableway.clip_parcel(state, chosen, side, waiting) {
+    waited_if_it_must(state, chosen, side, waiting.parcel.cargo)
+  }
+
   rope = copy cableway.loops[line]
   queue = riders(cableway, rope)
   for rider in queue {
@@ -122,6 +156,17 @@ pub type Status = running | resting | stalled(kilos_short: Int)
 
 // A loop is stalled if a parcel is hanging on it or shopping is waiting for it, and it can't move.
 pub fn status(cableway: Cableway, rope: Loop) -> Status {
+  // It's shown as running when, and only when, it will move in the next minute.
+  claim (result is :running) == (pulley.kilos_going(rope.baskets, :down) > rope.kilos_to_beat())
+  claim if result is :stalled(kilos) { kilos > 0 }
+
+  // If a parcel hangs on a loop that can't move, that's a stall unless the weight is at hand.
+  claim if rope.shortfall() > 0 and rope.baskets.any(basket => basket.load is :parcel(_)) {
+    result is :stalled(_)
+      or (shopping_aboard(rope) is some(shopping)
+        and spare_kilos(cableway, rope, shopping) >= rope.shortfall())
+  }
+
   if rope.shortfall() <= 0 { return :running }
   if rope.baskets.any(basket => basket.load is :parcel(_)) {
     spare = if shopping_aboard(rope) is some(shopping) {

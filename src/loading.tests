@@ -121,3 +121,45 @@ test "shopping that must lift doesn't trust laundry that's already on its way do
   cableway.pack(:bread, :ada, 0)
   expect loaded(cableway) == "laundry 5: running"
 }
+
+test "potatoes that wait until they'll lift are never left hanging, whatever is already under way" {
+  // Five kilos of laundry set off this many minutes ago, and there are jars at the top, or none.
+  (head_start, jars) = (each(0..=14), each(0, 1))
+  for water in 0..=10 {
+    var cableway = adas_loop(u16(water), [], [(:potatoes, :if_it_lifts)])
+    cableway.pack(:laundry, :ada, 0)
+    if head_start > 0 { load(edit cableway, 0) }
+    for _ in 0..head_start { cableway.turn(0) }
+    for _ in 0..jars { cableway.pack(:jars, :ada, 0) }
+    cableway = with_groceries(cableway, [:potatoes])
+    load(edit cableway, 0)
+
+    // The loop's friction is 2 at rest and 1 while it runs. Laundry only counts if it's at the top.
+    friction = if 1 <= head_start <= 13 { 1 } else { 2 }
+    at_hand = water + 2 * jars + if head_start == 0 { 5 } else { 0 }
+    has_clipped_on = shopping_aboard(cableway.loops[0]) == :potatoes
+    expect has_clipped_on == (at_hand > 5 + friction)
+    if not has_clipped_on { continue }
+
+    for _ in 0..13 {
+      cableway.turn(0)
+      load(edit cableway, 0)
+    }
+
+    expect cableway.hand_over().any(parcel => parcel.cargo is :potatoes)
+  }
+}
+
+test "weight at hand isn't set aside, and if another loop takes it, the stall is shown" {
+  var cableway = adas_loop(3, [:laundry], [(:bread, :if_it_lifts)])
+  load(edit cableway, 0)
+  cableway.turn(0)
+  cableway.pack(:bread, :ada, 0)
+  expect loaded(cableway) == "laundry 5, bread 1: running"
+
+  load(edit cableway, 0)
+  cableway.string(:well, :ada)
+  cableway.clip_water(1, 3)
+  for _ in 0..13 { cableway.turn(0) }
+  expect loaded(cableway) == "bread 1: 4 short"
+}

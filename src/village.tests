@@ -1,7 +1,7 @@
 import ./cargo { Cargo }
 import ./pulley { Basket, Loop }
 import ./routes
-import ./rules { Rule }
+import ./rules { Rule, Rules }
 
 const whole_hill = [
   (Place.bakery, Place.ada),
@@ -130,6 +130,85 @@ fn kept_its_rule(rope: Loop, at: Size) -> Bool {
       rope.shortfall() <= later.sum(basket => Int(basket.load.kilos()))
     }
   }
+}
+
+fn barring(rules: Rules, cargoes: [Cargo]) -> Rules {
+  var changed = copy rules
+  for cargo in cargoes {
+    while changed.allow(cargo) { changed.step(cargo) }
+  }
+
+  changed
+}
+
+// The cableway as it will be in the next minute, just before anything clips on.
+fn Village.before_next_loading(self) -> Cableway {
+  var next = copy self
+  for line, rope in @cableway.loops {
+    next.cableway.set_rules(line, barring(rope.rules, Cargo.all))
+  }
+
+  next.pass_minute()
+  for line, rope in @cableway.loops { next.cableway.set_rules(line, rope.rules) }
+  next.cableway
+}
+
+// Whether a loop runs for its whole length on just the weight that's at hand now.
+fn goes_all_the_way(cableway: Cableway, line: Size) -> Bool {
+  var alone = copy cableway
+  alone.set_rules(line, barring(cableway.loops[line].rules, [:bread, :milk, :potatoes]))
+  for _ in 0..cableway.loops[line].length {
+    alone.turn(line)
+    if not alone.loops[line].is_running { return false }
+    loading.load(edit alone, line)
+  }
+
+  true
+}
+
+// Plays two days with a careless player. Each time that a loop is loaded, `check` gets the
+// cableway before and after that, and the loop's position.
+fn watch_loading(take start: Village, seed: Int, check: fn(Cableway, Cableway, Size)) {
+  var village = start, luck = random.new(seed + 200)
+  for _ in 0..2 * day {
+    if luck.below(20) == 0 { village.meddle(edit luck) }
+    var cableway = village.before_next_loading()
+    for line in 0..cableway.loops.size {
+      before = copy cableway
+      loading.load(edit cableway, line)
+      check(before, cableway, line)
+    }
+
+    village.pass_minute()
+    expect village.cableway.waiting == cableway.waiting
+    expect village.cableway.loops.map(rope => rope.baskets)
+      == cableway.loops.map(rope => rope.baskets)
+  }
+}
+
+test "in random play, shopping that waited until it would lift has the weight to go all the way" {
+  set_time_limit(120s)
+  var lifted_behind_others = 0
+  for seed in 0..8 {
+    var village = connected_village(seed)
+    for cargo in [Cargo.bread, Cargo.milk, Cargo.potatoes] {
+      village.set_everywhere(cargo, :if_it_lifts)
+    }
+
+    watch_loading(village, seed, (before, after, line) => {
+      rope = after.loops[line]
+      added = rope.baskets[before.loops[line].baskets.size..].map(basket => basket.load.cargo())
+
+      // Shopping that always clips on may still stall the loop, so it's the last one that counts.
+      last = added.last_where(cargo => cargo.is_shopping()) else return
+      if rope.rules.on(last) is not :if_it_lifts { return }
+      expect goes_all_the_way(after, line)
+      if before.loops[line].weight(:down) > 0 { lifted_behind_others += 1 }
+    })
+  }
+
+  // The play has to reach the hard case, where other weight is already going down.
+  expect lifted_behind_others >= 10
 }
 
 fn is_holding_anything_up(cableway: Cableway, rope: Loop) -> Bool {
