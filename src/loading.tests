@@ -73,6 +73,25 @@ test "once there's enough weight, the rest keeps waiting" {
     == "bread 1, jars 2, jars 2: running"
 }
 
+test "the oldest weight goes down first" {
+  held = [(Cargo.laundry, Rule.for_shopping)]
+  expect loaded(adas_loop(0, [:laundry, :jars, :bread], held)) == "bread 1, laundry 5: running"
+  expect loaded(adas_loop(0, [:jars, :laundry, :bread], held))
+    == "bread 1, jars 2, laundry 5: running"
+}
+
+test "the oldest shopping goes up first, unless there's bread" {
+  careful = [(Cargo.milk, Rule.if_it_lifts), (Cargo.potatoes, Rule.if_it_lifts)]
+  expect loaded(with_groceries(adas_loop(8, [], careful), [:milk, :potatoes]))
+    == "milk 3, water 6: running"
+  expect loaded(with_groceries(adas_loop(8, [], careful), [:potatoes, :milk]))
+    == "potatoes 5, water 8: running"
+
+  var cableway = with_groceries(adas_loop(8, [], careful), [:potatoes, :milk])
+  cableway.pack(:bread, :ada, 0)
+  expect loaded(cableway) == "bread 1, water 4, milk 3, water 3: running"
+}
+
 test "laundry and jars aren't spent if all of them together aren't enough" {
   expect loaded(adas_loop(1, [:jars, :bread])) == "bread 1: 1 short"
 }

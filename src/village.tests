@@ -1,4 +1,5 @@
 import ./cargo { Cargo }
+import ./model
 import ./pulley { Basket, Loop }
 import ./routes
 import ./rules { Rule, Rules }
@@ -209,6 +210,35 @@ test "in random play, shopping that waited until it would lift has the weight to
 
   // The play has to reach the hard case, where other weight is already going down.
   expect lifted_behind_others >= 10
+}
+
+test "in random play, routes, loading and stalls agree with a plain model" {
+  set_time_limit(120s)
+  seed = each(0..8)
+  var village = connected_village(seed)
+
+  // Half of the games start with rules that hold more back, so that parcels have to queue.
+  if seed % 2 == 1 {
+    village.set_everywhere(:laundry, :for_shopping)
+    village.set_everywhere(:milk, :if_it_lifts)
+    village.set_everywhere(:potatoes, :if_it_lifts)
+    village.set_everywhere(:water, :for_bread)
+  }
+
+  watch_loading(village, seed, (before, after, line) => {
+    expect after.loops[line].baskets == model.baskets_after_loading(before, line)
+
+    status = loading.status(after, after.loops[line])
+    expect model.kilos_short(after, line) == if status is :stalled(kilos) { kilos } else { none }
+
+    expect water_on_the_hill(after) == water_on_the_hill(before)
+    home = after.loops[line].top
+    expect routes.is_cut_off(after, home) == after.waiting.any(
+      each => each.parcel.home == home
+        and each.parcel.cargo.is_shopping()
+        and model.has_no_way(after, each)
+    )
+  })
 }
 
 fn is_holding_anything_up(cableway: Cableway, rope: Loop) -> Bool {
