@@ -56,19 +56,3 @@ pub fn Household.awaited(self, on_their_way: [Parcel]) -> List<Parcel> {
 pub fn Household.is_content(self, on_their_way: [Parcel]) -> Bool {
   @warm_loaves() == bakings.size and @awaited(on_their_way).is_empty()
 }
-
-test "a loaf is warm for an hour exactly" {
-  loaf = Parcel { id: 0, cargo: :bread, home: :ada, packed_at: 100 }
-  expect is_warm(loaf, 160) and not is_warm(loaf, 161)
-}
-
-test "contentment takes three warm loaves and all the groceries" {
-  warm = Loaf { came_at: 0, was_warm: true }
-  milk = Parcel { id: 0, cargo: :milk, home: :ada, packed_at: 0 }
-  ada = Household { home: :ada, loaves: [warm, warm, warm] }
-  expect ada.is_content([Parcel { ..milk, home: :dov }, Parcel { ..milk, cargo: :jars }])
-  expect not ada.is_content([milk])
-  expect not Household { ..ada, loaves: [warm, warm, Loaf { ..warm, was_warm: false }] }.is_content(
-    []
-  )
-}

@@ -37,6 +37,10 @@ fn Village.loaves_at(self, home: Place) -> List<Loaf> {
   @households.filter(family => family.home == home).flat_map(family => family.loaves)
 }
 
+fn Village.has_on_its_way(self, cargo: Cargo, home: Place) -> Bool {
+  @cableway.parcels().any(parcel => parcel.cargo == cargo and parcel.home == home)
+}
+
 test "the first loops bring Cleo a warm loaf, which earns a meter of rope" {
   var village = Village.new(each(0..4))
   village.run_until(7 * hour)
@@ -98,6 +102,37 @@ test "feast days can be won, and a poor day ends the run" {
   village.set_everywhere(:bread, :barred)
   village.run_until(3 * day)
   expect village.yesterday == Report { warm_loaves: 0, content_homes: 0, feast_days_running: 0 }
+}
+
+test "warm bread alone doesn't make a household content" {
+  var village = connected_village(1)
+  village.set_everywhere(:laundry, :for_shopping)
+  village.set_everywhere(:milk, :barred)
+  village.run_until(day)
+  expect village.yesterday == Report { warm_loaves: 21, content_homes: 0, feast_days_running: 0 }
+}
+
+test "jars are sent six hours after the milk comes" {
+  var village = Village.new(each(0..4))
+  village.run_until(6 * hour)
+  while not village.has_on_its_way(:milk, :cleo) { village.pass_minute() }
+  while village.has_on_its_way(:milk, :cleo) and village.now < day { village.pass_minute() }
+  village.run_until(village.now + 6 * hour - 1)
+  expect not village.has_on_its_way(:jars, :cleo)
+  village.pass_minute()
+  expect village.has_on_its_way(:jars, :cleo)
+}
+
+test "the forecast comes true" {
+  var village = Village.new(3), seen = Set.of([village.weather.today])
+  for days in 1..=6 {
+    forecast = village.weather.tomorrow
+    village.run_until(days * day)
+    expect village.weather.today == forecast
+    seen.add(forecast)
+  }
+
+  expect seen.size > 1
 }
 
 // Does something that a careless player might.
@@ -239,6 +274,35 @@ test "in random play, routes, loading and stalls agree with a plain model" {
         and model.has_no_way(after, each)
     )
   })
+}
+
+fn ballast_arriving(rope: Loop) -> Int {
+  var next = copy rope
+  next.turn().sum(basket => if basket.load is :water(kilos) { Int(kilos) } else { 0 })
+}
+
+test "in random play, each butt gains just its rain and the ballast that comes down to it" {
+  set_time_limit(120s)
+  seed = each(0..4)
+  var village = connected_village(seed), luck = random.new(seed + 300)
+  for _ in 0..2 * day {
+    if luck.below(20) == 0 { village.meddle(edit luck) }
+    before = copy village.cableway
+    after = village.before_next_loading()
+    village.pass_minute()
+    for place in Place.all {
+      ballast =
+        before.loops.filter(rope => rope.bottom == place).sum(rope => ballast_arriving(rope))
+      rain = village.weather.catch_at(place.role, village.now)
+      room = match place.role {
+        :shop => 0
+        :home => 20
+        :landing => 60
+      }
+
+      expect after.butts.kilos(place) == min(ballast + before.butts.kilos(place) + rain, room)
+    }
+  }
 }
 
 fn is_holding_anything_up(cableway: Cableway, rope: Loop) -> Bool {

@@ -61,3 +61,8 @@ test "a day's catch follows its outlook" (seed: u8) {
 
   expect (home, landing) == (at_home, on_landing)
 }
+
+test "dew falls at 04:00" {
+  var rng = random.new(0)
+  expect Weather.new(:dry, edit rng).catch_at(each(hill.Role.all), day + 4 * hour) == 3
+}
