@@ -2,6 +2,7 @@
 import sockets { FakeSignals }
 import system { FakeEnv, FakeLog, FakeStdin, FakeStdout }
 import unix { FakeTerminal }
+import ./village { Village }
 
 with Env = FakeEnv.new(),
   Log = FakeLog.new(),
@@ -16,6 +17,16 @@ test "q quits, and the terminal is put back" {
   Stdin.after(2s, "q")
   expect main() == 0 and Terminal.mode is :normal
   expect Stdout.out.contains("The Clothesline Cableway")
+}
+
+test "--seed decides the weather" {
+  run_as_written()
+  seed = each(0..6)
+  Env.arguments = ["--seed", "{seed}"]
+  Stdin.after(1s, " ")
+  Stdin.after(2s, "q")
+  expect main() == 0
+  expect Stdout.out.contains("then {Village.new(seed).weather.tomorrow.name}")
 }
 
 test "Ctrl-C isn't a success" {

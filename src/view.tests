@@ -58,6 +58,13 @@ test "the loaves that have no loop wait at the bakery, and go cold" {
   expect game.skip_to(7 * 60 + 1).contains("b6")
 }
 
+test "a loaf goes cold at the same minute in its basket and in the panel" {
+  var game = Game()
+  _ = game.press("44466")  // With no laundry or water, Cleo's loaf hangs at the bakery.
+  expect game.skip_to(7 * 60).contains("▖B") and game.screen().contains("Cleo   ···      B")
+  expect game.skip_to(7 * 60 + 1).contains("▖b") and game.screen().contains("Cleo   ···      b")
+}
+
 fn Game.loop_titles(self) -> Text {
   @app.village.cableway.loops.map(rope => rope.title()).join(" ")
 }
@@ -68,6 +75,12 @@ test "a loop is previewed, strung and taken down again" {
   expect game.press("\r").contains("Rope 35 m") and game.app.selected == 3
   expect game.press("x").contains("Rope 48 m")
   expect game.loop_titles() == "Bakery-Well Grocer-Well Well-Cleo"
+}
+
+test "`x` takes down the selected loop, and no other" {
+  var game = Game()
+  expect game.press("\tx").contains("Took down Grocer-Well, and got 14 m of rope back.")
+  expect game.loop_titles() == "Bakery-Well Well-Cleo"
 }
 
 test "a loop that can't be strung says why, and can be given up" {
@@ -121,7 +134,7 @@ test "a stalled loop is named with what it lacks, and starts when it's given tha
   expect game.press("66").contains("6 ~ water    never")
   screen = game.skip_to(6 * 60)
   expect screen.contains("1 loop has stalled") and screen.contains("Bakery-Well   4 kg short")
-  expect screen.contains("↓0 ↑1 friction 2 kg")
+  expect screen.contains("stalled, 4 kg short") and screen.contains("↓0 ↑1 friction 2 kg")
 
   _ = game.press("66")
   for _ in 0..6 { _ = game.wait(150ms) }
