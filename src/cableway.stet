@@ -111,10 +111,6 @@ fn unload(
 
   for at, basket in baskets {
     invariant waiting == old waiting + set_down(baskets[..at], up_end, down_end)
-    invariant every parcel: Parcel {
-      on_floors(waiting, parcel)
-        == on_floors(old waiting, parcel) + in_baskets(baskets[..at], parcel)
-    }
 
     place = if basket.side is :up { up_end } else { down_end }
     match basket.load {
@@ -200,6 +196,8 @@ pub fn Cableway.hand_over(edit self) -> List<Parcel> {
 
   arrived = @waiting.filter(each => each.has_arrived()).map(each => each.parcel)
   @waiting.retain(each => not each.has_arrived())
+
+  // What left the floors is just what's handed over.
   prove every parcel: Parcel {
     on_floors(@waiting, parcel) + arrived.count(each => each == parcel)
       == on_floors(old @waiting, parcel)

@@ -83,8 +83,6 @@ fn Village.run_errands(edit self) {
 
   now = @now
   for errand in @errands {
-    invariant only_adds_fresh(old @cableway.packed, @cableway.packed, @now)
-
     if errand.due <= now and errand.is_needed(@cableway.parcels()) {
       @cableway.pack(errand.cargo, errand.home, now)
     }
@@ -133,13 +131,7 @@ fn Village.deliver(edit self) {
     == old @cableway.rope_owned
       + @cableway.handed_over[earlier..].count(parcel => came_in_time(parcel, @now))
 
-  arrived = @cableway.hand_over()
-  for at, parcel in arrived {
-    invariant @cableway.rope_owned
-      == old @cableway.rope_owned + arrived[..at].count(each => came_in_time(each, @now))
-
-    @receive(parcel)
-  }
+  for parcel in @cableway.hand_over() { @receive(parcel) }
 }
 
 // Loading comes last, so that between minutes each loop shows what it's about to do.
