@@ -61,14 +61,17 @@ spec fn is_between(rope: Loop, one: Place, other: Place) -> Bool {
   (rope.bottom == one and rope.top == other) or (rope.bottom == other and rope.top == one)
 }
 
+spec fn Cableway.can_string(self, from: Place, to: Place) -> Bool {
+  meters = hill.distance(from, to)
+  from.y != to.y
+    and 1 <= meters <= 24
+    and meters <= @spare_rope()
+    and not @loops.any(each => is_between(each, from, to))
+}
+
 // Returns the loop that could be strung between two places, or fails with why none can.
 pub fn Cableway.plan(self, from: Place, to: Place) -> Loop {
-  spec meters = hill.distance(from, to)
-  claim succeeds
-    == (from.y != to.y
-      and 1 <= meters <= 24
-      and meters <= @spare_rope()
-      and not @loops.any(each => is_between(each, from, to)))
+  claim succeeds == @can_string(from, to)
 
   if from.y == to.y { fail Refusal.level }
   (bottom, top) = if from.y < to.y { (from, to) } else { (to, from) }
@@ -79,6 +82,7 @@ pub fn Cableway.plan(self, from: Place, to: Place) -> Loop {
 }
 
 pub fn Cableway.string(edit self, from: Place, to: Place) {
+  claim succeeds == (old self).can_string(from, to)
   claim @rope_owned == old @rope_owned
   claim if succeeds { @spare_rope() == old @spare_rope() - hill.distance(from, to) }
   claim if fails { identical(self, old self) }
@@ -148,6 +152,15 @@ pub fn Cableway.pack(edit self, cargo: Cargo, home: Place, now: Int) {
 pub fn Cableway.clip_parcel(edit self, line: Size, side: Side, waiting: Waiting) {
   require line < @loops.size and waiting.place == @loops[line].start(side)
   proved require line < @loops.size and @loops[line].permits(:parcel(waiting.parcel), side)
+  spec rope = (old @loops)[line]
+  claim @loops[line].baskets
+    == rope.baskets + [
+      Basket {
+        load: :parcel(waiting.parcel),
+        side,
+        height: if side is :up { 0 } else { rope.length },
+      },
+    ]
 
   at = @waiting.find(waiting) else panic("only a parcel that's waiting can clip on")
   _ = @waiting.remove(at)
