@@ -5,6 +5,7 @@
 - **What stops a running loop?** The spec only covers starting. Here a running loop feels half its friction, rounded down, and stops once the descending side no longer beats the climbing side plus that.
 - **What's a shared landing?** Here it's any place where two loops meet, including a household's balcony. A shop's doorstep counts as a landing too.
 - **Does a parcel stay for ever once it's delivered?** Here it's unpacked, and leaves the game. Rainwater isn't a parcel: it's poured by the kilo.
+- **Should "if it lifts" set its weight aside?** Here it doesn't. If weight that's already on its way down is moving the loop, the weight at hand waits until it's needed. Another loop may take it first, and the shopping is then left hanging and shown as stalled.
 
 ## Rules that must always hold
 1. A resting loop starts when, and only when, the weight going down beats the weight going up plus friction.
@@ -20,7 +21,8 @@
 - A loop moves 1 m a minute. Its friction is 1 kg for every 8 m or part of that. Empty baskets weigh nothing, and any number can clip on.
 - Shopping takes the shortest way that the rules allow, even if that's stalled or partly downhill. Laundry and jars only go down, by any loop that leads to a shop.
 - Bread clips on before other shopping, and otherwise the oldest parcel goes first.
-- Weight that waits for shopping clips on only if there's enough to move the loop, and no more than is needed. Laundry and jars go before water.
+- Weight that waits for shopping clips on only if there's enough to move the loop, and no more than is needed. Laundry and jars go before water, oldest first until there's enough, even if a newer load would have done alone.
+- For "if it lifts", the weight at hand is what hasn't left the top yet, and it has to beat all that's climbing.
 - A new loop's rules are "always", except that jars and water go "for shopping".
 - A loop is stalled if it can't move while a parcel hangs on it or shopping waits for it. One that holds only water is resting.
 - Taking a loop down lowers all its baskets to its bottom end.
