@@ -1,3 +1,4 @@
+import ./hill { Place }
 import ./rules { Rule }
 
 // One loop from the bakery to Ada's, whose friction is 2, with this much water at the top.
@@ -6,13 +7,14 @@ fn adas_loop(water: u16, parcels: [Cargo], settings: [(Cargo, Rule)] = []) -> Ca
   cableway.string(:bakery, :ada)
   cableway.fill_butt(:ada, water)
   for cargo in parcels { cableway.pack(cargo, :ada, 0) }
-  for (cargo, rule) in settings {
-    var changed = copy cableway.loops[0].rules
-    while changed.on(cargo) != rule { changed.step(cargo) }
-    cableway.set_rules(0, changed)
-  }
-
+  for (cargo, rule) in settings { set_rule(edit cableway, cargo, rule) }
   cableway
+}
+
+fn set_rule(edit cableway: Cableway, cargo: Cargo, rule: Rule) {
+  var changed = copy cableway.loops[0].rules
+  while changed.on(cargo) != rule { changed.step(cargo) }
+  cableway.set_rules(0, changed)
 }
 
 // Loads the first loop, and describes its baskets and its status.
@@ -181,4 +183,42 @@ test "weight at hand isn't set aside, and if another loop takes it, the stall is
   cableway.clip_water(1, 3)
   for _ in 0..13 { cableway.turn(0) }
   expect loaded(cableway) == "bread 1: 4 short"
+}
+
+// Packs some shopping, and lifts it to each of these places in turn by a loop that's then taken
+// down.
+fn bring(edit cableway: Cableway, cargo: Cargo, home: Place, stops: [Place]) {
+  cableway.pack(cargo, home, 0)
+  for stop in stops {
+    waiting = copy cableway.waiting[cableway.waiting.size - 1]
+    cableway.string(waiting.place, stop)
+    cableway.clip_parcel(1, :up, waiting)
+    kilos = u16(cableway.loops[1].shortfall())
+    cableway.fill_butt(stop, kilos)
+    cableway.clip_water(1, kilos)
+    for _ in 0..cableway.loops[1].length { cableway.turn(1) }
+    cableway.take_down(1)
+  }
+}
+
+// Leaves shopping at one end of the first loop, for the household at its other end.
+fn add_shopping(edit cableway: Cableway, cargo: Cargo, side: Side) {
+  rope = copy cableway.loops[0]
+  bring(edit cableway, cargo, rope.end(side), [:well, rope.start(side)])
+}
+
+// One loop from Ada's up to Cleo's, whose friction is 2, with shopping that waits to go each way.
+fn two_way_loop(water: u16, shopping: [(Cargo, Side)], settings: [(Cargo, Rule)] = []) -> Cableway {
+  var cableway = Cableway.new(100)
+  cableway.string(:ada, :cleo)
+  for (cargo, side) in shopping { add_shopping(edit cableway, cargo, side) }
+  cableway.fill_butt(:cleo, water)
+  for (cargo, rule) in settings { set_rule(edit cableway, cargo, rule) }
+  cableway
+}
+
+test "potatoes that are going down don't leave without the loaf that they'd lift" {
+  careful = [(Cargo.bread, Rule.if_it_lifts), (Cargo.potatoes, each(Rule.always, Rule.if_it_lifts))]
+  expect loaded(two_way_loop(0, [(:bread, :up), (:potatoes, :down)], careful))
+    == "bread 1, potatoes 5: running"
 }

@@ -283,3 +283,15 @@ test "stepping through the rules for water doesn't pour any away" {
 
   expect game.app.village.cableway.butts.kilos(:well) == 15
 }
+
+// Strings loops from the grocer up to Bruno's, Dov's and Finn's, and selects Grocer-Well. Their
+// three loaves have to ride down that loop, and together they beat its friction of 2.
+const by_way_of_the_grocer = "l\rl\r\rk\r\rk\r\t\t"
+
+test "loaves that only clip on if they lift go down together if they're heavy enough together" {
+  var game = Game()
+  _ = game.press("{by_way_of_the_grocer}166")
+  screen = game.skip_to(6 * 60 + 14)
+  expect screen.contains("1 B bread    if it lifts") and screen.contains("6 ~ water    never")
+  expect screen.contains("↓3 ↑0 friction 2 kg") and screen.contains("No loop is stalled.")
+}
