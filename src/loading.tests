@@ -1,3 +1,4 @@
+import random
 import ./hill { Place }
 import ./rules { Rule }
 
@@ -189,15 +190,16 @@ test "weight at hand isn't set aside, and if another loop takes it, the stall is
 // down.
 fn bring(edit cableway: Cableway, cargo: Cargo, home: Place, stops: [Place]) {
   cableway.pack(cargo, home, 0)
+  line = cableway.loops.size
   for stop in stops {
     waiting = copy cableway.waiting[cableway.waiting.size - 1]
     cableway.string(waiting.place, stop)
-    cableway.clip_parcel(1, :up, waiting)
-    kilos = u16(cableway.loops[1].shortfall())
+    cableway.clip_parcel(line, :up, waiting)
+    kilos = u16(cableway.loops[line].shortfall())
     cableway.fill_butt(stop, kilos)
-    cableway.clip_water(1, kilos)
-    for _ in 0..cableway.loops[1].length { cableway.turn(1) }
-    cableway.take_down(1)
+    cableway.clip_water(line, kilos)
+    for _ in 0..cableway.loops[line].length { cableway.turn(line) }
+    cableway.take_down(line)
   }
 }
 
@@ -221,4 +223,93 @@ test "potatoes that are going down don't leave without the loaf that they'd lift
   careful = [(Cargo.bread, Rule.if_it_lifts), (Cargo.potatoes, each(Rule.always, Rule.if_it_lifts))]
   expect loaded(two_way_loop(0, [(:bread, :up), (:potatoes, :down)], careful))
     == "bread 1, potatoes 5: running"
+}
+
+// A loop with rules, water and parcels at both ends that are drawn by lot. It may have baskets from
+// earlier minutes on it, running or hanging.
+fn drawn_loop(seed: Int) -> Cableway {
+  var luck = random.new(seed), cableway = Cableway.new(100)
+  top = [Place.cleo, Place.edda][luck.below(2)]
+  cableway.string(:ada, top)
+  cableway.string(:bakery, :ada)  // Laundry and jars need a way to a shop.
+  for _ in 0..=luck.below(2) {
+    load(edit cableway, 0)
+    for _ in 0..luck.below(24) { cableway.turn(0) }
+    _ = cableway.hand_over()
+
+    var changed = copy cableway.loops[0].rules
+    for cargo in Cargo.all {
+      for _ in 0..luck.below(12) { changed.step(cargo) }
+    }
+
+    cableway.set_rules(0, changed)
+    for _ in 0..luck.below(7) {
+      add_shopping(edit cableway, Cargo.all[luck.below(3)], Side.all[luck.below(2)])
+    }
+
+    for _ in 0..luck.below(3) {
+      cableway.pack([Cargo.laundry, Cargo.jars][luck.below(2)], top, 0)
+    }
+
+    cableway.fill_butt(top, u16(luck.below(6)))
+  }
+
+  cableway
+}
+
+const draws = 1500
+
+// Whether these parcels could all clip on together under "if it lifts", going by NOTES.md.
+fn could_go_together(cableway: Cableway, group: [Waiting]) -> Bool {
+  rope = cableway.loops[0]
+  climbing = group.filter(each => each.place == rope.bottom).map(each => each.parcel.cargo)
+  is_for_bread =
+    group.any(each => each.parcel.cargo is :bread) and climbing.all(cargo => cargo is :bread)
+  above = cableway.waiting.filter(each => each.place == rope.top).map(each => each.parcel.cargo)
+  weights = above.filter(cargo => not cargo.is_shopping())
+    + List.filled(cableway.butts.kilos(rope.top), Cargo.water)
+  descending = group.filter(each => each.place == rope.top).map(each => each.parcel.cargo)
+    + weights.filter(cargo => match rope.rules.on(cargo) {
+      :always | :for_shopping => true
+      :for_bread => is_for_bread
+      :if_it_lifts | :barred => false
+    })
+
+  at_top = rope.baskets.filter(basket => basket.height == rope.length)
+  at_top.sum(basket => Int(basket.load.kilos())) + descending.sum(cargo => Int(cargo.kilos))
+    > rope.weight(:up)
+      + climbing.sum(cargo => Int(cargo.kilos))
+      + rope.friction() / if rope.is_running { 2 } else { 1 }
+}
+
+test "no shopping is left behind that could have gone, alone or together" {
+  var cableway = drawn_loop(each(0..draws))
+  load(edit cableway, 0)
+
+  var groups: List<List<Waiting>> = [[]]
+  for left in cableway.waiting {
+    if left.parcel.cargo.is_shopping() and cableway.loops[0].rules.allow(left.parcel.cargo) {
+      groups += groups.map(group => group + [left])
+    }
+  }
+
+  expect not groups[1..].any(group => could_go_together(cableway, group))
+}
+
+test "shopping that waited until it would lift arrives, whichever way it's going" {
+  var cableway = drawn_loop(each(0..draws))
+  for cargo in Cargo.all {
+    if cargo.is_shopping() { set_rule(edit cableway, cargo, :if_it_lifts) }
+  }
+
+  earlier = cableway.loops[0].baskets.size
+  load(edit cableway, 0)
+  sent = cableway.loops[0].baskets[earlier..].filter_map(basket => basket.load.parcel_inside())
+  for _ in 0..cableway.loops[0].length {
+    cableway.turn(0)
+    load(edit cableway, 0)
+  }
+
+  arrived = cableway.hand_over()
+  expect sent.all(parcel => not parcel.cargo.is_shopping() or arrived.has(parcel))
 }
