@@ -58,14 +58,26 @@ spec fn kilos_at_top(rope: Loop) -> Int {
   })
 }
 
+// The kilos that wait at the top and may go down if this shopping clips on. That takes in all the
+// shopping that's going down, which may share the weight that's kept for a loaf setting off with
+// it.
+fn kilos_waiting(cableway: Cableway, rope: Loop, shopping: Cargo, side: Side) -> Int {
+  descending =
+    riders(cableway, rope).filter(rider => rider.cargo().is_shopping() and rider.side is :down)
+  goes_with_bread = side is :down
+    and rope.baskets.any(
+      basket => basket.load.cargo() is :bread
+        and (basket.height == 0 or basket.height == rope.length)
+    )
+
+  kilos_of(descending)
+    + spare_kilos(cableway, rope, if goes_with_bread { :bread } else { shopping })
+}
+
 // Whether the weight at hand beats all that's climbing, with this shopping aboard too.
 spec fn would_lift(cableway: Cableway, rope: Loop, shopping: Cargo, side: Side) -> Bool {
-  at_hand = kilos_at_top(rope) + spare_kilos(cableway, rope, shopping)
-  if side is :up {
-    at_hand > rope.kilos_to_beat() + shopping.kilos
-  } else {
-    at_hand + shopping.kilos > rope.kilos_to_beat()
-  }
+  kilos_at_top(rope) + kilos_waiting(cableway, rope, shopping, side)
+    > rope.kilos_to_beat() + if side is :up { Int(shopping.kilos) } else { 0 }
 }
 
 spec fn waited_if_it_must(cableway: Cableway, line: Size, side: Side, cargo: Cargo) -> Bool {
@@ -79,11 +91,10 @@ fn kilos_lacking(cableway: Cableway, rope: Loop, shopping: Rider) -> Int {
   claim (result <= 0) == would_lift(cableway, rope, shopping.cargo(), shopping.side)
 
   under_way = rope.baskets.filter(basket => basket.side is :down and basket.height < rope.length)
-  own = Int(shopping.cargo().kilos)
   needed = rope.shortfall()
     + under_way.sum(basket => Int(basket.load.kilos()))
-    + if shopping.side is :up { own } else { -own }
-  needed - spare_kilos(cableway, rope, shopping.cargo())
+    + if shopping.side is :up { Int(shopping.cargo().kilos) } else { 0 }
+  needed - kilos_waiting(cableway, rope, shopping.cargo(), shopping.side)
 }
 
 // Clips on just enough to move the shopping that's aboard, or nothing if there isn't enough.
@@ -118,6 +129,14 @@ fn balance(edit cableway: Cableway, line: Size) {
   cableway.clip_water(line, u16(cableway.loops[line].shortfall()))
 }
 
+// The first shopping in the queue whose rule lets it clip on now.
+fn next_shopping(cableway: Cableway, rope: Loop) -> Rider? {
+  riders(cableway, rope).first_where(
+    rider => rider.cargo().is_shopping()
+      and (rope.rules.on(rider.cargo()) is :always or kilos_lacking(cableway, rope, rider) <= 0)
+  )
+}
+
 // Clips on whatever may ride this loop now.
 pub fn load(edit cableway: Cableway, line: Size) {
   // Shopping under "if it lifts" doesn't count on any weight that's already on its way down.
@@ -126,8 +145,7 @@ pub fn load(edit cableway: Cableway, line: Size) {
   }
 
   rope = copy cableway.loops[line]
-  queue = riders(cableway, rope)
-  for rider in queue {
+  for rider in riders(cableway, rope) {
     invariant line < cableway.loops.size and identical(cableway.loops[line].rules, rope.rules)
 
     if not rider.cargo().is_shopping() and rope.rules.on(rider.cargo()) is :always {
@@ -140,15 +158,12 @@ pub fn load(edit cableway: Cableway, line: Size) {
 
   // Balancing after each parcel means that heavy groceries can't take the weight that bread needs.
   balance(edit cableway, line)
-  for rider in queue {
+  loop {
     invariant line < cableway.loops.size and identical(cableway.loops[line].rules, rope.rules)
 
-    if not rider.cargo().is_shopping() { continue }
-    if rope.rules.on(rider.cargo()) is :always
-        or kilos_lacking(cableway, cableway.loops[line], rider) <= 0 {
-      cableway.clip_parcel(line, rider.side, rider.waiting)
-      balance(edit cableway, line)
-    }
+    rider = next_shopping(cableway, cableway.loops[line]) else return
+    cableway.clip_parcel(line, rider.side, rider.waiting)
+    balance(edit cableway, line)
   }
 }
 

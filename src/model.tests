@@ -91,7 +91,19 @@ fn Line.at_hand(self, shopping: [Basket]) -> Int {
 
 fn Line.lacking_all_the_way(self, shopping: Basket) -> Int {
   lasting = @baskets.filter(each => each.side is :up or each.height == @rope.length)
-  @lacking(lasting + [shopping]) - @at_hand([shopping])
+  downhill = @queue.filter(each => each.side is :down and is_shopping(each.load.cargo()))
+  if shopping.side is :up {
+    return @lacking(lasting + downhill + [shopping]) - @at_hand([shopping])
+  }
+
+  setting_off = lasting.filter(each => each.side is :down or each.height == 0)
+  @lacking(lasting + downhill) - @at_hand(setting_off + [shopping])
+}
+
+fn Line.ready_shopping(self) -> List<Basket> {
+  @queue
+    .filter(each => is_shopping(each.load.cargo()))
+    .filter(each => @rope.rules.on(each.load.cargo()) is :always or @lacking_all_the_way(each) <= 0)
 }
 
 fn Line.clip_on(edit self, basket: Basket) {
@@ -124,11 +136,9 @@ pub fn baskets_after_loading(cableway: Cableway, line: Size) -> List<Basket> {
 
   if rules.on(:water) is :always { plain.pour(plain.water) }
   plain.add_weight()
-  for basket in plain.queue.filter(each => is_shopping(each.load.cargo())) {
-    if rules.on(basket.load.cargo()) is :always or plain.lacking_all_the_way(basket) <= 0 {
-      plain.clip_on(basket)
-      plain.add_weight()
-    }
+  while plain.ready_shopping().first() is some(basket) {
+    plain.clip_on(basket)
+    plain.add_weight()
   }
 
   plain.baskets
