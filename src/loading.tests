@@ -61,6 +61,10 @@ test "just enough water is poured, or none if there isn't enough" {
   expect loaded(adas_loop(3, [:bread])) == "bread 1: 1 short"
 }
 
+test "water stays in its butt if it would lift one loaf, but two clip on" {
+  expect loaded(adas_loop(4, [:bread, :bread])) == "bread 1, bread 1: 1 short"
+}
+
 test "jars go before water, and wait until there's shopping to lift" {
   expect loaded(adas_loop(20, [:jars, :bread])) == "bread 1, jars 2, water 2: running"
   expect loaded(adas_loop(20, [:jars])) == ": resting"

@@ -295,3 +295,9 @@ test "loaves that only clip on if they lift go down together if they're heavy en
   expect screen.contains("1 B bread    if it lifts") and screen.contains("6 ~ water    never")
   expect screen.contains("↓3 ↑0 friction 2 kg") and screen.contains("No loop is stalled.")
 }
+
+test "no water is poured for loaves that are heavy enough to go down by themselves" {
+  var game = Game()
+  _ = game.press(by_way_of_the_grocer)
+  expect game.skip_to(6 * 60 + 14).contains("↓3 ↑0 friction 2 kg")
+}
