@@ -317,3 +317,27 @@ test "shopping that waited until it would lift arrives, whichever way it's going
   arrived = cableway.hand_over()
   expect sent.all(parcel => not parcel.cargo.is_shopping() or arrived.has(parcel))
 }
+
+test "weight that was held back only clips on if the loaded loop moves, and wouldn't with less" {
+  var cableway = drawn_loop(each(0..draws))
+  before = copy cableway.loops[0]
+  load(edit cableway, 0)
+  rope = cableway.loops[0]
+  added = rope.baskets[before.baskets.size..].filter(basket => basket.side is :down)
+  loads = added.map(basket => basket.load)
+  held = loads.filter(each => rope.rules.on(each.cargo()) is :for_shopping | :for_bread)
+  last = held.last() else return
+  expect rope.shortfall() <= 0
+
+  // Groceries can't count on weight that's kept for a loaf which set off earlier, so under "if it
+  // lifts" they can't stand in for it either.
+  was_for_earlier_loaf = shopping_aboard(before) == :bread
+    and held.any(each => rope.rules.on(each.cargo()) is :for_bread)
+  followers = loads.filter(
+    each => was_for_earlier_loaf
+      and each.cargo() is not :bread
+      and rope.rules.on(each.cargo()) is :if_it_lifts
+  )
+
+  expect rope.shortfall() + last.cargo().kilos + followers.sum(each => Int(each.kilos())) > 0
+}
