@@ -21,8 +21,8 @@
 - A loop moves 1 m a minute. Its friction is 1 kg for every 8 m or part of that. Empty baskets weigh nothing, and any number can clip on.
 - Shopping takes the shortest way that the rules allow, even if that's stalled or partly downhill. Laundry and jars only go down, by any loop that leads to a shop.
 - Bread clips on before other shopping, and otherwise the oldest parcel goes first.
-- Weight that waits for shopping clips on only if there's enough to move the loop, and no more than is needed. Laundry and jars go before water, oldest first until there's enough, even if a newer load would have done alone.
-- For "if it lifts", the weight at hand is what hasn't left the top yet, and it has to beat all that's climbing. It includes all the shopping that waits to go down that loop. Groceries that are going down may also count on weight that's kept for a loaf which sets off with them.
+- Weight that waits for shopping clips on after the shopping has, only if there's enough to move the loop, and no more than is needed. Laundry and jars go before water, oldest first until there's enough, even if a newer load would have done alone.
+- For "if it lifts", the weight at hand is what hasn't left the top yet, and it has to beat all that's climbing. It includes all the shopping that waits to go down that loop. Groceries that are going down may also count on weight that's kept for a loaf which sets off with them. A loaf that set off earlier gets its weight as if they weren't there, and they may then follow.
 - A new loop's rules are "always", except that jars and water go "for shopping".
 - A loop is stalled if it can't move while a parcel hangs on it or shopping waits for it. One that holds only water is resting.
 - Taking a loop down lowers all its baskets to its bottom end.

@@ -156,14 +156,14 @@ pub fn load(edit cableway: Cableway, line: Size) {
   water = cableway.butts.kilos(rope.top)
   if water > 0 and rope.rules.on(:water) is :always { cableway.clip_water(line, water) }
 
-  // Balancing after each parcel means that heavy groceries can't take the weight that bread needs.
-  balance(edit cableway, line)
+  // Weight is only added once no more shopping can clip on, so that it suits the whole load. If
+  // some that was kept for bread is heavier than that needs, more shopping may then follow.
   loop {
     invariant line < cableway.loops.size and identical(cableway.loops[line].rules, rope.rules)
 
+    if next_shopping(cableway, cableway.loops[line]) is none { balance(edit cableway, line) }
     rider = next_shopping(cableway, cableway.loops[line]) else return
     cableway.clip_parcel(line, rider.side, rider.waiting)
-    balance(edit cableway, line)
   }
 }
 

@@ -96,7 +96,7 @@ test "the oldest shopping goes up first, unless there's bread" {
 
   var cableway = with_groceries(adas_loop(8, [], careful), [:potatoes, :milk])
   cableway.pack(:bread, :ada, 0)
-  expect loaded(cableway) == "bread 1, water 4, milk 3, water 3: running"
+  expect loaded(cableway) == "bread 1, milk 3, water 7: running"
 }
 
 test "laundry and jars aren't spent if all of them together aren't enough" {
@@ -117,7 +117,7 @@ test "what's barred never clips on" {
 
 test "potatoes that always clip on hold up the bread" {
   cableway = with_groceries(adas_loop(6, [:bread]), [:potatoes])
-  expect loaded(cableway) == "bread 1, water 4, potatoes 5: 3 short"
+  expect loaded(cableway) == "bread 1, potatoes 5: 3 short"
 }
 
 test "potatoes that only clip on if they lift let the bread go first" {

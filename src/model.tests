@@ -135,13 +135,11 @@ pub fn baskets_after_loading(cableway: Cableway, line: Size) -> List<Basket> {
   }
 
   if rules.on(:water) is :always { plain.pour(plain.water) }
-  plain.add_weight()
-  while plain.ready_shopping().first() is some(basket) {
-    plain.clip_on(basket)
+  loop {
+    while plain.ready_shopping().first() is some(basket) { plain.clip_on(basket) }
     plain.add_weight()
+    if plain.ready_shopping().is_empty() { return plain.baskets }
   }
-
-  plain.baskets
 }
 
 // The kilos that a loop which has been loaded is short by, or none if it isn't stalled.
