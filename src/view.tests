@@ -197,6 +197,14 @@ test "the village waits while the terminal is too small" {
   expect game.screen().contains("05:40") and game.wait(150ms).contains("05:41")
 }
 
+test "`x` doesn't take down a loop that can't be seen" {
+  var game = Game()
+  game.session.resize((79, 24))
+  _ = game.screen()
+  _ = game.press("x")
+  expect game.loop_titles() == "Bakery-Well Grocer-Well Well-Cleo"
+}
+
 test "a household that no loop reaches is marked" {
   var game = Game()
   expect game.skip_to(6 * 60).contains("Ada    ···      B no way")
