@@ -205,6 +205,20 @@ test "`x` doesn't take down a loop that can't be seen" {
   expect game.loop_titles() == "Bakery-Well Grocer-Well Well-Cleo"
 }
 
+test "while the terminal is too small, q quits and no key changes the game" {
+  keys = List.filled_by(95, at => "{Char(u8(at + 32))}") + ["\r", "\t", shift_tab, up, right, left]
+  (earlier, key) = (each("", "?", "\r{up}"), each(keys))
+  var game = Game()
+  before = game.press(earlier)
+  game.session.resize((40, 6))
+  _ = game.screen()
+  _ = game.press(key)
+  expect game.session.has_quit() == (key == "q")
+
+  game.session.resize((80, 24))
+  expect key == "q" or game.screen() == before
+}
+
 test "a household that no loop reaches is marked" {
   var game = Game()
   expect game.skip_to(6 * 60).contains("Ada    ···      B no way")
