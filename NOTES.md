@@ -31,4 +31,5 @@
 - A household orders milk every morning and potatoes every other afternoon. It sends laundry once or twice a day, and jars six hours after its milk comes.
 - A household doesn't order something again until the last one has come, so a late loaf costs it the next baking. It has at most two loads each of laundry and jars under way.
 - Contentment is judged at midnight.
-- The clock stops while the help is open or the terminal is too small, and for about a second after a rule is changed.
+- The clock stops while the help is open or the terminal is too small, and for about a second after a rule is changed with `1` to `6`.
+- While the terminal is too small, `q` is the only one of the game's keys that works.

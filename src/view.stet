@@ -17,14 +17,15 @@ const min_rows = 24
 
 // This runs again after every key or timer, so the state only changes inside a handler.
 pub fn show(edit app: App) {
-  ui.intercept_keys(event => handle_key(edit app, event))
   ui.with_size((columns, rows) => {
     if columns < min_columns or rows < min_rows {
+      if ui.is_pressed(:char('q')) { ui.quit() }
       return ui.text(
         "The village is waiting for a terminal of at least {min_columns} by {min_rows}. Press q to quit."
       )
     }
 
+    ui.intercept_keys(event => handle_key(edit app, event))
     if not app.is_paused and not app.shows_help and ui.every("clock", app.speed.beat) { app.beat() }
     game(app)
     if app.shows_help { help.show() }
