@@ -341,3 +341,13 @@ test "weight that was held back only clips on if the loaded loop moves, and woul
 
   expect rope.shortfall() + last.cargo().kilos + followers.sum(each => Int(each.kilos())) > 0
 }
+
+test "a loop that has just lost its weight lacks what it will take to start it again" {
+  var cableway = adas_loop(0, [:laundry])
+  load(edit cableway, 0)
+  cableway.turn(0)
+  cableway.pack(:bread, :ada, 0)
+  load(edit cableway, 0)
+  for _ in 0..12 { cableway.turn(0) }
+  expect loaded(cableway) == "bread 1: 4 short"
+}
