@@ -351,3 +351,12 @@ test "a loop that has just lost its weight lacks what it will take to start it a
   for _ in 0..12 { cableway.turn(0) }
   expect loaded(cableway) == "bread 1: 4 short"
 }
+
+test "a stalled loop lacks the same kilos a minute later, if nothing has come or gone" {
+  var cableway = drawn_loop(each(0..draws))
+  load(edit cableway, 0)
+  :stalled(kilos) = status(cableway, cableway.loops[0]) else return
+  cableway.turn(0)
+  load(edit cableway, 0)
+  expect status(cableway, cableway.loops[0]) == :stalled(kilos)
+}
