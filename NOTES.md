@@ -25,6 +25,7 @@
 - For "if it lifts", the weight at hand is what hasn't left the top yet, and it has to beat all that's climbing. It includes all the shopping that waits to go down that loop. Groceries that are going down may also count on weight that's kept for a loaf which sets off with them. A loaf that set off earlier gets its weight as if they weren't there, and they may then follow.
 - A new loop's rules are "always", except that jars and water go "for shopping".
 - A loop is stalled if it can't move while a parcel hangs on it or shopping waits for it. One that holds only water is resting.
+- The kilos that a stalled loop lacks are those that would start it from rest with what hangs on it, or if no parcel does, with the waiting shopping that needs least.
 - Taking a loop down lowers all its baskets to its bottom end.
 - Ballast is emptied into the butt below. A home's holds 20 kg, a public landing's 60 kg and a shop has none. The rest runs away.
 - A day is dry, or has 4 or 9 wet hours. An hour's rain gives a home 4 kg and a landing 6 kg, and dew gives each 3 kg at 04:00.

@@ -183,6 +183,9 @@ pub fn status(cableway: Cableway, rope: Loop) -> Status {
   }
 
   if rope.shortfall() <= 0 { return :running }
+
+  // If it has run until now, it will have stopped before any more weight can clip on.
+  to_restart = rope.friction() - rope.drag()
   if rope.baskets.any(basket => basket.load is :parcel(_)) {
     spare = if shopping_aboard(rope) is some(shopping) {
       spare_kilos(cableway, rope, shopping)
@@ -190,12 +193,12 @@ pub fn status(cableway: Cableway, rope: Loop) -> Status {
       0
     }
 
-    return stalled_by(rope.shortfall() - spare)
+    return stalled_by(rope.shortfall() + to_restart - spare)
   }
 
   shopping = riders(cableway, rope).filter(rider => rider.cargo().is_shopping())
   least = shopping.map(rider => kilos_lacking(cableway, rope, rider)).min() else return :resting
-  stalled_by(least)
+  stalled_by(least + to_restart)
 }
 
 // Nothing is lacking if the player has just changed a rule, and the loop hasn't been loaded since.

@@ -52,7 +52,7 @@ fn basket_for(loops: [Loop], rope: Loop, waiting: Waiting) -> Basket? {
 }
 
 // One loop, with the parcels that wait for it in the order of their turns, and the water above it.
-type Line { rope: Loop, baskets: List<Basket>, queue: List<Basket>, water: Int }
+type Line { rope: Loop, is_running: Bool, baskets: List<Basket>, queue: List<Basket>, water: Int }
 
 fn Line.new(cableway: Cableway, line: Size) -> Line {
   rope = cableway.loops[line]
@@ -61,6 +61,7 @@ fn Line.new(cableway: Cableway, line: Size) -> Line {
   queue = oldest_first.filter_map(each => basket_for(cableway.loops, rope, each))
   Line {
     rope,
+    is_running: rope.is_running,
     baskets: rope.baskets,
     queue: queue.filter(each => each.load.cargo() is :bread)
       + queue.filter(each => each.load.cargo() is not :bread),
@@ -70,7 +71,7 @@ fn Line.new(cableway: Cableway, line: Size) -> Line {
 
 // The kilos that these baskets lack to move the loop.
 fn Line.lacking(self, baskets: [Basket]) -> Int {
-  friction = @rope.length.ceil_div(8) / if @rope.is_running { 2 } else { 1 }
+  friction = @rope.length.ceil_div(8) / if @is_running { 2 } else { 1 }
   1 + friction + baskets.sum(each => Int(each.load.kilos()) * if each.side is :up { 1 } else { -1 })
 }
 
@@ -144,11 +145,12 @@ pub fn baskets_after_loading(cableway: Cableway, line: Size) -> List<Basket> {
 
 // The kilos that a loop which has been loaded is short by, or none if it isn't stalled.
 pub fn kilos_short(cableway: Cableway, line: Size) -> Int? {
-  plain = Line.new(cableway, line)
-  lacking = plain.lacking(plain.baskets)
-  if lacking <= 0 { return none }
+  var plain = Line.new(cableway, line)
+  if plain.lacking(plain.baskets) <= 0 { return none }
+
+  plain.is_running = false
   if plain.baskets.any(each => each.load is :parcel(_)) {
-    return lacking - plain.at_hand(plain.baskets)
+    return plain.lacking(plain.baskets) - plain.at_hand(plain.baskets)
   }
 
   shopping = plain.queue.filter(each => is_shopping(each.load.cargo()))

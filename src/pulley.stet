@@ -45,6 +45,11 @@ pub fn Loop.friction(self) -> Int {
   (@length + 7) / 8
 }
 
+// The friction that it feels now, which is halved while it runs.
+pub fn Loop.drag(self) -> Int {
+  if @is_running { @friction() / 2 } else { @friction() }
+}
+
 pub fn Loop.weight(self, side: Side) -> Int {
   @baskets.sum(basket => if basket.side == side { Int(basket.load.kilos()) } else { 0 })
 }
@@ -58,8 +63,7 @@ pub spec fn Loop.kilos_to_beat(self) -> Int {
 pub fn Loop.shortfall(self) -> Int {
   claim result == @kilos_to_beat() + 1 - kilos_going(@baskets, :down)
 
-  drag = if @is_running { @friction() / 2 } else { @friction() }
-  @weight(:up) + drag + 1 - @weight(:down)
+  @weight(:up) + @drag() + 1 - @weight(:down)
 }
 
 pub spec fn Loop.carries(self, cargo: Cargo) -> Bool {
