@@ -6,6 +6,7 @@
 - **What's a shared landing?** Here it's any place where two loops meet, including a household's balcony. A shop's doorstep counts as a landing too.
 - **Does a parcel stay for ever once it's delivered?** Here it's unpacked, and leaves the game. Rainwater isn't a parcel: it's poured by the kilo.
 - **Should "if it lifts" set its weight aside?** Here it doesn't. If weight that's already on its way down is moving the loop, the weight at hand waits until it's needed. Another loop may take it first, and the shopping is then left hanging and shown as stalled.
+- **Which loop should get the weight at a shared landing?** Here the one that was strung first takes what it wants, even for potatoes while bread stalls on the other, and takes all the weight that "always" clips on. Bread only comes first within one loop. The alternative is to serve every loop's bread first.
 
 ## Rules that must always hold
 1. A resting loop starts when, and only when, the weight going down beats the weight going up plus friction.
@@ -20,7 +21,7 @@
 - A loop joins two places at different heights, at most 24 m apart, and two places have at most one loop.
 - A loop moves 1 m a minute. Its friction is 1 kg for every 8 m or part of that. Empty baskets weigh nothing, and any number can clip on.
 - Shopping takes the shortest way that the rules allow, even if that's stalled or partly downhill. Laundry and jars only go down, by any loop that leads to a shop.
-- Bread clips on before other shopping, and otherwise the oldest parcel goes first.
+- On each loop, bread clips on before other shopping, and otherwise the oldest parcel goes first.
 - Weight that waits for shopping clips on after the shopping has, only if there's enough to move the loop, and no more than is needed. Laundry and jars go before water, oldest first until there's enough, even if a newer load would have done alone.
 - For "if it lifts", the weight at hand is what hasn't left the top yet, and it has to beat all that's climbing. It includes all the shopping that waits to go down that loop. Groceries that are going down may also count on weight that's kept for a loaf which sets off with them. A loaf that set off earlier gets its weight as if they weren't there, and they may then follow.
 - A new loop's rules are "always", except that jars and water go "for shopping".
