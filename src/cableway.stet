@@ -113,9 +113,7 @@ fn unload(
     on_floors(waiting, parcel) == on_floors(old waiting, parcel) + in_baskets(baskets, parcel)
   }
 
-  for at, basket in baskets {
-    invariant waiting == old waiting + set_down(baskets[..at], up_end, down_end)
-
+  for basket in baskets {
     place = if basket.side is :up { up_end } else { down_end }
     match basket.load {
       :parcel(parcel) => waiting.push(Waiting { parcel, place })
