@@ -360,3 +360,59 @@ test "a stalled loop lacks the same kilos a minute later, if nothing has come or
   load(edit cableway, 0)
   expect status(cableway, cableway.loops[0]) == :stalled(kilos)
 }
+
+// Loads every loop and then turns it, once for each minute.
+fn pass_minutes(edit cableway: Cableway, minutes: Int) {
+  for _ in 0..minutes {
+    for line in 0..cableway.loops.size { load(edit cableway, line) }
+    for line in 0..cableway.loops.size { cableway.turn(line) }
+  }
+}
+
+fn loaves_at(cableway: Cableway, place: Place) -> Int {
+  cableway.waiting.count(each => each.parcel.cargo is :bread and each.place == place)
+}
+
+test "another loop can't take the water that a loaf counted on" {
+  var cableway = Cableway.new(100)
+  cableway.string(:bakery, :well)
+  cableway.string(:grocer, :well)
+  set_rule(edit cableway, :bread, :if_it_lifts)
+  cableway.fill_butt(:well, 6)
+
+  // Cleo's laundry is lowered to the well, and her loop is strung again.
+  cableway.string(:well, :cleo)
+  cableway.pack(:laundry, :cleo, 0)
+  cableway.clip_parcel(2, :down, cableway.waiting[0])
+  cableway.take_down(2)
+  cableway.string(:well, :cleo)
+
+  pass_minutes(edit cableway, 5)
+  cableway.pack(:bread, :cleo, 5)
+  expect loaded(cableway) == "laundry 5, bread 1, water 3: running"
+
+  pass_minutes(edit cableway, 1)
+  cableway.pack(:milk, :cleo, 6)
+  for _ in 6..19 {
+    expect loaves_at(cableway, :well) == 0
+    pass_minutes(edit cableway, 1)
+    expect status(cableway, cableway.loops[1]) == :stalled(3)
+  }
+
+  expect loaves_at(cableway, :well) == 1
+}
+
+test "a loaf still arrives if the water that it counted on is barred after it has set off" {
+  var cableway = adas_loop(10, [:laundry], [(:bread, :if_it_lifts)])
+  pass_minutes(edit cableway, 5)
+  cableway.pack(:bread, :ada, 5)
+  cableway.pack(:jars, :ada, 5)
+  expect loaded(cableway) == "laundry 5, bread 1, jars 2, water 1: running"
+
+  pass_minutes(edit cableway, 1)
+  set_rule(edit cableway, :water, :barred)
+  pass_minutes(edit cableway, 11)
+  expect loaves_at(cableway, :ada) == 0
+  pass_minutes(edit cableway, 1)
+  expect loaves_at(cableway, :ada) == 1
+}
