@@ -1,5 +1,6 @@
 import random
 import ./hill { Place }
+import ./pulley { Basket }
 import ./rules { Rule }
 
 // One loop from the bakery to Ada's, whose friction is 2, with this much water at the top.
@@ -229,6 +230,15 @@ test "potatoes that are going down don't leave without the loaf that they'd lift
     == "bread 1, potatoes 5: running"
 }
 
+fn draw_rules(edit cableway: Cableway, edit luck: random.Rng) {
+  var changed = copy cableway.loops[0].rules
+  for cargo in Cargo.all {
+    for _ in 0..luck.below(12) { changed.step(cargo) }
+  }
+
+  cableway.set_rules(0, changed)
+}
+
 // A loop with rules, water and parcels at both ends that are drawn by lot. It may have baskets from
 // earlier minutes on it, running or hanging.
 fn drawn_loop(seed: Int) -> Cableway {
@@ -241,12 +251,7 @@ fn drawn_loop(seed: Int) -> Cableway {
     for _ in 0..luck.below(24) { cableway.turn(0) }
     _ = cableway.hand_over()
 
-    var changed = copy cableway.loops[0].rules
-    for cargo in Cargo.all {
-      for _ in 0..luck.below(12) { changed.step(cargo) }
-    }
-
-    cableway.set_rules(0, changed)
+    draw_rules(edit cableway, edit luck)
     for _ in 0..luck.below(7) {
       add_shopping(edit cableway, Cargo.all[luck.below(3)], Side.all[luck.below(2)])
     }
@@ -316,6 +321,51 @@ test "shopping that waited until it would lift arrives, whichever way it's going
 
   arrived = cableway.hand_over()
   expect sent.all(parcel => not parcel.cargo.is_shopping() or arrived.has(parcel))
+}
+
+// Loads the first loop, and returns the baskets that clipped on.
+fn load_and_list(edit cableway: Cableway) -> List<Basket> {
+  earlier = cableway.loops[0].baskets.size
+  load(edit cableway, 0)
+  cableway.loops[0].baskets[earlier..]
+}
+
+// Changes the first loop's rules, brings it more shopping, and has another loop drain its butt.
+fn meddle(edit cableway: Cableway, edit luck: random.Rng) {
+  draw_rules(edit cableway, edit luck)
+  add_shopping(edit cableway, Cargo.all[luck.below(3)], Side.all[luck.below(2)])
+  top = cableway.loops[0].top
+  cableway.string(:well, top)
+  cableway.clip_water(2, cableway.butts.kilos(top))
+  cableway.take_down(2)
+  cableway.fill_butt(top, u16(luck.below(12)))
+}
+
+test "shopping that waited until it would lift never stops, whatever happens around it" {
+  set_time_limit(120s)
+  var promises_behind_others = 0
+  for seed in 0..draws {
+    var cableway = drawn_loop(seed), luck = random.new(seed + draws), minutes_promised = 0
+    for _ in 0..2 * cableway.loops[0].length {
+      was_moving = status(cableway, cableway.loops[0]) is :running
+      for basket in load_and_list(edit cableway) {
+        if cableway.loops[0].rules.on(basket.load.cargo()) is :if_it_lifts {
+          minutes_promised = cableway.loops[0].length
+          if was_moving { promises_behind_others += 1 }
+        } else if basket.side is :up {
+          minutes_promised = 0  // Shopping has joined under "always".
+        }
+      }
+
+      cableway.turn(0)
+      expect minutes_promised <= 0 or cableway.loops[0].is_running
+      minutes_promised -= 1
+      if luck.below(6) == 0 { meddle(edit cableway, edit luck) }
+    }
+  }
+
+  // The draws have to reach the hard case, where earlier weight is still moving the loop.
+  expect promises_behind_others >= 100
 }
 
 test "weight that was held back only clips on if the loaded loop moves, and wouldn't with less" {

@@ -189,14 +189,12 @@ fn Village.before_next_loading(self) -> Cableway {
   next.cableway
 }
 
-// Whether a loop runs for its whole length on just the weight that's at hand now.
-fn goes_all_the_way(cableway: Cableway, line: Size) -> Bool {
-  var alone = copy cableway
-  alone.set_rules(line, barring(cableway.loops[line].rules, [:bread, :milk, :potatoes]))
-  for _ in 0..cableway.loops[line].length {
-    alone.turn(line)
-    if not alone.loops[line].is_running { return false }
-    loading.load(edit alone, line)
+// Whether a loop runs for its whole length on just the weight that's aboard now.
+fn goes_all_the_way(rope: Loop) -> Bool {
+  var alone = copy rope
+  for _ in 0..rope.length {
+    _ = alone.turn()
+    if not alone.is_running { return false }
   }
 
   true
@@ -238,7 +236,7 @@ test "in random play, shopping that waited until it would lift has the weight to
       // Shopping that always clips on may still stall the loop, so it's the last one that counts.
       last = added.last_where(cargo => cargo.is_shopping()) else return
       if rope.rules.on(last) is not :if_it_lifts { return }
-      expect goes_all_the_way(after, line)
+      expect goes_all_the_way(rope)
       if before.loops[line].weight(:down) > 0 { lifted_behind_others += 1 }
     })
   }
