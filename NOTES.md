@@ -5,7 +5,6 @@
 - **What stops a running loop?** The spec only covers starting. Here a running loop feels half its friction, rounded down, and stops once the descending side no longer beats the climbing side plus that.
 - **What's a shared landing?** Here it's any place where two loops meet, including a household's balcony. A shop's doorstep counts as a landing too.
 - **Does a parcel stay for ever once it's delivered?** Here it's unpacked, and leaves the game. Rainwater isn't a parcel: it's poured by the kilo.
-- **Should "if it lifts" set its weight aside?** Here it doesn't. If weight that's already on its way down is moving the loop, the weight at hand waits until it's needed. Another loop may take it first, and the shopping is then left hanging and shown as stalled.
 - **Which loop should get the weight at a shared landing?** Here the one that was strung first takes what it wants, even for potatoes while bread stalls on the other, and takes all the weight that "always" clips on. Bread only comes first within one loop. The alternative is to serve every loop's bread first.
 
 ## Rules that must always hold
@@ -16,6 +15,8 @@
 5. No basket clips on against the rules that I set.
 6. The village tells me the truth: bread is only called warm if it came in time, and a loop that's stuck is shown as stalled.
 7. I can't string more rope than I own, and taking a loop down gives all of its rope back.
+8. Shopping that clips on under "if it lifts" arrives without a stop, whatever other loops do and whatever rules I change, unless "always" shopping joins it on that loop or I take the loop down.
+9. Held weight only clips on for shopping that needs it, and no more of that water is poured than it needs.
 
 ## Other rules
 - A loop joins two places at different heights, at most 24 m apart, and two places have at most one loop.
@@ -23,6 +24,8 @@
 - Shopping takes the shortest way that the rules allow, even if that's stalled or partly downhill. Laundry and jars only go down, by any loop that leads to a shop.
 - On each loop, bread clips on before other shopping, and otherwise the oldest parcel goes first.
 - Weight that waits for shopping clips on after the shopping has, only if there's enough to move the loop, and no more than is needed. Laundry and jars go before water, oldest first until there's enough, even if a newer load would have done alone.
+- That weight waits until the loop can't move without it, with one exception. In the minute that shopping clips on under "if it lifts", just enough is added to keep the loop moving until it arrives, allowing for every basket that comes off before then, on either side. If "always" shopping has clipped on too, and there isn't enough for it all, none is added early.
+- Weight that's kept "for bread" is only added early if a loaf is setting off, which takes in one that has been hanging where it clipped on. For a loaf that's under way, it's only added when the loop can't move now, and that comes before any early weight.
 - For "if it lifts", the weight at hand is what hasn't left the top yet, and it has to beat all that's climbing. It includes all the shopping that waits to go down that loop. Groceries that are going down may also count on weight that's kept for a loaf which sets off with them. A loaf that set off earlier gets its weight as if they weren't there, and they may then follow.
 - A new loop's rules are "always", except that jars and water go "for shopping".
 - A loop is stalled if it can't move while a parcel hangs on it or shopping waits for it. One that holds only water is resting.

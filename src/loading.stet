@@ -49,6 +49,12 @@ fn shopping_aboard(rope: Loop) -> Cargo? {
   )
 }
 
+fn is_loaf_setting_off(rope: Loop) -> Bool {
+  rope.baskets.any(
+    basket => basket.load.cargo() is :bread and (basket.height == 0 or basket.height == rope.length)
+  )
+}
+
 // The weight on the descending side that hasn't left the top yet, and so will last a whole climb.
 spec fn kilos_at_top(rope: Loop) -> Int {
   rope.baskets.sum(basket => if basket.side is :down and basket.height >= rope.length {
@@ -64,12 +70,7 @@ spec fn kilos_at_top(rope: Loop) -> Int {
 fn kilos_waiting(cableway: Cableway, rope: Loop, shopping: Cargo, side: Side) -> Int {
   descending =
     riders(cableway, rope).filter(rider => rider.cargo().is_shopping() and rider.side is :down)
-  goes_with_bread = side is :down
-    and rope.baskets.any(
-      basket => basket.load.cargo() is :bread
-        and (basket.height == 0 or basket.height == rope.length)
-    )
-
+  goes_with_bread = side is :down and is_loaf_setting_off(rope)
   kilos_of(descending)
     + spare_kilos(cableway, rope, if goes_with_bread { :bread } else { shopping })
 }
@@ -97,9 +98,10 @@ fn kilos_lacking(cableway: Cableway, rope: Loop, shopping: Rider) -> Int {
   needed - kilos_waiting(cableway, rope, shopping.cargo(), shopping.side)
 }
 
-// Clips on just enough to move the shopping that's aboard, or nothing if there isn't enough.
-// Laundry and jars go before water, since they have to go down anyway.
-fn balance(edit cableway: Cableway, line: Size) {
+// Clips on just enough of the weight that may help this shopping for the loop to move on once it
+// has run `meters`, or nothing if there isn't enough. Laundry and jars go before water, since they
+// have to go down anyway.
+fn add_weight(edit cableway: Cableway, line: Size, shopping: Cargo, meters: Size) {
   require line < cableway.loops.size
   claim cableway.loops.size == (old cableway).loops.size
   claim identical(cableway.loops[line].rules, (old cableway).loops[line].rules)
@@ -107,26 +109,39 @@ fn balance(edit cableway: Cableway, line: Size) {
     waited_if_it_must(state, chosen, side, waiting.parcel.cargo)
   }
 
-  // No weight is spent unless the loop then moves.
-  claim identical(cableway, old cableway) or cableway.loops[line].shortfall() <= 0
+  // No weight is spent unless it's enough.
+  claim identical(cableway, old cableway) or cableway.loops[line].shortfall_after(meters) <= 0
 
   rope = copy cableway.loops[line]
-  shopping = shopping_aboard(rope) else return
-  if not 0 < rope.shortfall() <= spare_kilos(cableway, rope, shopping) { return }
+  if not 0 < rope.shortfall_after(meters) <= spare_kilos(cableway, rope, shopping) { return }
 
   weights = counterweights(cableway, rope, shopping)
   for at, rider in weights {
     invariant cableway.loops.size == (old cableway).loops.size
-    invariant cableway.loops[line].shortfall() == rope.shortfall() - kilos_of(weights[..at])
+    invariant cableway.loops[line].shortfall_after(meters)
+      == rope.shortfall_after(meters) - kilos_of(weights[..at])
     invariant identical(cableway.loops[line].rules, rope.rules)
-    invariant cableway.loops[line].carries(shopping) and cableway.loops[line].shortfall() > 0
+    invariant cableway.loops[line].shortfall_after(meters) > 0
 
     cableway.clip_parcel(line, :down, rider.waiting)
-    if cableway.loops[line].shortfall() <= 0 { return }
+    if cableway.loops[line].shortfall_after(meters) <= 0 { return }
   }
 
   prove may_help(rope.rules.on(:water), shopping)
-  cableway.clip_water(line, u16(cableway.loops[line].shortfall()))
+  cableway.clip_water(line, u16(cableway.loops[line].shortfall_after(meters)))
+}
+
+// Adds the weight that the shopping aboard needs to move now.
+fn balance(edit cableway: Cableway, line: Size) {
+  shopping = shopping_aboard(cableway.loops[line]) else return
+  add_weight(edit cableway, line, shopping, 0)
+}
+
+// Adds the weight that this shopping, which has just clipped on under "if it lifts", will need on
+// its way. If that were left at the top, another loop could take it.
+fn keep_promise(edit cableway: Cableway, line: Size, shopping: Cargo) {
+  most_urgent: Cargo = if is_loaf_setting_off(cableway.loops[line]) { :bread } else { shopping }
+  add_weight(edit cableway, line, most_urgent, cableway.loops[line].hardest_point())
 }
 
 // The first shopping in the queue whose rule lets it clip on now.
@@ -158,12 +173,18 @@ pub fn load(edit cableway: Cableway, line: Size) {
 
   // Weight is only added once no more shopping can clip on, so that it suits the whole load. If
   // some that was kept for bread is heavier than that needs, more shopping may then follow.
+  var promised: Cargo? = none
   loop {
     invariant line < cableway.loops.size and identical(cableway.loops[line].rules, rope.rules)
 
     if next_shopping(cableway, cableway.loops[line]) is none { balance(edit cableway, line) }
+    if promised is some(shopping) and next_shopping(cableway, cableway.loops[line]) is none {
+      keep_promise(edit cableway, line, shopping)
+    }
+
     rider = next_shopping(cableway, cableway.loops[line]) else return
     cableway.clip_parcel(line, rider.side, rider.waiting)
+    if rope.rules.on(rider.cargo()) is :if_it_lifts { promised = rider.cargo() }
   }
 }
 

@@ -177,8 +177,8 @@ test "potatoes that wait until they'll lift are never left hanging, whatever is 
   }
 }
 
-test "weight at hand isn't set aside, and if another loop takes it, the stall is shown" {
-  var cableway = adas_loop(3, [:laundry], [(:bread, :if_it_lifts)])
+test "under \"always\", weight isn't set aside, and if another loop takes it, the stall is shown" {
+  var cableway = adas_loop(3, [:laundry])
   load(edit cableway, 0)
   cableway.turn(0)
   cableway.pack(:bread, :ada, 0)
@@ -368,16 +368,35 @@ test "shopping that waited until it would lift never stops, whatever happens aro
   expect promises_behind_others >= 100
 }
 
+// The loop's shortfall in each of the next minutes, or none if it would stop in one of them.
+fn shortfalls(rope: Loop, minutes: Int) -> List<Int>? {
+  var later = copy rope, found = List<Int>()
+  for _ in 0..minutes {
+    found.push(later.shortfall())
+    _ = later.turn()
+    if not later.is_running { return none }
+  }
+
+  found
+}
+
 test "weight that was held back only clips on if the loaded loop moves, and wouldn't with less" {
   var cableway = drawn_loop(each(0..draws))
   before = copy cableway.loops[0]
-  load(edit cableway, 0)
+  added = load_and_list(edit cableway)
   rope = cableway.loops[0]
-  added = rope.baskets[before.baskets.size..].filter(basket => basket.side is :down)
-  loads = added.map(basket => basket.load)
+  loads = added.filter(basket => basket.side is :down).map(basket => basket.load)
   held = loads.filter(each => rope.rules.on(each.cargo()) is :for_shopping | :for_bread)
   last = held.last() else return
   expect rope.shortfall() <= 0
+
+  // Weight is for the next minute alone, unless it takes "if it lifts" shopping all the way.
+  is_promised = added.any(basket => rope.rules.on(basket.load.cargo()) is :if_it_lifts)
+  has_fresh_loaf =
+    rope.baskets.any(basket => basket.load.cargo() is :bread and basket.height % rope.length == 0)
+  may_be_early = is_promised and (has_fresh_loaf or rope.rules.on(last.cargo()) is :for_shopping)
+  whole_trip = if may_be_early { shortfalls(rope, rope.length) } else { none }
+  tightest = whole_trip?.max() else rope.shortfall()
 
   // Groceries can't count on weight that's kept for a loaf which set off earlier, so under "if it
   // lifts" they can't stand in for it either.
@@ -389,7 +408,7 @@ test "weight that was held back only clips on if the loaded loop moves, and woul
       and rope.rules.on(each.cargo()) is :if_it_lifts
   )
 
-  expect rope.shortfall() + last.cargo().kilos + followers.sum(each => Int(each.kilos())) > 0
+  expect tightest + last.cargo().kilos + followers.sum(each => Int(each.kilos())) > 0
 }
 
 test "a loop that has just lost its weight lacks what it will take to start it again" {
@@ -465,4 +484,26 @@ test "a loaf still arrives if the water that it counted on is barred after it ha
   expect loaves_at(cableway, :ada) == 0
   pass_minutes(edit cableway, 1)
   expect loaves_at(cableway, :ada) == 1
+}
+
+test "a second loaf gets no water for the first, which will be off by the time that it's needed" {
+  var cableway = adas_loop(10, [:bread], [(:bread, :if_it_lifts)])
+  pass_minutes(edit cableway, 5)
+  cableway.pack(:bread, :ada, 5)
+  expect loaded(cableway) == "bread 1, water 4, bread 1, water 3: running"
+
+  for minute in 6..=18 {
+    pass_minutes(edit cableway, 1)
+    expect loaves_at(cableway, :ada) == [13, 18].count(arrival => arrival <= minute)
+  }
+
+  expect cableway.butts.kilos(:ada) == 3
+}
+
+test "a loaf that always clips on gets no water until the laundry has come off" {
+  var cableway = adas_loop(10, [:laundry])
+  pass_minutes(edit cableway, 5)
+  cableway.pack(:bread, :ada, 5)
+  pass_minutes(edit cableway, 8)
+  expect cableway.butts.kilos(:ada) == 10 and loaded(cableway) == "bread 1, water 3: running"
 }

@@ -127,6 +127,34 @@ fn Line.add_weight(edit self) {
   @pour(@lacking(@baskets))
 }
 
+// The most kilos that the loop would lack in any minute of a whole trip, if it were hauled along.
+fn Line.lacking_on_the_way(self) -> Int {
+  var later = copy self, most = @lacking(@baskets)
+  for _ in 1..@rope.length {
+    for edit basket in later.baskets {
+      basket.height += if basket.side is :up { 1 } else { -1 }
+    }
+
+    later.baskets.retain(each => 0 < each.height < @rope.length)
+    later.is_running = true
+    most = max(most, later.lacking(later.baskets))
+  }
+
+  most
+}
+
+fn Line.add_weight_early(edit self) {
+  setting_off = @baskets.filter(each => each.height == 0 or each.height == @rope.length)
+  if @lacking_on_the_way() > @at_hand(setting_off) { return }
+  for basket in copy @queue {
+    if @lacking_on_the_way() > 0 and @may_move(basket.load.cargo(), setting_off) {
+      @clip_on(basket)
+    }
+  }
+
+  @pour(@lacking_on_the_way())
+}
+
 // The baskets that a loop should have once it has been loaded.
 pub fn baskets_after_loading(cableway: Cableway, line: Size) -> List<Basket> {
   var plain = Line.new(cableway, line)
@@ -139,6 +167,12 @@ pub fn baskets_after_loading(cableway: Cableway, line: Size) -> List<Basket> {
   loop {
     while plain.ready_shopping().first() is some(basket) { plain.clip_on(basket) }
     plain.add_weight()
+    added = plain.baskets[plain.rope.baskets.size..]
+    if added.any(each => rules.on(each.load.cargo()) is :if_it_lifts)
+        and plain.ready_shopping().is_empty() {
+      plain.add_weight_early()
+    }
+
     if plain.ready_shopping().is_empty() { return plain.baskets }
   }
 }

@@ -66,6 +66,30 @@ pub fn Loop.shortfall(self) -> Int {
   @weight(:up) + @drag() + 1 - @weight(:down)
 }
 
+// What the shortfall will be once the loop has run this many meters, if nothing more clips on.
+pub fn Loop.shortfall_after(self, meters: Size) -> Int {
+  claim if meters == 0 { result == @shortfall() }
+
+  drag = if meters == 0 { @drag() } else { @friction() / 2 }
+  drag + 1 + @baskets.sum(basket => match basket.side {
+    :up => if basket.height + meters < @length { Int(basket.load.kilos()) } else { 0 }
+    :down => if basket.height - meters > 0 { -Int(basket.load.kilos()) } else { 0 }
+  })
+}
+
+// How far the loop will have run when it lacks most, before a basket that sets off now arrives.
+pub fn Loop.hardest_point(self) -> Size {
+  claim result < @length
+  claim every meters in 0..@length { @shortfall_after(meters) <= @shortfall_after(result) }
+
+  var hardest: Size = 0
+  for meters in 1..@length {
+    if @shortfall_after(meters) > @shortfall_after(hardest) { hardest = meters }
+  }
+
+  hardest
+}
+
 pub spec fn Loop.carries(self, cargo: Cargo) -> Bool {
   @baskets.any(basket => basket.load.cargo() == cargo)
 }
@@ -77,15 +101,36 @@ spec fn Loop.needs(self, load: Load, side: Side) -> Bool {
   side is :down and down <= @kilos_to_beat() and down + poured <= @kilos_to_beat() + 1
 }
 
+// Whether some of this cargo is aboard, and hasn't yet left the end where it clipped on.
+pub spec fn Loop.sends_off(self, cargo: Cargo) -> Bool {
+  @baskets.any(
+    basket => basket.load.cargo() == cargo
+      and basket.height == if basket.side is :up { 0 } else { @length }
+  )
+}
+
+// Whether shopping is setting off under "if it lifts", the loop would stop before that arrives,
+// and this isn't more water than it would lack.
+spec fn Loop.will_need(self, load: Load, side: Side) -> Bool {
+  poured = if load is :water(kilos) { Int(kilos) } else { 1 }
+  lacking = @shortfall_after(@hardest_point())
+  side is :down
+    and 0 < lacking
+    and poured <= lacking
+    and any cargo: Cargo { @rules.on(cargo) is :if_it_lifts and @sends_off(cargo) }
+}
+
 // Whether the player's rule lets this load clip on now. For "if it lifts", that also depends on
 // the weight that's waiting at the top, so `loading.load` has a claim of its own.
 pub spec fn Loop.permits(self, load: Load, side: Side) -> Bool {
   match @rules.on(load.cargo()) {
     :always => true
     :if_it_lifts => load.cargo().is_shopping()
-    :for_shopping =>
-      @needs(load, side) and (@carries(:bread) or @carries(:milk) or @carries(:potatoes))
-    :for_bread => @needs(load, side) and @carries(:bread)
+    :for_shopping => (@needs(load, side)
+        and (@carries(:bread) or @carries(:milk) or @carries(:potatoes)))
+      or @will_need(load, side)
+    :for_bread =>
+      (@needs(load, side) and @carries(:bread)) or (@will_need(load, side) and @sends_off(:bread))
     :barred => false
   }
 }
