@@ -1,5 +1,6 @@
 import random
 import ./hill { Place }
+import ./model
 import ./pulley { Basket }
 import ./rules { Rule }
 
@@ -506,4 +507,45 @@ test "a loaf that always clips on gets no water until the laundry has come off" 
   cableway.pack(:bread, :ada, 5)
   pass_minutes(edit cableway, 8)
   expect cableway.butts.kilos(:ada) == 10 and loaded(cableway) == "bread 1, water 3: running"
+}
+
+test "no weight is added early if the loop would get there anyway" {
+  var cableway = two_way_loop(10, [(:potatoes, :down)], [(:milk, :if_it_lifts)])
+  pass_minutes(edit cableway, 5)
+  add_shopping(edit cableway, :milk, :down)
+  expect loaded(cableway) == "potatoes 5, milk 3: running"
+}
+
+// That loop, five minutes after enough water set off to keep it moving for six more.
+fn moving_loop(water: u16, shopping: [(Cargo, Side)], settings: [(Cargo, Rule)]) -> Cableway {
+  var cableway = two_way_loop(20, [], [(:water, :always)])
+  pass_minutes(edit cableway, 5)
+  for (cargo, side) in shopping { add_shopping(edit cableway, cargo, side) }
+  cableway.fill_butt(:cleo, water)
+  set_rule(edit cableway, :water, :for_shopping)
+  for (cargo, rule) in settings { set_rule(edit cableway, cargo, rule) }
+  cableway
+}
+
+test "with shopping that always clips on, early weight is enough for it all, or there's none" {
+  (water, added) = each((u16(8), ", water 8"), (u16(7), ""))
+  cableway = moving_loop(water, [(:bread, :up), (:potatoes, :up)], [(:bread, :if_it_lifts)])
+  expect loaded(cableway) == "water 20, bread 1, potatoes 5{added}: running"
+}
+
+test "jars that are kept for bread only go early with a loaf that's setting off" {
+  (head_start, added) = each((0, "jars 2, water 4"), (1, "water 6"))
+  var cableway = moving_loop(10, [(:bread, :up)], [(:milk, :if_it_lifts), (:jars, :for_bread)])
+  pass_minutes(edit cableway, head_start)
+  add_shopping(edit cableway, :milk, :up)
+  cableway.string(:bakery, :ada)
+  cableway.pack(:jars, :cleo, 0)
+  expect loaded(cableway) == "water 20, bread 1, milk 3, {added}: running"
+}
+
+test "drawn loops are loaded as the plain model loads them" {
+  var cableway = drawn_loop(each(0..draws))
+  expected = model.baskets_after_loading(cableway, 0)
+  load(edit cableway, 0)
+  expect cableway.loops[0].baskets == expected
 }
