@@ -98,31 +98,65 @@ fn kilos_lacking(cableway: Cableway, rope: Loop, shopping: Rider) -> Int {
   needed - kilos_waiting(cableway, rope, shopping.cargo(), shopping.side)
 }
 
+spec fn is_promised(rope: Loop, shopping: Cargo) -> Bool {
+  rope.rules.on(shopping) is :if_it_lifts and rope.sends_off(shopping)
+}
+
+// Whether this shopping may have the weight that the loop will lack after `meters`.
+spec fn may_call_for(rope: Loop, shopping: Cargo, meters: Size) -> Bool {
+  (meters == 0 and shopping.is_shopping() and rope.carries(shopping))
+    or (meters < rope.length and rope.makes_promise() and rope.sends_off(shopping))
+}
+
+// Whether a loop still has its place, its length, its rules and whatever was setting off on it.
+spec fn is_same_loop(before: Cableway, after: Cableway, line: Size) -> Bool {
+  rope = before.loops.get(line) else return false
+  after.loops.size == before.loops.size
+    and after.loops[line].length == rope.length
+    and identical(after.loops[line].rules, rope.rules)
+    and every cargo: Cargo {
+      if rope.sends_off(cargo) { after.loops[line].sends_off(cargo) }
+    }
+}
+
 // Clips on just enough of the weight that may help this shopping for the loop to move on once it
 // has run `meters`, or nothing if there isn't enough. Laundry and jars go before water, since they
 // have to go down anyway.
 fn add_weight(edit cableway: Cableway, line: Size, shopping: Cargo, meters: Size) {
   require line < cableway.loops.size
-  claim cableway.loops.size == (old cableway).loops.size
-  claim identical(cableway.loops[line].rules, (old cableway).loops[line].rules)
-  claim before Cableway.clip_parcel(state, chosen, side, waiting) {
-    waited_if_it_must(state, chosen, side, waiting.parcel.cargo)
+  proved require line < cableway.loops.size and may_call_for(cableway.loops[line], shopping, meters)
+  claim is_same_loop(old cableway, cableway, line)
+
+  // The weight lasts a whole trip, so it helps as much at every point of the way.
+  spec before = (old cableway).loops[line]
+  claim every point in 0..before.length {
+    cableway.loops[line].will_lack(point) - before.will_lack(point)
+      == cableway.loops[line].will_lack(meters) - before.will_lack(meters)
   }
 
   // No weight is spent unless it's enough.
-  claim identical(cableway, old cableway) or cableway.loops[line].shortfall_after(meters) <= 0
+  claim if before.will_lack(meters) <= spare_kilos(old cableway, before, shopping) {
+    cableway.loops[line].will_lack(meters) <= 0
+  } else {
+    identical(cableway, old cableway)
+  }
 
   rope = copy cableway.loops[line]
   if not 0 < rope.shortfall_after(meters) <= spare_kilos(cableway, rope, shopping) { return }
 
   weights = counterweights(cableway, rope, shopping)
   for at, rider in weights {
-    invariant cableway.loops.size == (old cableway).loops.size
-    invariant cableway.loops[line].shortfall_after(meters)
-      == rope.shortfall_after(meters) - kilos_of(weights[..at])
-    invariant identical(cableway.loops[line].rules, rope.rules)
-    invariant cableway.loops[line].shortfall_after(meters) > 0
+    invariant is_same_loop(old cableway, cableway, line)
+    invariant may_call_for(cableway.loops[line], shopping, meters)
+    invariant cableway.loops[line].will_lack(meters) > 0
+    invariant every point in 0..rope.length {
+      cableway.loops[line].will_lack(point) == rope.will_lack(point) - kilos_of(weights[..at])
+    }
 
+    prove line < cableway.loops.size
+    prove may_help(rope.rules.on(rider.cargo()), shopping)
+    prove cableway.loops[line].rules.on(rider.cargo()) is not :if_it_lifts
+    prove waited_if_it_must(cableway, line, :down, rider.waiting.parcel.cargo)
     cableway.clip_parcel(line, :down, rider.waiting)
     if cableway.loops[line].shortfall_after(meters) <= 0 { return }
   }
@@ -133,6 +167,12 @@ fn add_weight(edit cableway: Cableway, line: Size, shopping: Cargo, meters: Size
 
 // Adds the weight that the shopping aboard needs to move now.
 fn balance(edit cableway: Cableway, line: Size) {
+  require line < cableway.loops.size
+  claim is_same_loop(old cableway, cableway, line)
+
+  // No weight is spent unless the loop then moves.
+  claim identical(cableway, old cableway) or cableway.loops[line].shortfall() <= 0
+
   shopping = shopping_aboard(cableway.loops[line]) else return
   add_weight(edit cableway, line, shopping, 0)
 }
@@ -140,6 +180,18 @@ fn balance(edit cableway: Cableway, line: Size) {
 // Adds the weight that this shopping, which has just clipped on under "if it lifts", will need on
 // its way. If that were left at the top, another loop could take it.
 fn keep_promise(edit cableway: Cableway, line: Size, shopping: Cargo) {
+  require line < cableway.loops.size
+  proved require line < cableway.loops.size and is_promised(cableway.loops[line], shopping)
+  claim is_same_loop(old cableway, cableway, line)
+
+  // It adds nothing or enough for the whole trip, and it's enough whenever that much is at hand.
+  spec before = (old cableway).loops[line]
+  claim cableway.loops[line].lasts_a_trip() or identical(cableway, old cableway)
+  claim cableway.loops[line].lasts_a_trip() or any meters in 0..before.length {
+    before.will_lack(meters)
+      > spare_kilos(old cableway, before, if before.sends_off(:bread) { :bread } else { shopping })
+  }
+
   most_urgent: Cargo = if is_loaf_setting_off(cableway.loops[line]) { :bread } else { shopping }
   add_weight(edit cableway, line, most_urgent, cableway.loops[line].hardest_point())
 }
@@ -150,6 +202,32 @@ fn next_shopping(cableway: Cableway, rope: Loop) -> Rider? {
     rider => rider.cargo().is_shopping()
       and (rope.rules.on(rider.cargo()) is :always or kilos_lacking(cableway, rope, rider) <= 0)
   )
+}
+
+// Weight is only added once no more shopping can clip on, so that it suits the whole load. Once
+// some that was kept for bread is aboard, more shopping may count on it and follow.
+fn load_shopping(edit cableway: Cableway, line: Size) {
+  require line < cableway.loops.size
+
+  var promised: Cargo? = none
+  loop {
+    invariant line < cableway.loops.size
+    invariant if promised is some(shopping) { is_promised(cableway.loops[line], shopping) }
+
+    if next_shopping(cableway, cableway.loops[line]) is none { balance(edit cableway, line) }
+    prove if promised is some(shopping) { is_promised(cableway.loops[line], shopping) }
+    if promised is some(shopping) and next_shopping(cableway, cableway.loops[line]) is none {
+      keep_promise(edit cableway, line, shopping)
+    }
+
+    prove if promised is some(shopping) { is_promised(cableway.loops[line], shopping) }
+    rider = next_shopping(cableway, cableway.loops[line]) else return
+    spec before = cableway
+    cableway.clip_parcel(line, rider.side, rider.waiting)
+    prove is_same_loop(before, cableway, line)
+    prove cableway.loops[line].sends_off(rider.cargo())
+    if cableway.loops[line].rules.on(rider.cargo()) is :if_it_lifts { promised = rider.cargo() }
+  }
 }
 
 // Clips on whatever may ride this loop now.
@@ -170,22 +248,7 @@ pub fn load(edit cableway: Cableway, line: Size) {
 
   water = cableway.butts.kilos(rope.top)
   if water > 0 and rope.rules.on(:water) is :always { cableway.clip_water(line, water) }
-
-  // Weight is only added once no more shopping can clip on, so that it suits the whole load. If
-  // some that was kept for bread is heavier than that needs, more shopping may then follow.
-  var promised: Cargo? = none
-  loop {
-    invariant line < cableway.loops.size and identical(cableway.loops[line].rules, rope.rules)
-
-    if next_shopping(cableway, cableway.loops[line]) is none { balance(edit cableway, line) }
-    if promised is some(shopping) and next_shopping(cableway, cableway.loops[line]) is none {
-      keep_promise(edit cableway, line, shopping)
-    }
-
-    rider = next_shopping(cableway, cableway.loops[line]) else return
-    cableway.clip_parcel(line, rider.side, rider.waiting)
-    if rope.rules.on(rider.cargo()) is :if_it_lifts { promised = rider.cargo() }
-  }
+  load_shopping(edit cableway, line)
 }
 
 pub type Status = running | resting | stalled(kilos_short: Int)

@@ -66,8 +66,28 @@ pub fn Loop.shortfall(self) -> Int {
   @weight(:up) + @drag() + 1 - @weight(:down)
 }
 
+// The kilos on one side that are still on the rope after it has run this many meters.
+spec fn Loop.kilos_left(self, side: Side, meters: Int) -> Int {
+  @baskets.sum(basket => {
+    meters_to_go = if basket.side is :up { @length - basket.height } else { basket.height }
+    if basket.side == side and meters_to_go > meters { Int(basket.load.kilos()) } else { 0 }
+  })
+}
+
+// The kilos that the loop will lack once it has run this many meters, if nothing more clips on.
+pub spec fn Loop.will_lack(self, meters: Int) -> Int {
+  friction = if @is_running or meters > 0 { @friction() / 2 } else { @friction() }
+  @kilos_left(:up, meters) + friction + 1 - @kilos_left(:down, meters)
+}
+
+// Whether the weight that's aboard will carry a basket that sets off now to the other end.
+pub spec fn Loop.lasts_a_trip(self) -> Bool {
+  every meters in 0..@length { @will_lack(meters) <= 0 }
+}
+
 // What the shortfall will be once the loop has run this many meters, if nothing more clips on.
 pub fn Loop.shortfall_after(self, meters: Size) -> Int {
+  claim result == @will_lack(meters)
   claim if meters == 0 { result == @shortfall() }
 
   drag = if meters == 0 { @drag() } else { @friction() / 2 }
@@ -80,10 +100,13 @@ pub fn Loop.shortfall_after(self, meters: Size) -> Int {
 // How far the loop will have run when it lacks most, before a basket that sets off now arrives.
 pub fn Loop.hardest_point(self) -> Size {
   claim result < @length
-  claim every meters in 0..@length { @shortfall_after(meters) <= @shortfall_after(result) }
+  claim every meters in 0..@length { @will_lack(meters) <= @will_lack(result) }
 
   var hardest: Size = 0
   for meters in 1..@length {
+    invariant hardest < @length
+    invariant every earlier in 0..meters { @will_lack(earlier) <= @will_lack(hardest) }
+
     if @shortfall_after(meters) > @shortfall_after(hardest) { hardest = meters }
   }
 
@@ -101,23 +124,27 @@ spec fn Loop.needs(self, load: Load, side: Side) -> Bool {
   side is :down and down <= @kilos_to_beat() and down + poured <= @kilos_to_beat() + 1
 }
 
-// Whether some of this cargo is aboard, and hasn't yet left the end where it clipped on.
+// Whether this basket is still at the end where it clipped on.
+spec fn Loop.is_setting_off(self, basket: Basket) -> Bool {
+  basket.height == if basket.side is :up { 0 } else { @length }
+}
+
 pub spec fn Loop.sends_off(self, cargo: Cargo) -> Bool {
-  @baskets.any(
-    basket => basket.load.cargo() == cargo
-      and basket.height == if basket.side is :up { 0 } else { @length }
-  )
+  @baskets.any(basket => basket.load.cargo() == cargo and @is_setting_off(basket))
+}
+
+// Whether some shopping is setting off under "if it lifts".
+pub spec fn Loop.makes_promise(self) -> Bool {
+  Cargo.all.any(cargo => @rules.on(cargo) is :if_it_lifts and @sends_off(cargo))
 }
 
 // Whether shopping is setting off under "if it lifts", the loop would stop before that arrives,
 // and this isn't more water than it would lack.
 spec fn Loop.will_need(self, load: Load, side: Side) -> Bool {
   poured = if load is :water(kilos) { Int(kilos) } else { 1 }
-  lacking = @shortfall_after(@hardest_point())
   side is :down
-    and 0 < lacking
-    and poured <= lacking
-    and any cargo: Cargo { @rules.on(cargo) is :if_it_lifts and @sends_off(cargo) }
+    and @makes_promise()
+    and any meters in 0..@length { 0 < @will_lack(meters) and poured <= @will_lack(meters) }
 }
 
 // Whether the player's rule lets this load clip on now. For "if it lifts", that also depends on
@@ -146,6 +173,11 @@ pub fn Loop.clip_on(edit self, load: Load, side: Side) {
   claim @is_running == old @is_running
   claim @shortfall()
     == old @shortfall() + if side is :up { Int(load.kilos()) } else { -Int(load.kilos()) }
+  claim every meters in 0..@length {
+    @will_lack(meters)
+      == (old self).will_lack(meters)
+        + if side is :up { Int(load.kilos()) } else { -Int(load.kilos()) }
+  }
 
   @baskets.push(Basket { load, side, height: if side is :up { 0 } else { @length } })
 }
@@ -199,6 +231,11 @@ pub fn Loop.turn(edit self) -> List<Basket> {
       and result == hauled(old @baskets).filter(basket => has_arrived(basket, @length))
   } else {
     @baskets == old @baskets and result.is_empty()
+  }
+
+  // What the loop was going to lack a meter further on is just what it lacks once it's there.
+  claim every meters: Size {
+    if @is_running { @will_lack(meters) == (old self).will_lack(meters + 1) }
   }
 
   // A basket only comes off at the far end.
