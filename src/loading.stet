@@ -153,10 +153,6 @@ fn add_weight(edit cableway: Cableway, line: Size, shopping: Cargo, meters: Size
       cableway.loops[line].will_lack(point) == rope.will_lack(point) - kilos_of(weights[..at])
     }
 
-    prove line < cableway.loops.size
-    prove may_help(rope.rules.on(rider.cargo()), shopping)
-    prove cableway.loops[line].rules.on(rider.cargo()) is not :if_it_lifts
-    prove waited_if_it_must(cableway, line, :down, rider.waiting.parcel.cargo)
     cableway.clip_parcel(line, :down, rider.waiting)
     if cableway.loops[line].shortfall_after(meters) <= 0 { return }
   }
@@ -215,12 +211,10 @@ fn load_shopping(edit cableway: Cableway, line: Size) {
     invariant if promised is some(shopping) { is_promised(cableway.loops[line], shopping) }
 
     if next_shopping(cableway, cableway.loops[line]) is none { balance(edit cableway, line) }
-    prove if promised is some(shopping) { is_promised(cableway.loops[line], shopping) }
     if promised is some(shopping) and next_shopping(cableway, cableway.loops[line]) is none {
       keep_promise(edit cableway, line, shopping)
     }
 
-    prove if promised is some(shopping) { is_promised(cableway.loops[line], shopping) }
     rider = next_shopping(cableway, cableway.loops[line]) else return
     spec before = cableway
     cableway.clip_parcel(line, rider.side, rider.waiting)

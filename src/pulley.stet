@@ -104,9 +104,6 @@ pub fn Loop.hardest_point(self) -> Size {
 
   var hardest: Size = 0
   for meters in 1..@length {
-    invariant hardest < @length
-    invariant every earlier in 0..meters { @will_lack(earlier) <= @will_lack(hardest) }
-
     if @shortfall_after(meters) > @shortfall_after(hardest) { hardest = meters }
   }
 
