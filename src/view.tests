@@ -83,6 +83,19 @@ test "`x` takes down the selected loop, and no other" {
   expect game.loop_titles() == "Bakery-Well Well-Cleo"
 }
 
+test "a second `x` takes nothing down, and no loop is selected until one is chosen" {
+  (key, title) = each(("\t", "Grocer-Well"), (shift_tab, "Well-Cleo"))
+  var game = Game()
+  screen = game.press(" xx1a")
+  expect game.loop_titles() == "Grocer-Well Well-Cleo" and screen.contains("Rope 62 m")
+  expect game.app.village.cableway.loops.all(rope => rope.rules.on(:bread) is :always)
+
+  // Both the panel and the status line say so.
+  expect screen.count("No loop is selected.") == 2
+  expect game.press(key).contains("{title} 14 m")
+  expect not game.screen().contains("No loop is selected.")
+}
+
 test "a loop that can't be strung says why, and can be given up" {
   var game = Game()
   expect game.press("\r{right}\r").contains("One end has to be higher")
