@@ -16,10 +16,12 @@ fn Game.new(size: (Int, Int) = (80, 24)) -> Game {
   game
 }
 
-fn Game.screen(edit self) -> Text {
+fn Game.frame(edit self) -> tui.Frame {
   edit app = @app
-  @session.render((edit provider) => with ui.View = edit provider { show(edit app) }).text()
+  @session.render((edit provider) => with ui.View = edit provider { show(edit app) })
 }
+
+fn Game.screen(edit self) -> Text { @frame().text() }
 
 // Types some keys, and returns the screen.
 fn Game.press(edit self, keys: Str) -> Text {
@@ -307,6 +309,35 @@ test "no keys lose a parcel or a meter of rope, or leave a loop selected that is
 
     _ = game.skip_to(game.app.village.now + luck.below(30))
   }
+}
+
+fn Game.has_yellow_rope(edit self) -> Bool {
+  @frame().runs().any(runs => runs.any(run => run.style.color == :rgb(0xff, 0xe9, 0x4a)))
+}
+
+test "`x` takes down just the loop that's shown as selected, and no key then acts on another" {
+  keys = ["h", "j", "k", "l", "\r", "\r", "\rk\r", "\t", shift_tab, "x", "1", "6"]
+  var game = Game(), luck = random.new(each(0..60))
+  for _ in 0..luck.below(12) { _ = game.press(keys[luck.below(keys.size)]) }
+  for _ in 0..6 { _ = game.wait(150ms) }
+
+  screen = game.screen()
+  loops = copy game.app.village.cableway.loops
+  others = loops.filter(rope => not screen.contains("{rope.title()} {rope.length} m"))
+  expect game.has_yellow_rope() == (others.size < loops.size)
+
+  _ = game.press("x")
+  for key in ["x", "a", "1", "2", "3", "4", "5", "6"] {
+    after = game.press(key)
+    expect game.app.village.cableway.loops == others and not game.has_yellow_rope()
+    expect after.count("No loop is selected.") == if others.is_empty() { 1 } else { 2 }
+    expect after.contains("No loops are strung.") == others.is_empty()
+  }
+
+  // None of those keys held the clock.
+  now = game.app.village.now
+  _ = game.wait(150ms)
+  expect game.app.village.now == now + 1
 }
 
 test "stepping through the rules for water doesn't pour any away" {
