@@ -17,6 +17,7 @@
 7. I can't string more rope than I own, and taking a loop down gives all of its rope back.
 8. Shopping that clips on under "if it lifts" arrives without a stop, whatever other loops do and whatever rules I change, unless "always" shopping joins it on that loop or I take the loop down.
 9. Held weight only clips on for shopping that needs it, and no more of that water is poured than it needs.
+10. `x` only takes down the loop that's shown as selected, and a second `x` straight after it takes down nothing.
 
 ## Other rules
 - A loop joins two places at different heights, at most 24 m apart, and two places have at most one loop.
@@ -36,5 +37,6 @@
 - A household orders milk every morning and potatoes every other afternoon. It sends laundry once or twice a day, and jars six hours after its milk comes.
 - A household doesn't order something again until the last one has come, so a late loaf costs it the next baking. It has at most two loads each of laundry and jars under way.
 - Contentment is judged at midnight.
+- While no loop is selected, `x`, `a` and `1` to `6` change nothing, don't hold the clock, and say "No loop is selected." on the status line. The panel says so too, or "No loops are strung." if there are none. Tab then selects the oldest loop, and Shift-Tab the newest.
 - The clock stops while the help is open or the terminal is too small, and for about a second after a rule is changed with `1` to `6`.
 - While the terminal is too small, `q` is the only one of the game's keys that works.

@@ -13,6 +13,8 @@ pub table Speed | title: Str | beat: Duration | minutes: u8 {
   fastest       | "12×"      | 50ms           | 4
 }
 
+pub const nothing_selected = "No loop is selected."
+
 pub data App {
   village: Village,
   speed: Speed = :usual,
@@ -27,7 +29,7 @@ pub data App {
   // The first end of a loop that's being strung.
   tied_at: Place? = none,
 
-  // The position of the selected loop. It's none only if there are no loops.
+  // The position of the selected loop. After one is taken down, it's none until another is chosen.
   selected: Size? = 0,
 
   // What the last key did, why it did nothing, or how the last day went.
@@ -73,9 +75,18 @@ pub fn App.move_cursor(edit self, direction: Direction) {
   if found is some(line) { @selected = line }
 }
 
+// With none selected, a step forward selects the oldest loop, and a step back the newest.
 pub fn App.select_next(edit self, steps: Int) {
-  line = @selected else return
-  @selected = (line + steps).floor_mod(@village.cableway.loops.size)
+  count = @village.cableway.loops.size
+  if count == 0 { return }
+  line: Int = @selected else if steps > 0 { -1 } else { count }
+  @selected = (line + steps).floor_mod(count)
+}
+
+// The loop that a key acts on. If there's none, it tells the player.
+fn App.line_to_change(edit self) -> Size? {
+  if @selected is none { @notice = nothing_selected }
+  @selected
 }
 
 pub fn explain(refusal: Refusal) -> Text {
@@ -109,17 +120,17 @@ pub fn App.tie(edit self) {
 }
 
 pub fn App.take_down(edit self) {
-  line = @selected else return
+  line = @line_to_change() else return
   rope = @village.cableway.loops[line]
   @notice = "Took down {rope.title()}, and got {rope.length} m of rope back."
   @village.cableway.take_down(line)
-  @selected = Size.of(min(line, @village.cableway.loops.size - 1))
+  @selected = none
 }
 
 // The village waits a moment, or stepping past "always" would empty a butt on the way to another
 // rule.
 pub fn App.step_rule(edit self, cargo: Cargo) {
-  line = @selected else return
+  line = @line_to_change() else return
   @held_for = 900ms
   var rules = copy @village.cableway.loops[line].rules
   rules.step(cargo)
@@ -129,7 +140,7 @@ pub fn App.step_rule(edit self, cargo: Cargo) {
 
 // Gives every loop the selected loop's rules.
 pub fn App.share_rules(edit self) {
-  line = @selected else return
+  line = @line_to_change() else return
   rules = copy @village.cableway.loops[line].rules
   for other in 0..@village.cableway.loops.size { @village.cableway.set_rules(other, rules) }
   @notice = "Every loop now has these rules."

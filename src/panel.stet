@@ -1,7 +1,7 @@
 // The panel beside the picture: the households, the selected loop and its rules, and any stalls.
 import extra/term_ui as ui
 import extra/tui { Run, Style }
-import ./app { App }
+import ./app { App, nothing_selected }
 import ./cableway { Cableway }
 import ./cargo { Cargo }
 import ./household
@@ -30,7 +30,7 @@ pub fn show(app: App) {
     if app.selected is some(line) {
       selected_loop(cableway, cableway.loops[line])
     } else {
-      ui.label("No loops are strung.")
+      ui.label(if cableway.loops.is_empty() { "No loops are strung." } else { nothing_selected })
     }
 
     stalls(cableway)

@@ -116,9 +116,17 @@ test "Tab goes around the loops, and moving to a home selects its loop" {
   expect game.app.cursor == :cleo and game.app.selected == 2
 }
 
+test "after `x`, moving to a loop or stringing one selects it" {
+  (keys, selected) = each<(Text, Size?)>((up, none), ("{up}{up}", 1), ("\r{up}\r", 2))
+  var game = Game()
+  _ = game.press("x{keys}")
+  expect game.app.selected == selected
+}
+
 test "the keys still work when every loop is gone" {
   var game = Game()
-  expect game.press("xxxx\t1a{left}").contains("Rope 90 m") and game.app.selected is none
+  expect game.press("x\tx\txx\t{shift_tab}1a{left}").contains("Rope 90 m")
+    and game.app.selected is none
   _ = game.press("\r{up}\r")
   expect game.app.selected == 0 and game.app.village.cableway.loops.size == 1
 }
@@ -296,15 +304,16 @@ test "no keys lose a parcel or a meter of rope, or leave a loop selected that is
   var game = Game(), luck = random.new(seed)
   for _ in 0..150 {
     before = copy game.app.village.cableway
-    _ = game.press(keys[luck.below(keys.size)])
+    (key, had_selection) = (keys[luck.below(keys.size)], game.app.selected is not none)
+    _ = game.press(key)
     after = copy game.app.village.cableway
     expect after.parcels().sorted_by(parcel => parcel.id)
       == before.parcels().sorted_by(parcel => parcel.id)
     expect after.spare_rope() + after.loops.sum(rope => Int(rope.length)) == before.rope_owned
-    expect if game.app.selected is some(line) {
-      line < after.loops.size
+    if game.app.selected is some(line) {
+      expect line < after.loops.size
     } else {
-      after.loops.is_empty()
+      expect not had_selection or key == "x"
     }
 
     _ = game.skip_to(game.app.village.now + luck.below(30))
