@@ -49,7 +49,10 @@ fn shopping_aboard(rope: Loop) -> Cargo? {
   )
 }
 
+// A loaf that's already under way doesn't count, or groceries could spend what's kept for bread.
 fn is_loaf_setting_off(rope: Loop) -> Bool {
+  claim result == rope.sends_off(:bread)
+
   rope.baskets.any(
     basket => basket.load.cargo() is :bread and (basket.height == 0 or basket.height == rope.length)
   )

@@ -543,6 +543,19 @@ test "jars that are kept for bread only go early with a loaf that's setting off"
   expect loaded(cableway) == "water 20, bread 1, milk 3, {added}: running"
 }
 
+test "milk that's going down can't count on water that's kept for loaves which set off earlier" {
+  loaves = List.filled(3, (Cargo.bread, Side.up))
+  var cableway = two_way_loop(20, loaves, [(:milk, :if_it_lifts), (:water, :for_bread)])
+  pass_minutes(edit cableway, 1)
+  add_shopping(edit cableway, :milk, :down)
+  for _ in 1..11 {
+    expect loaded(cableway) == "bread 1, bread 1, bread 1, water 6: running"
+    pass_minutes(edit cableway, 1)
+  }
+
+  expect loaded(cableway) == "milk 3: running" and cableway.butts.kilos(:cleo) == 14
+}
+
 test "drawn loops are loaded as the plain model loads them" {
   var cableway = drawn_loop(each(0..draws))
   expected = model.baskets_after_loading(cableway, 0)
