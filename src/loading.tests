@@ -342,6 +342,22 @@ fn meddle(edit cableway: Cableway, edit luck: random.Rng) {
   cableway.fill_butt(top, u16(luck.below(12)))
 }
 
+// A drawn loop after a few more loadings, which are close enough for their baskets to overlap.
+fn busy_loop(seed: Int) -> Cableway {
+  var cableway = drawn_loop(seed), luck = random.new(seed + 2 * draws)
+  for _ in 0..=luck.below(3) {
+    load(edit cableway, 0)
+    for _ in 0..=luck.below(6) { cableway.turn(0) }
+    for _ in 0..=luck.below(3) { meddle(edit cableway, edit luck) }
+  }
+
+  cableway
+}
+
+fn drawn_or_busy_loop(seed: Int) -> Cableway {
+  if seed < draws { drawn_loop(seed) } else { busy_loop(seed) }
+}
+
 test "shopping that waited until it would lift never stops, whatever happens around it" {
   set_time_limit(120s)
   var promises_behind_others = 0
@@ -382,7 +398,8 @@ fn shortfalls(rope: Loop, minutes: Int) -> List<Int>? {
 }
 
 test "weight that was held back only clips on if the loaded loop moves, and wouldn't with less" {
-  var cableway = drawn_loop(each(0..draws))
+  set_time_limit(120s)
+  var cableway = drawn_or_busy_loop(each(0..3 * draws))
   before = copy cableway.loops[0]
   added = load_and_list(edit cableway)
   rope = cableway.loops[0]
@@ -557,7 +574,8 @@ test "milk that's going down can't count on water that's kept for loaves which s
 }
 
 test "drawn loops are loaded as the plain model loads them" {
-  var cableway = drawn_loop(each(0..draws))
+  set_time_limit(120s)
+  var cableway = drawn_or_busy_loop(each(0..3 * draws))
   expected = model.baskets_after_loading(cableway, 0)
   load(edit cableway, 0)
   expect cableway.loops[0].baskets == expected
