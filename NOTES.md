@@ -1,11 +1,7 @@
 # Notes
 
 ## Open questions about the spec
-- **Can a loop run backward?** The spec says that a loop starts only when "one side beats the other". Here each pulley has a ratchet, so only the descending side can win. Shopping that's too heavy hangs where it is, and doesn't slide back.
-- **What stops a running loop?** The spec only covers starting. Here a running loop feels half its friction, rounded down, and stops once the descending side no longer beats the climbing side plus that.
-- **What's a shared landing?** Here it's any place where two loops meet, including a household's balcony. A shop's doorstep counts as a landing too.
-- **Does a parcel stay for ever once it's delivered?** Here it's unpacked, and leaves the game. Rainwater isn't a parcel: it's poured by the kilo.
-- **Which loop should get the weight at a shared landing?** Here the one that was strung first takes what it wants, even for potatoes while bread stalls on the other, and takes all the weight that "always" clips on. Bread only comes first within one loop. The alternative is to serve every loop's bread first.
+- **Should groceries that follow a loaf's weight down reduce it?** A loaf that set off earlier gets the "for bread" water that it lacks. "If it lifts" groceries that couldn't count on that water may then follow it down, which leaves a few kilos of it spare. Here rule 9 is judged when the water is poured, since pouring less would have those groceries count on it.
 
 ## Rules that must always hold
 1. A resting loop starts when, and only when, the weight going down beats the weight going up plus friction.
@@ -22,6 +18,11 @@
 ## Other rules
 - A loop joins two places at different heights, at most 24 m apart, and two places have at most one loop.
 - A loop moves 1 m a minute. Its friction is 1 kg for every 8 m or part of that. Empty baskets weigh nothing, and any number can clip on.
+- Each pulley has a ratchet, so only the descending side can win. Shopping that's too heavy hangs where it is, and doesn't slide back.
+- A running loop feels half its friction, rounded down, and stops once the descending side no longer beats the climbing side plus that.
+- A shared landing is any place where two loops meet, including a household's balcony and a shop's doorstep.
+- At a shared landing, the loop that was strung first takes the weight that it wants, even for potatoes while bread stalls on the other, and all the weight that "always" clips on. Bread only comes first within one loop.
+- A parcel that's delivered is unpacked, and leaves the game. Rainwater isn't a parcel: it's poured by the kilo.
 - Shopping takes the shortest way that the rules allow, even if that's stalled or partly downhill. Laundry and jars only go down, by any loop that leads to a shop.
 - On each loop, bread clips on before other shopping, and otherwise the oldest parcel goes first.
 - Weight that waits for shopping clips on after the shopping has, only if there's enough to move the loop, and no more than is needed. Laundry and jars go before water, oldest first until there's enough, even if a newer load would have done alone.

@@ -14,6 +14,8 @@ All four are fixed, and the commits tell how. For the first two, string Grocer-B
 The model in src/model.tests shared bugs 1, 2 and 4, and no claim ruled them out. Even a loading that clipped nothing on would meet every claim. These kinds are now tested, and not proved.
 
 ### For the owner to decide
+The owner has since decided all three. The first and last were mended, and the second is now a rule in NOTES.md.
+
 - **"If it lifts" doesn't set its weight aside,** as NOTES.md says. With that rule for all shopping and no meddling, it was left hanging 8 times in 180 days, counted before these fixes. The stall is shown.
 - **At a shared landing, the older loop is served first.** String Bakery-Well again, and two sacks of potatoes on Grocer-Well take the water that a loaf needs in the same minute. The player can prevent it with "for bread". It's now a question in NOTES.md.
 - **`x` can't be undone, and selects another loop,** so pressing it twice takes two down. The rope comes back, but the rules don't.
