@@ -1,7 +1,7 @@
 # Notes
 
 ## Open questions about the spec
-- **Should groceries that follow a loaf's weight down reduce it?** A loaf that set off earlier gets the "for bread" water that it lacks. "If it lifts" groceries that couldn't count on that water may then follow it down, which leaves a few kilos of it spare. Here rule 9 is judged when the water is poured, since pouring less would have those groceries count on it.
+None.
 
 ## Rules that must always hold
 1. A resting loop starts when, and only when, the weight going down beats the weight going up plus friction.
@@ -14,6 +14,8 @@
 8. Shopping that clips on under "if it lifts" arrives without a stop, whatever other loops do and whatever rules I change, unless "always" shopping joins it on that loop or I take the loop down.
 9. Held weight only clips on for shopping that needs it, and no more of that water is poured than it needs.
 10. `x` only takes down the loop that's shown as selected, and a second `x` straight after it takes down nothing.
+11. No water leaves a frozen butt, and no loop counts on it.
+12. The first 90 m and every meter that I've earned is spare, strung or spent on a butt, and I never own less than 90 m.
 
 ## Other rules
 - A loop joins two places at different heights, at most 24 m apart, and two places have at most one loop.
@@ -28,16 +30,25 @@
 - Weight that waits for shopping clips on after the shopping has, only if there's enough to move the loop, and no more than is needed. Laundry and jars go before water, oldest first until there's enough, even if a newer load would have done alone.
 - That weight waits until the loop can't move without it, with one exception. In the minute that shopping clips on under "if it lifts", just enough is added to keep the loop moving until it arrives, allowing for every basket that comes off before then, on either side. If "always" shopping has clipped on too, and there isn't enough for it all, none is added early.
 - Weight that's kept "for bread" is only added early if a loaf is setting off, which takes in one that has been hanging where it clipped on. For a loaf that's under way, it's only added when the loop can't move now, and that comes before any early weight.
-- For "if it lifts", the weight at hand is what hasn't left the top yet, and it has to beat all that's climbing. It includes all the shopping that waits to go down that loop. Groceries that are going down may also count on weight that's kept for a loaf which sets off with them. A loaf that set off earlier gets its weight as if they weren't there, and they may then follow.
+- For "if it lifts", the weight at hand is what hasn't left the top yet, and it has to beat all that's climbing. It includes all the shopping that waits to go down that loop. Groceries that are going down may also count on weight that's kept for a loaf which sets off with them.
+- A loaf that set off earlier gets its weight as if those groceries weren't there. They may then follow its water down, and don't reduce it, even if that leaves a few kilos of it spare. Rule 9 is judged when the water is poured.
 - A new loop's rules are "always", except that jars and water go "for shopping".
 - A loop is stalled if it can't move while a parcel hangs on it or shopping waits for it. One that holds only water is resting.
 - The kilos that a stalled loop lacks are those that would start it from rest with what hangs on it, or if no parcel does, with the waiting shopping that needs least.
 - Taking a loop down lowers all its baskets to its bottom end.
-- Ballast is emptied into the butt below. A home's holds 20 kg, a public landing's 60 kg and a shop has none. The rest runs away.
-- A day is dry, or has 4 or 9 wet hours. An hour's rain gives a home 4 kg and a landing 6 kg, and dew gives each 3 kg at 04:00.
-- A household orders milk every morning and potatoes every other afternoon. It sends laundry once or twice a day, and jars six hours after its milk comes.
+- Ballast is emptied into the butt below. At first a home's holds 20 kg and a public landing's 60 kg, and a shop has none. The rest runs away.
+- A day is dry, or has 4 or 9 wet hours. An hour's rain gives a home 4 kg and a landing 6 kg, and dew gives each 3 kg at 04:00, whatever the season or the size of the butt.
+- A year is spring, summer, autumn and winter, of four days each, and Day 1 begins spring. Day numbers and the run of feasts carry on across years.
+- In spring and winter, a day is as likely to be dry as to have showers or rain, except that Day 1 has showers. Summer days are dry. Autumn days have showers or rain, equally likely. The forecast is always true.
+- Winter has frost from 00:00 to 08:59 and from 17:00 to 23:59, which freezes every butt that isn't wrapped. A frozen butt pours nothing, even under "always", and its water doesn't count for "if it lifts" or toward the kilos that a stalled loop lacks. It still takes in rain, dew and ballast, and water that's in a basket rides on.
+- `b` makes the butt at the cursor hold 20 kg more, up to 80 kg, for half as many meters as it held kilos when full. It adds no water. `w` wraps it for 15 m, which thaws it at once, and it stays wrapped if it's made bigger. Neither can be undone.
+- Only spare rope can be spent, and only down to 90 m owned. A refused purchase changes nothing, and gives the first reason that applies: a shop has no butt, the butt has that already, or it costs more than can be spent.
+- A household orders milk every morning and potatoes every other afternoon, or every afternoon in autumn. It sends laundry once or twice a day, and jars six hours after its milk comes.
 - A household doesn't order something again until the last one has come, so a late loaf costs it the next baking. It has at most two loads each of laundry and jars under way.
 - Contentment is judged at midnight.
+- At noon on a season's last day, the status line says what the next will bring. When a year ends, its feast days and the best year's, which may be that one, are reported in place of the day.
+- The season, its day and this year's feast days are always in view. The map and a place's status line show whether a butt is frozen, wrapped or bigger, and the status line has the prices of what can still be bought there.
+- The panel says "frozen" when the selected loop is stalled and there's frozen water at its top, whatever its rule for water.
 - While no loop is selected, `x`, `a` and `1` to `6` change nothing, don't hold the clock, and say "No loop is selected." on the status line. The panel says so too, or "No loops are strung." if there are none. Tab then selects the oldest loop, and Shift-Tab the newest.
 - The clock stops while the help is open or the terminal is too small, and for about a second after a rule is changed with `1` to `6`.
 - While the terminal is too small, `q` is the only one of the game's keys that works.
