@@ -2,6 +2,7 @@
 import random { Rng }
 import ./cargo { Cargo, Parcel }
 import ./hill { Place }
+import ./seasons { season_at }
 import ./weather { day, hour }
 
 pub const bakings = [6 * hour, 12 * hour, 18 * hour]
@@ -22,7 +23,7 @@ pub fn plan_day(home: Place, midnight: Int, edit rng: Rng) -> List<Errand> {
   times.push((rng.between(7 * hour, 11 * hour), :milk))
   times.push((rng.between(6 * hour, 14 * hour), :laundry))
   if rng.below(2) == 0 { times.push((rng.between(15 * hour, 23 * hour), :laundry)) }
-  if (midnight / day + Int(home)) % 2 == 0 {
+  if season_at(midnight) is :autumn or (midnight / day + Int(home)) % 2 == 0 {
     times.push((rng.between(13 * hour, 17 * hour), :potatoes))
   }
 

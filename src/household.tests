@@ -44,3 +44,16 @@ test "some days have one load of laundry, and some have two" {
 
   expect loads == Set.of([1, 2])
 }
+
+test "potatoes are due every afternoon in autumn, and every other one otherwise" (seed: u8) {
+  (home, new_year) = (each(hill.homes()), each(0, 16))
+  var rng = random.new(seed), potato_days = List<Int>()
+  for number in 1..=16 {
+    for due in times_of(plan_day(home, (new_year + number - 1) * day, edit rng), :potatoes) {
+      expect 12 * hour <= due < 18 * hour
+      potato_days.push(number)
+    }
+  }
+
+  expect potato_days is [1, 3, 5, 7, 9, 10, 11, 12, 13, 15] | [2, 4, 6, 8, 9, 10, 11, 12, 14, 16]
+}

@@ -5,6 +5,7 @@ import ./cargo { Parcel }
 import ./hill { Place }
 import ./household { Errand, Household, Loaf }
 import ./loading
+import ./seasons { season_at }
 import ./weather { Weather, day, hour }
 
 const first_minute = 5 * hour + 40
@@ -41,7 +42,7 @@ pub fn Village.new(seed: Int) -> Village {
     cableway.string(from, to) catch _ { panic("the first loops fit the first rope") }
   }
 
-  weather = Weather.new(:showers, edit rng)
+  weather = Weather.new(:showers, season_at(first_minute + day), edit rng)
   households = hill.homes().map(home => Household { home })
   var village = Village { cableway, now: first_minute, weather, households, rng }
   village.plan_errands()
@@ -67,7 +68,7 @@ fn Village.begin_day(edit self) {
   }
 
   for edit family in @households { family.loaves.clear() }
-  @weather = Weather.new(@weather.tomorrow, edit @rng)
+  @weather = Weather.new(@weather.tomorrow, season_at(@now + day), edit @rng)
   @plan_errands()
 }
 

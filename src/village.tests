@@ -135,6 +135,61 @@ test "the forecast comes true" {
   expect seen.size > 1
 }
 
+// Jumps to the minute before this one, with nothing happening on the way, and lets that pass.
+fn Village.jump_to(edit self, minute: Int) {
+  @now = minute - 1
+  @errands.clear()
+  @pass_minute()
+}
+
+// The minute at which the clock shows this time on the day with this number.
+fn on_day(number: Int, hours: Int = 0, minutes: Int = 0) -> Int {
+  (number - 1) * day + hours * hour + minutes
+}
+
+test "summer is dry, autumn is wet, and the forecast stays true as seasons change" (seed: Int) {
+  var village = Village.new(seed)
+  for number in 2..=33 {
+    forecast = village.weather.tomorrow
+    village.jump_to(on_day(number))
+    expect village.weather.today == forecast
+
+    has_rain =
+      List.filled_by(24, at => on_day(number, at)).any(now => village.weather.is_raining(now))
+    if number is 5..=8 | 21..=24 { expect forecast is :dry and not has_rain }
+    if number is 9..=12 | 25..=28 { expect forecast is not :dry and has_rain }
+  }
+}
+
+test "each kind of weather that a season has is about as likely as the others" {
+  (number, kinds) = each((4, 3), (9, 2), (12, 2), (13, 3), (16, 3), (17, 3))
+  var counts = Map<weather.Outlook, Int>()
+  for seed in 0..600 {
+    var village = Village.new(seed)
+    village.jump_to(on_day(number - 1))
+    counts.increment(village.weather.tomorrow)
+  }
+
+  expect counts.size == kinds and counts.all((_, count) => (count - 600 / kinds).abs() < 45)
+}
+
+test "dew still falls in summer" {
+  var village = Village.new(each(0..4))
+  for _ in first_loops { village.cableway.take_down(0) }
+  for number in 4..=5 { village.jump_to(on_day(number)) }
+  before = village.cableway.butts.kilos(:well)
+  village.run_until(on_day(8, 23, 59))
+  expect village.cableway.butts.kilos(:well) == before + 4 * 3
+}
+
+test "in autumn, nobody orders potatoes until the last ones have come" {
+  var village = Village.new(0)
+  for _ in first_loops { village.cableway.take_down(0) }
+  village.jump_to(on_day(9))
+  village.run_until(on_day(each(9, 12), 18))
+  expect village.cableway.parcels().count(parcel => parcel.cargo is :potatoes) == 7
+}
+
 // Does something that a careless player might.
 fn Village.meddle(edit self, edit luck: Rng) {
   (from, to) = (Place.all[luck.below(Place.all.size)], Place.all[luck.below(Place.all.size)])

@@ -2,6 +2,7 @@
 // midnight.
 import random { Rng }
 import ./hill
+import ./seasons { Season }
 
 pub const hour = 60
 pub const day = 24 * hour
@@ -22,12 +23,15 @@ pub type Weather {
   wet_hours: List<Int>,
 }
 
-fn pick_outlook(edit rng: Rng) -> Outlook { Outlook.all[rng.below(Outlook.all.size)] }
+fn pick_outlook(season: Season, edit rng: Rng) -> Outlook {
+  outlooks = season.outlooks()
+  outlooks[rng.below(outlooks.size)]
+}
 
 // A day that has this outlook, with a forecast for the next.
-pub fn Weather.new(today: Outlook, edit rng: Rng) -> Weather {
+pub fn Weather.new(today: Outlook, season_tomorrow: Season, edit rng: Rng) -> Weather {
   wet_hours = rng.sample(List.filled_by(24, at => Int(at)), today.wet_hours)
-  Weather { today, tomorrow: pick_outlook(edit rng), wet_hours }
+  Weather { today, tomorrow: pick_outlook(season_tomorrow, edit rng), wet_hours }
 }
 
 pub fn Weather.is_raining(self, now: Int) -> Bool { @wet_hours.has(now % day / hour) }
@@ -53,7 +57,7 @@ test "a day's catch follows its outlook" (seed: u8) {
   (outlook, at_home, on_landing) =
     each((Outlook.dry, 3, 3), (Outlook.showers, 19, 27), (Outlook.rain, 39, 57))
   var rng = random.new(seed), home = 0, landing = 0
-  weather = Weather.new(outlook, edit rng)
+  weather = Weather.new(outlook, :spring, edit rng)
   for now in day..2 * day {
     home += weather.catch_at(:home, now)
     landing += weather.catch_at(:landing, now)
@@ -64,5 +68,5 @@ test "a day's catch follows its outlook" (seed: u8) {
 
 test "dew falls at 04:00" {
   var rng = random.new(0)
-  expect Weather.new(:dry, edit rng).catch_at(each(hill.Role.all), day + 4 * hour) == 3
+  expect Weather.new(:dry, :spring, edit rng).catch_at(each(hill.Role.all), day + 4 * hour) == 3
 }

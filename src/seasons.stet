@@ -1,0 +1,44 @@
+// The year, which has four seasons of four days each. Time is in minutes from the first midnight.
+import ./weather { Outlook, day }
+
+pub const days_in_season = 4
+
+pub table Season | title: Str {
+  spring         | "Spring"
+  summer         | "Summer"
+  autumn         | "Autumn"
+  winter         | "Winter"
+}
+
+pub fn season_at(now: Int) -> Season { Season.all[now / day / days_in_season % Season.all.size] }
+
+// Which of its season's days it is, counting from 1.
+pub fn day_of_season(now: Int) -> Int { now / day % days_in_season + 1 }
+
+// The weather that a day may have. Each is as likely as the others.
+pub fn Season.outlooks(self) -> List<Outlook> {
+  match self {
+    :spring | :winter => [:dry, :showers, :rain]
+    :summer => [:dry]
+    :autumn => [:showers, :rain]
+  }
+}
+
+test "Day 1 begins spring, each season has four days, and the year repeats" {
+  (number, season, of_season) = each(
+    (1, Season.spring, 1),
+    (4, Season.spring, 4),
+    (5, Season.summer, 1),
+    (8, Season.summer, 4),
+    (9, Season.autumn, 1),
+    (12, Season.autumn, 4),
+    (13, Season.winter, 1),
+    (16, Season.winter, 4),
+    (17, Season.spring, 1),
+    (22, Season.summer, 2),
+    (1615, Season.winter, 3),
+  )
+
+  now = (number - 1) * day + each(0, day - 1)
+  expect season_at(now) == season and day_of_season(now) == of_season
+}
