@@ -8,11 +8,18 @@ pub table capacity(role: hill.Role) -> u16 {
   :landing => 60
 }
 
-pub type Butts { levels: Map<Place, u16> = Map() }
+pub type Butts { levels: Map<Place, u16> = Map(), pub has_frost: Bool = false }
 
 pub fn Butts.new() -> Butts { Butts {} }
 
 pub fn Butts.kilos(self, place: Place) -> u16 { @levels.get(place) else 0 }
+
+pub fn Butts.is_frozen(self, place: Place) -> Bool { @has_frost and place.role is not :shop }
+
+// The water that a loop can count on.
+pub fn Butts.kilos_to_pour(self, place: Place) -> u16 {
+  if @is_frozen(place) { 0 } else { @kilos(place) }
+}
 
 // What doesn't fit overflows, and runs away down the hill.
 pub fn Butts.fill(edit self, place: Place, kilos: u16) {
@@ -20,7 +27,7 @@ pub fn Butts.fill(edit self, place: Place, kilos: u16) {
 }
 
 pub fn Butts.draw(edit self, place: Place, kilos: u16) {
-  require kilos <= @kilos(place)
+  require kilos <= @kilos_to_pour(place)
 
   @levels[place] = @kilos(place) - kilos
 }

@@ -55,6 +55,8 @@ pub fn Cableway.add_rope(edit self, meters: Size) { @rope_owned += meters }
 
 pub fn Cableway.fill_butt(edit self, place: Place, kilos: u16) { @butts.fill(place, kilos) }
 
+pub fn Cableway.set_frost(edit self, has_frost: Bool) { @butts.has_frost = has_frost }
+
 pub type Refusal = level | too_far | already_strung | short_of_rope(meters: Int)
 
 spec fn is_between(rope: Loop, one: Place, other: Place) -> Bool {

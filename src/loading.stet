@@ -33,7 +33,7 @@ fn counterweights(cableway: Cableway, rope: Loop, shopping: Cargo) -> List<Rider
 }
 
 fn spare_water(cableway: Cableway, rope: Loop, shopping: Cargo) -> u16 {
-  if may_help(rope.rules.on(:water), shopping) { cableway.butts.kilos(rope.top) } else { 0 }
+  if may_help(rope.rules.on(:water), shopping) { cableway.butts.kilos_to_pour(rope.top) } else { 0 }
 }
 
 fn spare_kilos(cableway: Cableway, rope: Loop, shopping: Cargo) -> Int {
@@ -243,7 +243,7 @@ pub fn load(edit cableway: Cableway, line: Size) {
     }
   }
 
-  water = cableway.butts.kilos(rope.top)
+  water = cableway.butts.kilos_to_pour(rope.top)
   if water > 0 and rope.rules.on(:water) is :always { cableway.clip_water(line, water) }
   load_shopping(edit cableway, line)
 }

@@ -331,15 +331,20 @@ fn load_and_list(edit cableway: Cableway) -> List<Basket> {
   cableway.loops[0].baskets[earlier..]
 }
 
-// Changes the first loop's rules, brings it more shopping, and has another loop drain its butt.
-fn meddle(edit cableway: Cableway, edit luck: random.Rng) {
-  draw_rules(edit cableway, edit luck)
-  add_shopping(edit cableway, Cargo.all[luck.below(3)], Side.all[luck.below(2)])
+// Has another loop empty the butt above a drawn loop.
+fn drain_butt(edit cableway: Cableway) {
   top = cableway.loops[0].top
   cableway.string(:well, top)
   cableway.clip_water(2, cableway.butts.kilos(top))
   cableway.take_down(2)
-  cableway.fill_butt(top, u16(luck.below(12)))
+}
+
+// Changes the first loop's rules, brings it more shopping, and has another loop drain its butt.
+fn meddle(edit cableway: Cableway, edit luck: random.Rng) {
+  draw_rules(edit cableway, edit luck)
+  add_shopping(edit cableway, Cargo.all[luck.below(3)], Side.all[luck.below(2)])
+  drain_butt(edit cableway)
+  cableway.fill_butt(cableway.loops[0].top, u16(luck.below(12)))
 }
 
 // A drawn loop after a few more loadings, which are close enough for their baskets to overlap.
@@ -579,4 +584,19 @@ test "drawn loops are loaded as the plain model loads them" {
   expected = model.baskets_after_loading(cableway, 0)
   load(edit cableway, 0)
   expect cableway.loops[0].baskets == expected
+}
+
+test "a loop under a frozen butt is loaded, and stalls, just as if the butt were empty" {
+  set_time_limit(120s)
+  var frozen = drawn_or_busy_loop(each(0..2 * draws))
+  var drained = copy frozen
+  top = frozen.loops[0].top
+  water = frozen.butts.kilos(top)
+  frozen.set_frost(true)
+  drain_butt(edit drained)
+
+  expected = model.baskets_after_loading(frozen, 0)
+  expect load_and_list(edit frozen) == load_and_list(edit drained)
+  expect frozen.loops[0].baskets == expected and frozen.butts.kilos(top) == water
+  expect status(frozen, frozen.loops[0]) == status(drained, drained.loops[0])
 }

@@ -65,7 +65,7 @@ fn Line.new(cableway: Cableway, line: Size) -> Line {
     baskets: rope.baskets,
     queue: queue.filter(each => each.load.cargo() is :bread)
       + queue.filter(each => each.load.cargo() is not :bread),
-    water: cableway.butts.kilos(rope.top),
+    water: if cableway.butts.has_frost { 0 } else { cableway.butts.kilos(rope.top) },
   }
 }
 

@@ -1,5 +1,5 @@
 // The year, which has four seasons of four days each. Time is in minutes from the first midnight.
-import ./weather { Outlook, day }
+import ./weather { Outlook, day, hour }
 
 pub const days_in_season = 4
 
@@ -22,6 +22,13 @@ pub fn Season.outlooks(self) -> List<Outlook> {
     :summer => [:dry]
     :autumn => [:showers, :rain]
   }
+}
+
+const frost_lifts = 9 * hour
+const frost_falls = 17 * hour
+
+pub fn has_frost(now: Int) -> Bool {
+  season_at(now) is :winter and not frost_lifts <= now % day < frost_falls
 }
 
 test "Day 1 begins spring, each season has four days, and the year repeats" {

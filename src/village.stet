@@ -150,6 +150,7 @@ pub fn Village.pass_minute(edit self) {
       + @cableway.handed_over[earlier..].count(parcel => came_in_time(parcel, @now))
 
   @now += 1
+  @cableway.set_frost(seasons.has_frost(@now))
   for line in 0..@cableway.loops.size { @cableway.turn(line) }
   @deliver()
   if @now % day == 0 { @begin_day() }

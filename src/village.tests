@@ -419,3 +419,118 @@ test "the village runs with every loop that can be strung" {
   village.run_until(day)
   expect village.cableway.loops.size > 25 and village.yesterday?.warm_loaves == 21
 }
+
+test "there's frost on winter's nights and mornings, and at no other time" {
+  var village = Village.new(0)
+  (number, (hours, minutes, is_cold)) = (
+    each(2..=33),
+    each(
+      (0, 0, true),
+      (8, 59, true),
+      (9, 0, false),
+      (16, 59, false),
+      (17, 0, true),
+      (23, 59, true),
+    ),
+  )
+  village.jump_to(on_day(number, hours, minutes))
+  frozen = Place.all.count(place => village.cableway.butts.is_frozen(place))
+  expect frozen == if is_cold and number is 13..=16 | 29..=32 { 9 } else { 0 }
+}
+
+// Lets time pass with no rain, and no errands of the households' own.
+fn Village.run_quietly_until(edit self, minute: Int, errands: [Errand] = []) {
+  while @now < minute {
+    @weather = Weather.new(:dry, :summer, edit @rng)
+    @errands = errands.filter(errand => errand.due > @now)
+    @pass_minute()
+  }
+}
+
+// A village at this minute, with just these loops, no parcels and empty butts.
+fn quiet_village(now: Int, loops: [(Place, Place)]) -> Village {
+  var village = Village { ..Village.new(0), now: now - 1, cableway: Cableway.new(first_rope) }
+  for (from, to) in loops { village.cableway.string(from, to) }
+  village.run_quietly_until(now)
+  village
+}
+
+fn Village.status_of(self, line: Size) -> loading.Status {
+  loading.status(@cableway, @cableway.loops[line])
+}
+
+// Day 13 at 06:00, when Ada's loaf has just been baked and her butt holds 10 kg.
+fn frosty_baking() -> Village {
+  var village = quiet_village(on_day(13, 5, 59), [(:bakery, :ada)])
+  village.cableway.fill_butt(:ada, 10)
+  due = on_day(13, 6)
+  village.run_quietly_until(due, [Errand { due, cargo: :bread, home: :ada }])
+  village
+}
+
+test "a loaf hangs below a frozen butt until 09:00, and arrives cold" {
+  var village = frosty_baking()
+  for minute in [on_day(13, 6), on_day(13, 8, 59)] {
+    village.run_quietly_until(minute)
+    expect village.cableway.loops[0].weight(:up) == 1 and village.status_of(0) == :stalled(4)
+    expect village.cableway.butts.kilos(:ada) == 10
+  }
+
+  village.run_quietly_until(on_day(13, 9))
+  expect village.cableway.loops[0].weight(:down) == 4 and village.cableway.butts.kilos(:ada) == 6
+  village.run_quietly_until(on_day(13, 10))
+  expect village.loaves_at(:ada) == [Loaf { came_at: on_day(13, 9, 13), was_warm: false }]
+}
+
+// The minute in which Bruno's milk is packed, under "if it lifts" and with 10 kg in his butt.
+fn milk_for_bruno(due: Int) -> Village {
+  var village = quiet_village(due - 1, [(:grocer, :bruno)])
+  village.set_everywhere(:milk, :if_it_lifts)
+  village.cableway.fill_butt(:bruno, 10)
+  village.run_quietly_until(due, [Errand { due, cargo: :milk, home: :bruno }])
+  village
+}
+
+test "milk that sets off a minute before the frost keeps its water, and arrives" {
+  var village = milk_for_bruno(on_day(13, 16, 59))
+  expect village.cableway.loops[0].weight(:down) == 6
+  village.run_quietly_until(on_day(13, 17, 11))
+  expect village.has_on_its_way(:milk, :bruno)
+  village.run_quietly_until(on_day(13, 17, 12))
+  expect not village.has_on_its_way(:milk, :bruno)
+}
+
+test "milk that's packed as the frost falls doesn't count on the water until morning" {
+  var village = milk_for_bruno(on_day(13, 17))
+  for minute in [on_day(13, 17), on_day(14, 8, 59)] {
+    village.run_quietly_until(minute)
+    expect village.cableway.waiting.map(each => each.place) == [Place.grocer]
+    expect village.status_of(0) == :stalled(6)
+  }
+
+  village.run_quietly_until(on_day(14, 9))
+  expect village.cableway.waiting.is_empty() and village.status_of(0) == :running
+}
+
+test "a frozen butt takes in ballast and dew, and keeps them even under \"always\"" {
+  var village = quiet_village(on_day(13, 16, 54), first_loops)
+  village.set_everywhere(:water, :always)
+  village.cableway.set_rules(1, Rules.new())
+  village.cableway.fill_butt(:cleo, 10)
+  village.run_quietly_until(on_day(13, 16, 55))
+  expect village.cableway.loops[2].weight(:down) == 10
+
+  for (minute, kilos) in [
+    (on_day(13, 17, 8), 0),
+    (on_day(13, 17, 9), 10),
+    (on_day(14, 3, 59), 10),
+    (on_day(14, 4), 13),
+    (on_day(14, 8, 59), 13),
+    (on_day(14, 9), 0),
+  ] {
+    village.run_quietly_until(minute)
+    expect village.cableway.butts.kilos(:well) == kilos
+  }
+
+  expect village.cableway.loops[0].weight(:down) == 13
+}
