@@ -1,4 +1,5 @@
 // The game as the player sees it, and what they can do to it. It knows nothing about the screen.
+import ./butts { Improvement }
 import ./cableway { Refusal }
 import ./cargo { Cargo }
 import ./hill { Direction, Place }
@@ -144,4 +145,27 @@ pub fn App.share_rules(edit self) {
   rules = copy @village.cableway.loops[line].rules
   for other in 0..@village.cableway.loops.size { @village.cableway.set_rules(other, rules) }
   @notice = "Every loop now has these rules."
+}
+
+fn explain_no_sale(refusal: butts.Refusal) -> Text {
+  match refusal {
+    :no_butt => "A shop has no butt."
+    :biggest => "That butt is as big as they come."
+    :already_wrapped => "That butt is wrapped already."
+    :too_costly(price, spendable) => "That costs {price} m, and you can spend {spendable} m."
+  }
+}
+
+pub fn App.improve_butt(edit self, improvement: Improvement) {
+  price = @village.cableway.improve_butt(@cursor, improvement) catch refusal {
+    @notice = explain_no_sale(refusal)
+    return
+  }
+
+  outcome: Text = match improvement {
+    :enlarge => "can now hold {@village.cableway.butts.capacity(@cursor)} kg"
+    :wrap => "is now wrapped against frost"
+  }
+
+  @notice = "The butt at {@cursor.title} {outcome}. That cost {price} m of rope."
 }

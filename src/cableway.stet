@@ -1,5 +1,5 @@
 // All the loops on the hill, and where every parcel is. Only this module can move a parcel.
-import ./butts { Butts }
+import ./butts { Butts, Improvement }
 import ./cargo { Cargo, Load, Parcel }
 import ./hill { Place }
 import ./pulley { Basket, Length, Loop, Side, in_baskets }
@@ -21,6 +21,10 @@ pub type Cableway {
   pub readonly waiting: List<Waiting> = [],
   pub readonly butts: Butts = Butts.new(),
   pub readonly rope_owned: Size,
+
+  // The rope that it began with. That much is never spent, so the player can always build again.
+  pub readonly first_rope: Size,
+
   parcels_packed: Size = 0,
   pub readonly packed: ProofOnly<List<Parcel>> = proof_only([]),
   pub readonly handed_over: ProofOnly<List<Parcel>> = proof_only([]),
@@ -43,7 +47,9 @@ pub type Cableway {
   // No more rope is strung than the village owns.
   claim @loops.sum(each => Int(each.length)) <= @rope_owned
 
-pub fn Cableway.new(rope_owned: Size) -> Cableway { Cableway { rope_owned } }
+pub fn Cableway.new(first_rope: Size) -> Cableway {
+  Cableway { rope_owned: first_rope, first_rope }
+}
 
 pub fn Cableway.spare_rope(self) -> Int {
   claim result + @loops.sum(each => Int(each.length)) == @rope_owned
@@ -56,6 +62,13 @@ pub fn Cableway.add_rope(edit self, meters: Size) { @rope_owned += meters }
 pub fn Cableway.fill_butt(edit self, place: Place, kilos: u16) { @butts.fill(place, kilos) }
 
 pub fn Cableway.set_frost(edit self, has_frost: Bool) { @butts.has_frost = has_frost }
+
+// Spends spare rope on a butt, for good. Returns what it cost, or fails with a `butts.Refusal`.
+pub fn Cableway.improve_butt(edit self, place: Place, improvement: Improvement) -> Size {
+  price = @butts.improve(place, improvement, min(@spare_rope(), @rope_owned - @first_rope))
+  @rope_owned -= price
+  price
+}
 
 pub type Refusal = level | too_far | already_strung | short_of_rope(meters: Int)
 

@@ -282,7 +282,8 @@ pub fn status(cableway: Cableway, rope: Loop) -> Status {
   stalled_by(least + to_restart)
 }
 
-// Nothing is lacking if the player has just changed a rule, and the loop hasn't been loaded since.
+// Nothing is lacking if the player has just changed a rule or wrapped a butt, and the loop hasn't
+// been loaded since.
 fn stalled_by(kilos: Int) -> Status {
   if kilos > 0 { :stalled(kilos) } else { :resting }
 }

@@ -59,13 +59,14 @@ fn Line.new(cableway: Cableway, line: Size) -> Line {
   near = cableway.waiting.filter(each => each.place == rope.top or each.place == rope.bottom)
   oldest_first = near.sorted_by(each => (each.parcel.packed_at, each.parcel.id))
   queue = oldest_first.filter_map(each => basket_for(cableway.loops, rope, each))
+  is_frozen = cableway.butts.has_frost and not cableway.butts.is_wrapped(rope.top)
   Line {
     rope,
     is_running: rope.is_running,
     baskets: rope.baskets,
     queue: queue.filter(each => each.load.cargo() is :bread)
       + queue.filter(each => each.load.cargo() is not :bread),
-    water: if cableway.butts.has_frost { 0 } else { cableway.butts.kilos(rope.top) },
+    water: if is_frozen { 0 } else { cableway.butts.kilos(rope.top) },
   }
 }
 

@@ -2,7 +2,6 @@
 import extra/term_ui as ui
 import extra/tui { Style }
 import ./app { App, explain }
-import ./butts
 import ./cableway { Cableway }
 import ./canvas { Canvas }
 import ./cargo { Cargo }
@@ -70,6 +69,8 @@ fn handle_key(edit app: App, event: tui.Event) -> Bool {
     :char(digit) if digit is '1'..='6' => app.step_rule(Cargo.all[Int(digit) - Int('1')])
     :char('a') => app.share_rules()
     :char('x') => app.take_down()
+    :char('b') => app.improve_butt(:enlarge)
+    :char('w') => app.improve_butt(:wrap)
     :char(' ') => app.is_paused = not app.is_paused
     :char('+') | :char('=') => app.change_speed(1)
     :char('-') => app.change_speed(-1)
@@ -91,7 +92,7 @@ fn status_line(app: App) -> Text {
 
 fn describe_place(cableway: Cableway, place: Place) -> Text {
   var facts = List<Text>()
-  room = butts.capacity(place.role)
+  room = cableway.butts.capacity(place)
   if room > 0 { facts.push("water {cableway.butts.kilos(place)}/{room} kg") }
   for waiting in cableway.waiting {
     if waiting.place == place { facts.push(waiting.parcel.cargo.name) }

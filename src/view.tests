@@ -255,9 +255,8 @@ test "each day is summed up at midnight" {
   expect game.wait(150ms).contains("Day 1: 3 warm loaves, and 1 of 7 households content.")
 }
 
-test "a feast day is announced" {
-  var game = Game()
-  edit cableway = game.app.village.cableway
+fn Game.string_whole_hill(edit self) {
+  edit cableway = @app.village.cableway
   cableway.add_rope(40)
   for (from, to) in [
     (Place.bakery, Place.ada),
@@ -270,7 +269,11 @@ test "a feast day is announced" {
   ] {
     cableway.string(from, to)
   }
+}
 
+test "a feast day is announced" {
+  var game = Game()
+  game.string_whole_hill()
   _ = game.press("4a")
   for _ in 0..6 { _ = game.wait(150ms) }
   _ = game.skip_to(24 * 60 - 1)
@@ -375,4 +378,63 @@ test "no water is poured for loaves that are heavy enough to go down by themselv
   var game = Game()
   _ = game.press(by_way_of_the_grocer)
   expect game.skip_to(6 * 60 + 14).contains("↓3 ↑0 friction 2 kg")
+}
+
+fn Game.status(edit self) -> Text {
+  screen = @screen()
+  lines = screen.lines()
+  lines[lines.size - 2].trim()
+}
+
+// Presses a key that has to change nothing, and returns the status line.
+fn Game.refusal_of(edit self, key: Str) -> Text {
+  before = copy @app.village.cableway
+  _ = @press(key)
+  expect @app.village.cableway.butts == before.butts
+  expect @app.village.cableway.rope_owned == before.rope_owned
+  @status()
+}
+
+test "nothing can be bought at a shop, or with the first 90 m" {
+  var game = Game()
+  expect game.refusal_of(each("b", "w")) == "A shop has no butt."
+  game.app.cursor = :well
+  expect game.refusal_of("b") == "That costs 30 m, and you can spend 0 m."
+  expect game.screen().contains("Rope 48 m")
+}
+
+test "`b` makes a butt bigger without filling it, and 90 m is kept even with no loops strung" {
+  var game = Game()
+  game.app.village.cableway.add_rope(35)
+  game.app.village.cableway.fill_butt(:ada, 5)
+  expect game.press("\r{up}\rb").contains("Rope 60 m")
+  expect game.status() == "The butt at Ada can now hold 40 kg. That cost 10 m of rope."
+  expect game.press("\t").contains("Ada: water 20/40 kg")
+  expect game.press("b").contains("Rope 40 m") and game.press("\t").contains("Ada: water 20/60 kg")
+  expect game.refusal_of("w") == "That costs 15 m, and you can spend 5 m."
+
+  expect game.press("x\tx\tx\tx").contains("Rope 95 m")
+  expect game.refusal_of("w") == "That costs 15 m, and you can spend 5 m."
+}
+
+test "a butt stops growing at 80 kg, and strung rope can't be spent" {
+  var game = Game()
+  game.string_whole_hill()
+  game.app.village.cableway.add_rope(40)
+  game.app.cursor = :well
+  expect game.app.village.cableway.rope_owned == 170 and game.screen().contains("Rope 41 m")
+  expect game.press("b").contains("Rope 11 m") and game.press("\t").contains("Well: water 15/80 kg")
+  expect game.refusal_of("b") == "That butt is as big as they come."
+  expect game.refusal_of("w") == "That costs 15 m, and you can spend 11 m."
+}
+
+test "a butt is wrapped once, stays wrapped as it grows, and can take the last meter over 90" {
+  var game = Game()
+  game.app.village.cableway.add_rope(15 + 10 + 20 + 30)
+  _ = game.press("{up}w")
+  expect game.status() == "The butt at Ada is now wrapped against frost. That cost 15 m of rope."
+  _ = game.press("bbb")
+  expect game.app.village.cableway.rope_owned == 90
+  expect game.refusal_of("w") == "That butt is wrapped already."
+  expect game.refusal_of("b") == "That butt is as big as they come."
 }

@@ -482,6 +482,19 @@ test "a loaf hangs below a frozen butt until 09:00, and arrives cold" {
   expect village.loaves_at(:ada) == [Loaf { came_at: on_day(13, 9, 13), was_warm: false }]
 }
 
+test "wrapping a butt thaws it at once, in time for a warm loaf" {
+  var village = frosty_baking()
+  village.cableway.add_rope(15)
+  village.run_quietly_until(on_day(13, 6, 30))
+  expect village.cableway.improve_butt(:ada, :wrap) == 15
+  expect not village.cableway.butts.is_frozen(:ada) and village.cableway.butts.is_frozen(:well)
+
+  village.run_quietly_until(on_day(13, 6, 31))
+  expect village.cableway.loops[0].weight(:down) == 4
+  village.run_quietly_until(on_day(13, 7))
+  expect village.loaves_at(:ada) == [Loaf { came_at: on_day(13, 6, 44), was_warm: true }]
+}
+
 // The minute in which Bruno's milk is packed, under "if it lifts" and with 10 kg in his butt.
 fn milk_for_bruno(due: Int) -> Village {
   var village = quiet_village(due - 1, [(:grocer, :bruno)])
@@ -533,4 +546,17 @@ test "a frozen butt takes in ballast and dew, and keeps them even under \"always
   }
 
   expect village.cableway.loops[0].weight(:down) == 13
+}
+
+test "a bigger butt catches no more rain than a plain one, but keeps it" {
+  var village = Village { ..Village.new(1), now: day - 1, cableway: Cableway.new(first_rope) }
+  village.cableway.fill_butt(:ada, 20)
+  village.cableway.add_rope(35)
+  for price in [10, 20] {
+    expect village.cableway.improve_butt(:ada, :enlarge) == price
+  }
+
+  village.run_until(on_day(2, 23, 59))
+  expect village.weather.today is :rain
+  expect village.cableway.butts.kilos(:ada) == 59 and village.cableway.butts.kilos(:cleo) == 20
 }
