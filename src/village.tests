@@ -1,3 +1,4 @@
+import ./butts { Improvement }
 import ./cargo { Cargo }
 import ./model
 import ./pulley { Basket, Loop }
@@ -302,8 +303,17 @@ test "in random play, shopping that waited until it would lift has the weight to
 
 test "in random play, routes, loading and stalls agree with a plain model" {
   set_time_limit(120s)
-  seed = each(0..8)
+  seed = each(0..12)
   var village = connected_village(seed)
+
+  // The last games are in winter, with some of the butts wrapped.
+  if seed >= 8 {
+    village.jump_to(on_day(13))
+    village.cableway.add_rope(45)
+    for place in [Place.well, Place.cleo, Place.bruno] {
+      _ = village.cableway.improve_butt(place, :wrap)
+    }
+  }
 
   // Half of the games start with rules that hold more back, so that parcels have to queue.
   if seed % 2 == 1 {
@@ -559,4 +569,67 @@ test "a bigger butt catches no more rain than a plain one, but keeps it" {
   village.run_until(on_day(2, 23, 59))
   expect village.weather.today is :rain
   expect village.cableway.butts.kilos(:ada) == 59 and village.cableway.butts.kilos(:cleo) == 20
+}
+
+// A plain account of the rope and the butts, kept by hand from NOTES.md.
+type Ledger { owned: Int, capacities: Map<Place, Int>, wrapped: Set<Place> = Set() }
+
+fn Ledger.buy(edit self, place: Place, improvement: Improvement, strung: Int) {
+  capacity = @capacities.get(place) else return
+  (price, is_for_sale) = match improvement {
+    :enlarge => (capacity / 2, capacity < 80)
+    :wrap => (15, not @wrapped.has(place))
+  }
+
+  if not is_for_sale or @owned - price < max(90, strung) { return }
+  @owned -= price
+  match improvement {
+    :enlarge => @capacities[place] = capacity + 20
+    :wrap => @wrapped.add(place)
+  }
+}
+
+test "through a winter of careless buying, no frozen butt loses water and no rope goes astray" {
+  set_time_limit(120s)
+  seed = each(0..3)
+  var village = connected_village(seed), luck = random.new(seed + 400)
+  with_butts = Place.all.filter(place => place.role is not :shop)
+  var ledger = Ledger {
+    owned: 130,
+    capacities: Map.of(with_butts, place => (place, if place.role is :home { 20 } else { 60 })),
+  }
+
+  village.jump_to(on_day(13))
+  while village.now < on_day(16, 23, 59) {
+    if luck.below(120) == 0 { village.meddle(edit luck) }
+    if luck.below(10) == 0 {
+      (place, improvement) = (Place.all[luck.below(Place.all.size)], Improvement.all[luck.below(2)])
+      ledger.buy(place, improvement, village.cableway.loops.sum(rope => Int(rope.length)))
+
+      // The ledger refuses it too.
+      _ = village.cableway.improve_butt(place, improvement) catch _ {}
+    }
+
+    // Careless play earns too little to buy much.
+    if luck.below(500) == 0 {
+      village.cableway.add_rope(30)
+      ledger.owned += 30
+    }
+
+    before = copy village.cableway.butts
+    village.pass_minute()
+    loaves = village.households.flat_map(family => family.loaves)
+    ledger.owned += loaves.count(loaf => loaf.was_warm and loaf.came_at == village.now)
+    expect village.cableway.rope_owned == ledger.owned and ledger.owned >= 90
+
+    after = village.cableway.butts
+    for place, capacity in ledger.capacities {
+      expect after.kilos(place) <= capacity and after.capacity(place) == capacity
+      is_frozen = village.now % day / hour is not 9..=16 and not ledger.wrapped.has(place)
+      expect after.is_frozen(place) == is_frozen
+      if is_frozen { expect after.kilos(place) >= before.kilos(place) }
+    }
+  }
+
+  expect not ledger.wrapped.is_empty() and ledger.capacities.any((_, kilos) => kilos is 40 | 80)
 }
