@@ -2,13 +2,15 @@
 import extra/term_ui as ui
 import extra/tui { Style }
 import ./app { App, explain }
-import ./cableway { Cableway }
+import ./butts { Butts, Improvement }
 import ./canvas { Canvas }
-import ./cargo { Cargo }
+import ./cargo { Cargo, Load }
 import ./help
 import ./hill { Place }
 import ./panel
 import ./picture
+import ./tokens
+import ./village { Village }
 import ./weather
 
 const min_columns = 80
@@ -26,12 +28,12 @@ pub fn show(edit app: App) {
 
     ui.intercept_keys(event => handle_key(edit app, event))
     if not app.is_paused and not app.shows_help and ui.every("clock", app.speed.beat) { app.beat() }
-    game(app)
+    game(app, columns)
     if app.shows_help { help.show() }
   })
 }
 
-fn game(app: App) {
+fn game(app: App, columns: Int) {
   header(app)
   ui.row(height: :fill, () => {
     ui.canvas((edit frame) => {
@@ -43,7 +45,7 @@ fn game(app: App) {
     panel.show(app)
   })
 
-  ui.label(" {status_line(app)}")
+  ui.label(" {status_line(app, columns - 1)}")
   ui.label(" {key_line(app)}", style: Style { dim: true })
 }
 
@@ -82,26 +84,55 @@ fn handle_key(edit app: App, event: tui.Event) -> Bool {
   true
 }
 
-fn status_line(app: App) -> Text {
+fn status_line(app: App, room: Int) -> Text {
   if not app.notice.is_empty() { return app.notice }
-  from = app.tied_at else return describe_place(app.village.cableway, app.cursor)
+  from = app.tied_at else return describe_place(app.village, app.cursor, room)
   if from == app.cursor { return "Tied on at {from.title}. Now move to the other end." }
   rope = app.village.cableway.plan(from, app.cursor) catch refusal { return explain(refusal) }
   "{rope.title()} would take {rope.length} m of rope, with {rope.friction()} kg of friction."
 }
 
-fn describe_place(cableway: Cableway, place: Place) -> Text {
-  var facts = List<Text>()
-  room = cableway.butts.capacity(place)
-  if room > 0 { facts.push("water {cableway.butts.kilos(place)}/{room} kg") }
-  for waiting in cableway.waiting {
-    if waiting.place == place { facts.push(waiting.parcel.cargo.name) }
+// At a crowded place, the prices and then the parcels are shortened to fit in `room` columns.
+fn describe_place(village: Village, place: Place, room: Int) -> Text {
+  cableway = village.cableway
+  loads = cableway.waiting.filter(each => each.place == place).map(each => Load.parcel(each.parcel))
+  names = loads
+    .group_by(load => load.cargo())
+    .map((kind, all) => if all.size > 1 { "{kind.name} ×{all.size}" } else { "{kind.name}" })
+  if place.role is :shop {
+    return "{place.title}: {if names.is_empty() { "nothing is waiting" } else { names.join(", ") }}"
   }
 
-  counted = facts
-    .group_by(fact => fact)
-    .map((fact, all) => if all.size > 1 { "{fact} ×{all.size}" } else { fact })
-  "{place.title}: {if counted.is_empty() { "nothing is waiting" } else { counted.join(", ") }}"
+  butt = "{place.title}: {describe_butt(cableway.butts, place)}"
+  in_words = butt + names.map(name => ", {name}").join("")
+  prices = price_list(cableway.butts, place, "b", "w")
+  for ending in [price_list(cableway.butts, place, "b bigger", "w wrap"), prices] {
+    if in_words.char_count() + ending.char_count() <= room { return in_words + ending }
+  }
+
+  letters = tokens.of_loads(loads, village.now).map(token => token.text)
+  "{butt}, {letters.join(" ")}{prices}"
+}
+
+fn describe_butt(butts: Butts, place: Place) -> Text {
+  var facts = "water {butts.kilos(place)}/{butts.capacity(place)} kg"
+  if butts.is_frozen(place) { facts.add(", frozen") }
+  if butts.is_wrapped(place) { facts.add(", wrapped") }
+  facts
+}
+
+// The prices of what can still be bought at a place, each after its label.
+fn price_list(butts: Butts, place: Place, enlarge_label: Str, wrap_label: Str) -> Text {
+  var prices = ""
+  for (improvement, label) in [
+    (Improvement.enlarge, enlarge_label),
+    (Improvement.wrap, wrap_label),
+  ] {
+    price = butts.price(place, improvement) catch _ { continue }  // It isn't for sale.
+    prices.add(" · {label} {price} m")
+  }
+
+  prices
 }
 
 fn key_line(app: App) -> Str {
