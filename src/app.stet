@@ -4,7 +4,9 @@ import ./cableway { Refusal }
 import ./cargo { Cargo }
 import ./hill { Direction, Place }
 import ./pulley
-import ./village { Report, Village }
+import ./seasons { Season, days_in_year }
+import ./village { Report, Village, YearReport }
+import ./weather
 
 // At each beat of the timer, `minutes` pass in the village.
 pub table Speed | title: Str | beat: Duration | minutes: u8 {
@@ -45,14 +47,36 @@ pub fn App.beat(edit self) {
     return
   }
 
-  today = @village.day_number()
-  for _ in 0..@speed.minutes { @village.pass_minute() }
-  if @village.day_number() != today and @village.yesterday is some(report) {
-    @notice = sum_up(today, report, @village.households.size)
+  for _ in 0..@speed.minutes {
+    @village.pass_minute()
+    if news(@village) is some(text) { @notice = text }
   }
 }
 
-fn sum_up(day: Int, report: Report, homes: Int) -> Text {
+// What the status line has to announce in this minute.
+fn news(village: Village) -> Text? {
+  if village.is_new_year() { return sum_up_year(try village.last_year) }
+  if village.now % weather.day == 0 {
+    return sum_up_day(village.day_number() - 1, try village.yesterday, village.households.size)
+  }
+
+  season = try seasons.announced_at(village.now)
+  "{season.title} comes tomorrow: {what_it_brings(season)}."
+}
+
+table what_it_brings(season: Season) -> Str {
+  :spring => "no more frost, and a mix of wet and dry days"
+  :summer => "four dry days, with only the dew to fill the butts"
+  :autumn => "showers or rain, and potatoes for everyone, every day"
+  :winter => "frost freezes unwrapped butts from 17:00 to 09:00"
+}
+
+fn sum_up_year(report: YearReport) -> Text {
+  feasts = report.feast_days.with_noun("feast day", "feast days")
+  "Year {report.year}: {feasts} of {days_in_year}. Your best is {report.best}."
+}
+
+fn sum_up_day(day: Int, report: Report, homes: Int) -> Text {
   loaves = report.warm_loaves.with_noun("warm loaf", "warm loaves")
   if report.feast_days_running > 0 {
     return "Day {day} was a feast day! {loaves}, and everyone is content."

@@ -7,6 +7,7 @@ import ./household { Household }
 import ./loading { Status }
 import ./pulley { Loop, Side }
 import ./scenery
+import ./seasons
 import ./sky { Sky }
 import ./tokens
 import ./village { Village }
@@ -155,12 +156,22 @@ fn draw_loose_end(edit canvas: Canvas, app: App) {
   draw_strands(edit canvas, bottom, top, color, 0)
 }
 
+// The header is full, so this goes along the top of the sky, which the help leaves in view.
+fn draw_calendar(edit canvas: Canvas, village: Village) {
+  season = seasons.season_at(village.now)
+  date = " {season.title} day {seasons.day_of_season(village.now)} of {seasons.days_in_season} "
+  feasts = " Feasts this year {village.feasts_this_year} "
+  canvas.write(0, 0, date, rgb(0xffffff), tokens.ink)
+  canvas.write(canvas.columns - feasts.size, 0, feasts, rgb(0xffffff), tokens.ink)
+}
+
 pub fn draw(edit canvas: Canvas, app: App) {
   village = app.village
   loops = village.cableway.loops
   statuses = loops.map(rope => loading.status(village.cableway, rope))
   sky = Sky { now: village.now, is_raining: village.weather.is_raining(village.now) }
   scenery.draw_land(edit canvas, sky)
+  draw_calendar(edit canvas, village)
   for line, rope in loops {
     travel = if statuses[line] is :running { village.now } else { none }
     color = if line == app.selected { scenery.highlight } else { status_color(statuses[line]) }

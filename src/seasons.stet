@@ -2,6 +2,7 @@
 import ./weather { Outlook, day, hour }
 
 pub const days_in_season = 4
+pub const days_in_year = 4 * days_in_season
 
 pub table Season | title: Str {
   spring         | "Spring"
@@ -14,6 +15,15 @@ pub fn season_at(now: Int) -> Season { Season.all[now / day / days_in_season % S
 
 // Which of its season's days it is, counting from 1.
 pub fn day_of_season(now: Int) -> Int { now / day % days_in_season + 1 }
+
+// The season that's announced in this minute, which is the next one at noon on the day before it.
+pub fn announced_at(now: Int) -> Season? {
+  if day_of_season(now) == days_in_season and now % day == 12 * hour {
+    season_at(now + day)
+  } else {
+    none
+  }
+}
 
 // The weather that a day may have. Each is as likely as the others.
 pub fn Season.outlooks(self) -> List<Outlook> {

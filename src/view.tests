@@ -496,3 +496,68 @@ test "however crowded a place is, its status line has every parcel and both pric
   game.app.cursor = :chapel
   expect game.status() == "Chapel: water 20/60 kg, frozen, {ending}"
 }
+
+// Ends the day at once, lets midnight come, and returns the screen.
+fn Game.end_day(edit self, is_feast: Bool = false) -> Text {
+  village.jump_to_bedtime(edit @app.village, is_feast)
+  @wait(@app.speed.beat)
+}
+
+test "a year's report takes the place of the day's, and the run of feasts carries on" {
+  var game = Game()
+  years: List<(List<Int>, Text)> = [
+    ([1, 2, 3, 4, 9, 10, 11, 15, 16], "Year 1: 9 feast days of 16. Your best is 9."),
+    ([1, 2, 3, 4, 5, 15, 16], "Year 2: 7 feast days of 16. Your best is 9."),
+    ([8], "Year 3: 1 feast day of 16. Your best is 9."),
+    ([1, 2, 3, 4, 5, 6, 7, 8, 15, 16], "Year 4: 10 feast days of 16. Your best is 10."),
+  ]
+
+  for (feasts, report) in years {
+    for number in 1..16 {
+      screen = game.end_day(feasts.has(number))
+      expect screen.contains("Feasts this year {feasts.count(feast => feast <= number)} ")
+      expect game.status().starts_with("Day {game.app.village.day_number() - 1}")
+    }
+
+    screen = game.end_day(feasts.has(16))
+    expect game.status() == report and screen.contains("Feasts this year 0 ")
+    expect screen.contains("Feasts 2 ") == feasts.has(16)
+  }
+
+  expect game.end_day(true).contains("Feasts 3 ") and game.screen().contains("Day 66 00:00")
+}
+
+test "the season and its day are in view, even behind the help" {
+  var game = Game(each((80, 24), (200, 60)))
+  for season in ["Spring", "Summer", "Autumn", "Winter", "Spring"] {
+    for number in 1..=4 {
+      for key in ["?", " "] {
+        screen = game.press(key)
+        expect screen.contains("{season} day {number} of 4")
+          and screen.contains("Feasts this year 0")
+      }
+
+      _ = game.end_day()
+    }
+  }
+}
+
+test "at noon on a season's last day, the status line says what the next will bring" {
+  (number, line) = each(
+    (3, ""),
+    (4, "Summer comes tomorrow: four dry days, with only the dew to fill the butts."),
+    (5, ""),
+    (8, "Autumn comes tomorrow: showers or rain, and potatoes for everyone, every day."),
+    (12, "Winter comes tomorrow: frost freezes unwrapped butts from 17:00 to 09:00."),
+    (16, "Spring comes tomorrow: no more frost, and a mix of wet and dry days."),
+  )
+
+  // At the fastest speed, noon can fall anywhere in a beat.
+  (keys, minutes_early) = each(("\t", 1), ("++", 1), ("++", 2), ("++", 4))
+  var game = Game()
+  for _ in 1..number { _ = game.end_day() }
+  _ = game.skip_to((number - 1) * weather.day + 12 * weather.hour - minutes_early)
+  expect not game.press(keys).contains("tomorrow")
+  screen = game.wait(game.app.speed.beat)
+  expect screen.contains(line) and screen.contains("tomorrow") == (line != "")
+}

@@ -5,7 +5,7 @@ import ./cargo { Parcel }
 import ./hill { Place }
 import ./household { Errand, Household, Loaf }
 import ./loading
-import ./seasons { season_at }
+import ./seasons { days_in_year, season_at }
 import ./weather { Weather, day, hour }
 
 const first_minute = 5 * hour + 40
@@ -21,12 +21,17 @@ const first_loops = [
 // How a day went. A feast day is one on which every household was content.
 pub data Report { warm_loaves: Int, content_homes: Int, feast_days_running: Int }
 
+// How a year went. `best` is the most feast days that any year has had, including this one.
+pub data YearReport { year: Int, feast_days: Int, best: Int }
+
 pub type Village {
   pub cableway: Cableway,
   pub readonly now: Int,
   pub readonly weather: Weather,
   pub readonly households: List<Household>,
   pub readonly yesterday: Report? = none,
+  pub readonly feasts_this_year: Int = 0,
+  pub readonly last_year: YearReport? = none,
   errands: List<Errand> = [],
   rng: Rng,
 }
@@ -57,15 +62,31 @@ fn Village.plan_errands(edit self) {
   }
 }
 
+pub fn Village.is_new_year(self) -> Bool { @now % (days_in_year * day) == 0 }
+
+fn Village.begin_year(edit self) {
+  @last_year = YearReport {
+    year: @now / day / days_in_year,
+    feast_days: @feasts_this_year,
+    best: max(@feasts_this_year, @last_year?.best else 0),
+  }
+
+  @feasts_this_year = 0
+}
+
 fn Village.begin_day(edit self) {
   parcels = @cableway.parcels()
   content_homes = @households.count(family => family.is_content(parcels))
+  was_feast = content_homes == @households.size
   feasts_before = @yesterday?.feast_days_running else 0
   @yesterday = Report {
     warm_loaves: @households.sum(family => family.warm_loaves()),
     content_homes,
-    feast_days_running: if content_homes == @households.size { feasts_before + 1 } else { 0 },
+    feast_days_running: if was_feast { feasts_before + 1 } else { 0 },
   }
+
+  if was_feast { @feasts_this_year += 1 }
+  if @is_new_year() { @begin_year() }
 
   for edit family in @households { family.loaves.clear() }
   @weather = Weather.new(@weather.tomorrow, season_at(@now + day), edit @rng)

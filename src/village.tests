@@ -633,3 +633,13 @@ test "through a winter of careless buying, no frozen butt loses water and no rop
 
   expect not ledger.wrapped.is_empty() and ledger.capacities.any((_, kilos) => kilos is 40 | 80)
 }
+
+// Jumps to the last minute of a day that has gone perfectly, or that brought no bread at all.
+pub fn jump_to_bedtime(edit village: Village, is_feast: Bool) {
+  village.now = on_day(village.day_number(), 23, 59)
+  village.errands.clear()
+  loaf = Loaf { came_at: 0, was_warm: true }
+  for edit family in village.households {
+    family.loaves = List.filled(if is_feast { 3 } else { 0 }, loaf)
+  }
+}
