@@ -30,6 +30,8 @@ pub fn Butts.capacity(self, place: Place) -> u16 {
   @enlarged.get(place) else first_capacity(place.role)
 }
 
+pub fn Butts.is_enlarged(self, place: Place) -> Bool { @enlarged.has(place) }
+
 pub fn Butts.is_wrapped(self, place: Place) -> Bool { @wrapped.has(place) }
 
 pub fn Butts.is_frozen(self, place: Place) -> Bool {

@@ -75,8 +75,20 @@ fn bread_today(family: household.Household) -> List<Run> {
 }
 
 fn selected_loop(cableway: Cableway, rope: Loop) {
-  ui.label("{rope.title()} {rope.length} m".pad_end(26), style: heading)
-  match loading.status(cableway, rope) {
+  status = loading.status(cableway, rope)
+  has_ice = cableway.butts.is_frozen(rope.top) and cableway.butts.kilos(rope.top) > 0
+
+  // The line that gives the stall has no room for this.
+  warning = if status is :stalled(_) and has_ice { "frozen" } else { "" }
+  ui.styled_text(
+    [
+      Run { text: "{rope.title()} {rope.length} m".pad_end(26 - warning.size), style: heading },
+      Run { text: warning, style: Style { ..heading, color: :red } },
+    ],
+    wraps: false,
+  )
+
+  match status {
     :running => ui.label("running", style: Style { color: :green })
     :resting => ui.label("resting", style: muted)
     :stalled(kilos) => ui.label("stalled, {kilos} kg short", style: alarm)

@@ -1,5 +1,6 @@
 // Draws the cableway on the hillside: ropes, baskets, and what's waiting at each place.
 import ./app { App }
+import ./butts { Butts }
 import ./canvas { Canvas, Rgb, rgb }
 import ./cargo { Load }
 import ./hill { Place }
@@ -83,10 +84,11 @@ fn draw_baskets(edit canvas: Canvas, rope: Loop, now: Int) {
 // The places for a flag, in sixteenths of the way along a rope, from the middle outward.
 const flag_places = [8, 7, 9, 6, 10, 5, 11, 4, 12, 3, 13, 2, 14, 1, 15]
 
-// How bad it is to draw a flag over this. Rope is drawn in braille.
+// How bad it is to draw a flag over this. Rope is drawn in braille, and the signs mark butts.
 table harm_of_covering(glyph: Char?) -> Int {
   some('\u{2800}'..='\u{28ff}') => 0
-  some('!') or none             => 2
+  some('!') or none             => 3
+  some('*' | '#' | '+')         => 2
   else                          => 1
 }
 
@@ -98,6 +100,9 @@ fn draw_stall_flag(edit canvas: Canvas, rope: Loop, status: Status) {
     else panic("there are places for a flag")
   canvas.write(dot.x / 2, dot.y / 4, "!", rgb(0xffffff), status_color(status), is_bold: true)
 }
+
+// Where the two digits for a butt's water begin.
+fn butt_column(front: scenery.Front) -> Int { front.left + (front.size - 2) / 2 }
 
 // The parcels that wait at a place are under its name, and the water in its butt is on its roof.
 fn draw_stores(edit canvas: Canvas, village: Village, place: Place) {
@@ -114,13 +119,43 @@ fn draw_stores(edit canvas: Canvas, village: Village, place: Place) {
   water = village.cableway.butts.kilos(place)
   if water > 0 {
     canvas.write(
-      front.left + (front.size - 2) / 2,
+      butt_column(front),
       front.row - 1,
       "{water}".pad_start(2),
       rgb(0xd8ecff),
       rgb(0x2a5f9e),
     )
   }
+}
+
+// The cells in part of a row that are off the canvas, or have a name, a basket or a number.
+fn cells_taken(canvas: Canvas, column: Int, row: Int, width: Size) -> Int {
+  List
+    .filled_by(width, at => canvas.glyph_at(column + at, row))
+    .count(glyph => glyph is none | some('!'..='~'))
+}
+
+// A butt's marks go beside its water, or elsewhere on its building if baskets are in the way.
+fn draw_butt_marks(edit canvas: Canvas, butts: Butts, place: Place) {
+  var marks = ""
+  if butts.is_frozen(place) { marks.add("*") }
+  if butts.is_wrapped(place) { marks.add("#") }
+  if butts.is_enlarged(place) { marks.add("+") }
+
+  front = scenery.front(canvas, place)
+  spots = [
+    (butt_column(front) + 2, front.row - 1),
+    (butt_column(front) - marks.size, front.row - 1),
+    (front.left + front.size, front.row),
+    (front.left - marks.size, front.row),
+    (butt_column(front), front.row - 2),
+    (front.left + front.size + 1, front.row),
+    (front.left - marks.size - 1, front.row),
+  ]
+
+  (column, row) = spots.min_by(spot => cells_taken(canvas, spot.0, spot.1, marks.size))
+    else panic("there are spots for the marks")
+  canvas.write(column, row, marks, tokens.ink, rgb(0xd8ecff), is_bold: true)
 }
 
 const shout_minutes = 25
@@ -188,6 +223,7 @@ pub fn draw(edit canvas: Canvas, app: App) {
   for family in village.households { draw_shout(edit canvas, family, village.now) }
   scenery.draw_cursor(edit canvas, app.cursor)
   for rope in loops { draw_baskets(edit canvas, rope, village.now) }
+  for place in Place.all { draw_butt_marks(edit canvas, village.cableway.butts, place) }
 
   // The flags come last, since the panel may not have room to name every stalled loop.
   for line, rope in loops {

@@ -128,3 +128,61 @@ test "on a crowded hill, the map flags each stalled loop and no other" {
 
   expect most_stalled > 2  // That's more than the panel can name.
 }
+
+// The marks for a butt that are on this place's building, or next to it.
+fn marks_at(canvas: Canvas, place: Place) -> Text {
+  front = scenery.front(canvas, place)
+  var marks = ""
+  for row in front.row - 2..=front.row {
+    for column in front.left - 3..front.left + front.size + 3 {
+      glyph = canvas.glyph_at(column, row) else continue
+      if glyph is '*' | '#' | '+' { marks.push_char(glyph) }
+    }
+  }
+
+  marks
+}
+
+test "frozen, wrapped and bigger butts are marked, even if they're empty" {
+  place = each(Place.all.filter(other => other.role is not :shop))
+  (has_frost, is_wrapped, is_bigger, marks) = each(
+    (false, false, false, ""),
+    (false, false, true, "+"),
+    (false, true, false, "#"),
+    (true, false, false, "*"),
+    (true, false, true, "*+"),
+    (true, true, true, "#+"),
+  )
+
+  var app = App { ..App.new(0), cursor: place, selected: none }
+  edit cableway = app.village.cableway
+  cableway = Cableway.new(90)
+  cableway.add_rope(45)
+  cableway.fill_butt(place, u16(each(0, 20)))
+  cableway.set_frost(has_frost)
+  if is_wrapped { app.improve_butt(:wrap) }
+  if is_bigger { app.improve_butt(:enlarge) }
+
+  canvas = drawn(app)
+  expect marks_at(canvas, place) == marks and marks_at(canvas, :bakery) == ""
+}
+
+test "on a crowded hill in winter, baskets and flags hide no butt's marks" {
+  set_time_limit(120s)
+  var app = App.new(each(0..2))
+  string_every_loop(edit app.village.cableway)
+  for place in Place.all {
+    app.cursor = place
+    app.improve_butt(:enlarge)
+  }
+
+  for step in 0..200 {
+    for _ in 0..3 { app.village.pass_minute() }
+    app.village.cableway.set_frost(true)
+    app.cursor = Place.all[step % Place.all.size]
+    canvas = drawn(app)
+    for place in Place.all {
+      expect marks_at(canvas, place) == if place.role is :shop { "" } else { "*+" }
+    }
+  }
+}

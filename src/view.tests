@@ -561,3 +561,36 @@ test "at noon on a season's last day, the status line says what the next will br
   screen = game.wait(game.app.speed.beat)
   expect screen.contains(line) and screen.contains("tomorrow") == (line != "")
 }
+
+test "the panel says \"frozen\" only while the selected loop is stalled below frozen water" {
+  var game = Game()
+  _ = game.press("x\tx\tx")
+  for _ in 1..13 { _ = game.end_day() }
+  _ = game.skip_to(12 * weather.day + 6 * weather.hour - 1)
+  _ = game.press("\r{up}\r")
+  game.app.cursor = :bakery  // Ada's status line would say it too.
+  expect game.screen().contains("resting") and not game.screen().contains("frozen")
+
+  screen = game.skip_to(12 * weather.day + 6 * weather.hour)
+  expect screen.contains("Bakery-Ada 13 m     frozen") and screen.contains("stalled, 4 kg short")
+
+  game.app.village.cableway.add_rope(15)
+  expect not game.press("{up}w").contains("frozen")
+  expect game.wait(150ms).contains("running")
+}
+
+test "the panel doesn't say \"frozen\" of an empty butt, or of one that's wrapped" {
+  var game = Game()
+  edit cableway = game.app.village.cableway
+  cableway.add_rope(15)
+  if each(true, false) {
+    cableway.clip_water(1, 15)
+  } else {
+    _ = cableway.improve_butt(:well, :wrap)
+  }
+
+  _ = game.press("66")
+  _ = game.skip_to(6 * weather.hour)
+  game.app.village.cableway.set_frost(true)
+  expect game.screen().contains("stalled, 4 kg short") and not game.screen().contains("frozen")
+}
