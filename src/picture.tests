@@ -2,6 +2,7 @@ import random
 import extra/tui { Frame }
 import ./cableway { Cableway }
 import ./cargo { Cargo }
+import ./weather
 
 // The canvas that a terminal of 80 by 24 leaves for the picture.
 const smallest = (52, 21)
@@ -184,5 +185,18 @@ test "on a crowded hill in winter, baskets and flags hide no butt's marks" {
     for place in Place.all {
       expect marks_at(canvas, place) == if place.role is :shop { "" } else { "*+" }
     }
+  }
+}
+
+test "the hill has its own plants and its own color in each season" {
+  var colors = List<tui.Color>()
+  for at, plant in ["♣", "✿", "♠", "↟"] {
+    var canvas = Canvas.new(Size(smallest.0), Size(smallest.1)), frame = Frame.new(smallest)
+    noon = 4 * at * weather.day + 12 * weather.hour
+    scenery.draw_land(edit canvas, Sky { now: noon, is_raining: false })
+    canvas.paint(edit frame)
+    foot = frame.runs()[canvas.rows - 1][0].style.background
+    expect frame.text().contains(plant) and not colors.has(foot)
+    colors.push(foot)
   }
 }

@@ -1,6 +1,7 @@
 // Draws the hill, its weather and its buildings, stretched to fit the canvas.
 import ./canvas { Canvas, Rgb, rgb }
 import ./hill { Place }
+import ./seasons { Season, season_at }
 import ./sky { Sky }
 
 // The height of the hill's outline at every fifth meter across.
@@ -31,16 +32,28 @@ fn is_picked(column: Int, row: Int, odds: Int) -> Bool {
 
 const part_blocks = [" ", "▁", "▂", "▃", "▄", "▅", "▆", "▇"]
 
+// The ground's color at the top and the foot of the hill, and what grows on it.
+data Ground { top: Rgb, foot: Rgb, plant: Str, leaf: Rgb }
+
+// Winter's is gray and not white, so that a running rope still shows against it.
+table ground_in(season: Season) -> Ground {
+  :spring => Ground { top: rgb(0x4c7a3c), foot: rgb(0x2c4f2c), plant: "♣", leaf: rgb(0x86b85c) }
+  :summer => Ground { top: rgb(0x7f7a30), foot: rgb(0x545424), plant: "✿", leaf: rgb(0xffe8a0) }
+  :autumn => Ground { top: rgb(0x70492a), foot: rgb(0x443020), plant: "♠", leaf: rgb(0xff9a30) }
+  :winter => Ground { top: rgb(0x667a90), foot: rgb(0x3e4c62), plant: "↟", leaf: rgb(0xffffff) }
+}
+
 pub fn draw_land(edit canvas: Canvas, sky: Sky) {
+  ground = ground_in(season_at(sky.now))
   for row in 0..canvas.rows {
     depth = row * 100 / canvas.rows
     air = sky.color(depth)
-    grass = sky.shade(rgb(0x4c7a3c).toward(rgb(0x2c4f2c), depth))
+    grass = sky.shade(ground.top.toward(ground.foot, depth))
     for column in 0..canvas.columns {
       filled = ground_eighths(canvas, column) - (canvas.rows - 1 - row) * 8
       if filled >= 8 {
-        plant = if is_picked(column, row, 37) { "♣" } else { " " }
-        canvas.write(column, row, plant, grass.toward(sky.shade(rgb(0x86b85c)), 40), grass)
+        plant = if is_picked(column, row, 37) { ground.plant } else { " " }
+        canvas.write(column, row, plant, grass.toward(sky.shade(ground.leaf), 40), grass)
       } else if filled > 0 {
         canvas.write(column, row, part_blocks[filled], grass, air)
       } else {
