@@ -18,11 +18,13 @@ pub table Speed | title: Str | beat: Duration | minutes: u8 {
 
 pub const nothing_selected = "No loop is selected."
 
+pub type HelpPage = basics | seasons
+
 pub data App {
   village: Village,
   speed: Speed = :usual,
   is_paused: Bool = false,
-  shows_help: Bool = true,
+  help_page: HelpPage? = :basics,
 
   // How much longer the village waits for the player to settle on a rule.
   held_for: Duration = 0s,

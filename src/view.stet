@@ -27,9 +27,12 @@ pub fn show(edit app: App) {
     }
 
     ui.intercept_keys(event => handle_key(edit app, event))
-    if not app.is_paused and not app.shows_help and ui.every("clock", app.speed.beat) { app.beat() }
+    if not app.is_paused and app.help_page is none and ui.every("clock", app.speed.beat) {
+      app.beat()
+    }
+
     game(app, columns)
-    if app.shows_help { help.show() }
+    if app.help_page is some(page) { help.show(page) }
   })
 }
 
@@ -54,8 +57,8 @@ fn handle_key(edit app: App, event: tui.Event) -> Bool {
   :key(key, mods) = event else return false
   if mods is not :plain | :shift { return false }
 
-  if app.shows_help and key is not :char('q') {
-    app.shows_help = false
+  if app.help_page is some(page) and key is not :char('q') {
+    app.help_page = if page is :basics and key is :char('?') { :seasons } else { none }
     return true
   }
 
@@ -76,7 +79,7 @@ fn handle_key(edit app: App, event: tui.Event) -> Bool {
     :char(' ') => app.is_paused = not app.is_paused
     :char('+') | :char('=') => app.change_speed(1)
     :char('-') => app.change_speed(-1)
-    :char('?') => app.shows_help = true
+    :char('?') => app.help_page = :basics
     :char('q') => ui.quit()
     else => return false
   }

@@ -594,3 +594,26 @@ test "the panel doesn't say \"frozen\" of an empty butt, or of one that's wrappe
   game.app.village.cableway.set_frost(true)
   expect game.screen().contains("stalled, 4 kg short") and not game.screen().contains("frozen")
 }
+
+test "a second `?` explains the seasons and butts, and one key then starts the game" {
+  var game = Game()
+  expect game.press("?").contains("? explains the seasons and butts.")
+  screen = game.press("?")
+  for words in [
+    "Summer",
+    "Autumn",
+    "Winter",
+    "b       20 kg bigger",
+    "w       wrapped",
+    "keep 90 m",
+    "* if frozen",
+    "Press any key to play.",
+    "Spring day 1 of 4",
+  ] {
+    expect screen.contains(words)
+  }
+
+  expect not screen.contains("…") and game.wait(1s).contains("05:40")
+  expect not game.press(each("?", "b", " ")).contains("Press any key")
+  expect game.status() == "Bakery: nothing is waiting" and game.wait(150ms).contains("05:41")
+}
