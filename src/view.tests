@@ -515,12 +515,12 @@ test "a year's report takes the place of the day's, and the run of feasts carrie
   for (feasts, report) in years {
     for number in 1..16 {
       screen = game.end_day(feasts.has(number))
-      expect screen.contains("Feasts this year {feasts.count(feast => feast <= number)} ")
+      expect screen.contains("Year's feasts {feasts.count(feast => feast <= number)} ")
       expect game.status().starts_with("Day {game.app.village.day_number() - 1}")
     }
 
     screen = game.end_day(feasts.has(16))
-    expect game.status() == report and screen.contains("Feasts this year 0 ")
+    expect game.status() == report and screen.contains("Year's feasts 0 ")
     expect screen.contains("Feasts 2 ") == feasts.has(16)
   }
 
@@ -533,13 +533,28 @@ test "the season and its day are in view, even behind the help" {
     for number in 1..=4 {
       for key in ["?", " "] {
         screen = game.press(key)
-        expect screen.contains("{season} day {number} of 4")
-          and screen.contains("Feasts this year 0")
+        expect screen.contains("{season} day {number} of 4") and screen.contains("Year's feasts 0")
       }
 
       _ = game.end_day()
     }
   }
+}
+
+test "Gita's call from the hilltop and the year's feasts are both shown in full" {
+  feasts = each(0, 10)
+  var game = Game()
+  for _ in 0..feasts { _ = game.end_day(true) }
+  game.string_whole_hill()
+  while not game.app.village.households.any(
+    family => family.home is :gita and not family.loaves.is_empty()
+  ) {
+    game.app.village.pass_minute()
+  }
+
+  screen = game.screen()
+  top_of_map = screen.lines()[1]
+  expect top_of_map.contains("warm!") and top_of_map.contains(" Year's feasts {feasts} ")
 }
 
 test "at noon on a season's last day, the status line says what the next will bring" {
