@@ -21,6 +21,8 @@ pub type Butts {
   wrapped: Set<Place> = Set(),
   pub has_frost: Bool = false,
 }
+  // A butt only grows in steps of 20 kg, up to 80 kg.
+  claim every place, kilos in @enlarged { place.role is not :shop and kilos is 40 | 60 | 80 }
 
 pub fn Butts.new() -> Butts { Butts {} }
 
@@ -57,6 +59,44 @@ pub fn Butts.draw(edit self, place: Place, kilos: u16) {
 pub type Improvement = enlarge | wrap
 pub type Refusal = no_butt | biggest | already_wrapped | too_costly(price: Int, spendable: Int)
 
+// The meters of rope that it takes to bring a 20 kg butt to this size.
+spec fn rope_to_reach(capacity: Int) -> Int {
+  match capacity {
+    40 => 10
+    60 => 10 + 20
+    80 => 10 + 20 + 30
+    else => 0
+  }
+}
+
+spec fn Butts.rope_spent_at(self, place: Place) -> Int {
+  rope_to_reach(@capacity(place))
+    - rope_to_reach(first_capacity(place.role))
+    + if @is_wrapped(place) { 15 } else { 0 }
+}
+
+// The rope that has gone into the butts, judging only by how they are now.
+pub spec fn Butts.rope_spent(self) -> Int { Place.all.sum(place => @rope_spent_at(place)) }
+
+pub spec fn Butts.can_buy(self, place: Place, improvement: Improvement, meters: Int) -> Bool {
+  place.role is not :shop and match improvement {
+    :enlarge => @capacity(place) < 80 and @capacity(place) <= 2 * meters
+    :wrap => not @is_wrapped(place) and 15 <= meters
+  }
+}
+
+// Whether this improvement is all that has changed since `before`.
+pub spec fn Butts.has_gained(self, before: Butts, place: Place, improvement: Improvement) -> Bool {
+  @has_frost == before.has_frost and every other: Place {
+    @kilos(other) == before.kilos(other)
+      and @capacity(other)
+        == before.capacity(other)
+          + (if other == place and improvement is :enlarge { 20 } else { 0 })
+      and @is_wrapped(other)
+        == (before.is_wrapped(other) or (other == place and improvement is :wrap))
+  }
+}
+
 // Returns the meters of rope that an improvement costs, or fails with why it isn't for sale.
 pub fn Butts.price(self, place: Place, improvement: Improvement) -> Size {
   if place.role is :shop { fail Refusal.no_butt }
@@ -70,6 +110,8 @@ pub fn Butts.price(self, place: Place, improvement: Improvement) -> Size {
 
 // Improves a butt for at most `spendable` meters of rope, and returns what that cost.
 pub fn Butts.improve(edit self, place: Place, improvement: Improvement, spendable: Int) -> Size {
+  claim if succeeds { @rope_spent() == old @rope_spent() + result }
+
   price = @price(place, improvement)
   if price > spendable { fail Refusal.too_costly(price, spendable) }
   match improvement {
@@ -77,6 +119,17 @@ pub fn Butts.improve(edit self, place: Place, improvement: Improvement, spendabl
     :wrap => @wrapped.add(place)
   }
 
+  prove every other: Place {
+    @rope_spent_at(other)
+      == (old self).rope_spent_at(other) + if other == place { price } else { 0 }
+  }
+
+  proof sum_differs_at(
+    Place.all,
+    Int(place),
+    other => @rope_spent_at(other),
+    other => (old self).rope_spent_at(other),
+  )
   price
 }
 

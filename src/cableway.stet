@@ -16,6 +16,8 @@ spec fn on_loops(loops: [Loop], parcel: Parcel) -> Int {
   loops.sum(each => in_baskets(each.baskets, parcel))
 }
 
+spec data Meters { total: Int }
+
 pub type Cableway {
   pub readonly loops: List<Loop> = [],
   pub readonly waiting: List<Waiting> = [],
@@ -25,6 +27,7 @@ pub type Cableway {
   // The rope that it began with. That much is never spent, so the player can always build again.
   pub readonly first_rope: Size,
 
+  rope_earned: ProofOnly<Meters> = proof_only(Meters { total: 0 }),
   parcels_packed: Size = 0,
   pub readonly packed: ProofOnly<List<Parcel>> = proof_only([]),
   pub readonly handed_over: ProofOnly<List<Parcel>> = proof_only([]),
@@ -46,6 +49,11 @@ pub type Cableway {
   }
   // No more rope is strung than the village owns.
   claim @loops.sum(each => Int(each.length)) <= @rope_owned
+  // The first rope and every meter that was earned is either still owned, or in a butt.
+  claim @rope_owned + @butts.rope_spent() == @first_rope + @rope_earned.total
+  // The village never owns less than it began with.
+  claim @rope_owned >= @first_rope
+  claim every method { @first_rope == old @first_rope }
 
 pub fn Cableway.new(first_rope: Size) -> Cableway {
   Cableway { rope_owned: first_rope, first_rope }
@@ -57,7 +65,10 @@ pub fn Cableway.spare_rope(self) -> Int {
   @rope_owned - @loops.sum(each => Int(each.length))
 }
 
-pub fn Cableway.add_rope(edit self, meters: Size) { @rope_owned += meters }
+pub fn Cableway.add_rope(edit self, meters: Size) {
+  @rope_owned += meters
+  @rope_earned = proof_only(Meters { total: @rope_earned.total + meters })
+}
 
 pub fn Cableway.fill_butt(edit self, place: Place, kilos: u16) { @butts.fill(place, kilos) }
 
@@ -65,6 +76,15 @@ pub fn Cableway.set_frost(edit self, has_frost: Bool) { @butts.has_frost = has_f
 
 // Spends spare rope on a butt, for good. Returns what it cost, or fails with a `butts.Refusal`.
 pub fn Cableway.improve_butt(edit self, place: Place, improvement: Improvement) -> Size {
+  spec spendable = min(old @spare_rope(), old @rope_owned - old @first_rope)
+  claim succeeds == (old @butts).can_buy(place, improvement, spendable)
+  claim if fails { identical(self, old self) }
+  claim if succeeds {
+    @butts.has_gained(old @butts, place, improvement)
+      and @rope_owned == old @rope_owned - result
+      and result == if improvement is :wrap { 15 } else { (old @butts).capacity(place) / 2 }
+  }
+
   price = @butts.improve(place, improvement, min(@spare_rope(), @rope_owned - @first_rope))
   @rope_owned -= price
   price

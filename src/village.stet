@@ -41,6 +41,8 @@ pub type Village {
   }
 
 pub fn Village.new(seed: Int) -> Village {
+  claim result.cableway.first_rope == 90 and result.cableway.rope_owned == 90
+
   var rng = random.new(seed), cableway = Cableway.new(first_rope)
   for place in Place.all { cableway.fill_butt(place, first_water) }
   for (from, to) in first_loops {
