@@ -23,6 +23,9 @@ pub type Butts {
 }
   // A butt only grows in steps of 20 kg, up to 80 kg.
   claim every place, kilos in @enlarged { place.role is not :shop and kilos is 40 | 60 | 80 }
+  claim every place, kilos in @levels {
+    kilos <= (@enlarged.get(place) else first_capacity(place.role))
+  }
 
 pub fn Butts.new() -> Butts { Butts {} }
 
@@ -37,7 +40,17 @@ pub fn Butts.is_enlarged(self, place: Place) -> Bool { @enlarged.has(place) }
 pub fn Butts.is_wrapped(self, place: Place) -> Bool { @wrapped.has(place) }
 
 pub fn Butts.is_frozen(self, place: Place) -> Bool {
+  claim result == (@has_frost and @capacity(place) > 0 and not @is_wrapped(place))
+
   @has_frost and place.role is not :shop and not @is_wrapped(place)
+}
+
+// Whether the same butts are frozen as `before`, and none of them has lost any water.
+pub spec fn Butts.has_kept_ice(self, before: Butts) -> Bool {
+  @has_frost == before.has_frost and every place: Place {
+    @is_wrapped(place) == before.is_wrapped(place)
+      and if before.is_frozen(place) { @kilos(place) >= before.kilos(place) }
+  }
 }
 
 // The water that a loop can count on.

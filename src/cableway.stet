@@ -54,6 +54,8 @@ pub type Cableway {
   // The village never owns less than it began with.
   claim @rope_owned >= @first_rope
   claim every method { @first_rope == old @first_rope }
+  // No water leaves a frozen butt. The two methods that can thaw one leave its water alone.
+  claim every method except [set_frost, improve_butt] { @butts.has_kept_ice(old @butts) }
 
 pub fn Cableway.new(first_rope: Size) -> Cableway {
   Cableway { rope_owned: first_rope, first_rope }
@@ -72,7 +74,11 @@ pub fn Cableway.add_rope(edit self, meters: Size) {
 
 pub fn Cableway.fill_butt(edit self, place: Place, kilos: u16) { @butts.fill(place, kilos) }
 
-pub fn Cableway.set_frost(edit self, has_frost: Bool) { @butts.has_frost = has_frost }
+pub fn Cableway.set_frost(edit self, has_frost: Bool) {
+  claim every place: Place { @butts.kilos(place) == (old @butts).kilos(place) }
+
+  @butts.has_frost = has_frost
+}
 
 // Spends spare rope on a butt, for good. Returns what it cost, or fails with a `butts.Refusal`.
 pub fn Cableway.improve_butt(edit self, place: Place, improvement: Improvement) -> Size {
@@ -144,6 +150,7 @@ fn unload(
   down_end: Place,
 ) {
   claim waiting == old waiting + set_down(baskets, up_end, down_end)
+  claim butts.has_kept_ice(old butts)
   claim every parcel: Parcel {
     on_floors(waiting, parcel) == on_floors(old waiting, parcel) + in_baskets(baskets, parcel)
   }
@@ -204,6 +211,7 @@ pub fn Cableway.clip_parcel(edit self, line: Size, side: Side, waiting: Waiting)
 pub fn Cableway.clip_water(edit self, line: Size, kilos: u16) {
   require line < @loops.size
   proved require line < @loops.size and @loops[line].permits(:water(kilos), :down)
+  proved require line < @loops.size and not @butts.is_frozen(@loops[line].top)
 
   @butts.draw(@loops[line].top, kilos)
   @loops[line].clip_on(:water(kilos), :down)

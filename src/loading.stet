@@ -37,6 +37,11 @@ fn spare_water(cableway: Cableway, rope: Loop, shopping: Cargo) -> u16 {
 }
 
 fn spare_kilos(cableway: Cableway, rope: Loop, shopping: Cargo) -> Int {
+  // No loop counts on frozen water.
+  claim if cableway.butts.is_frozen(rope.top) {
+    result == kilos_of(counterweights(cableway, rope, shopping))
+  }
+
   kilos_of(counterweights(cableway, rope, shopping)) + spare_water(cableway, rope, shopping)
 }
 
@@ -129,6 +134,7 @@ fn add_weight(edit cableway: Cableway, line: Size, shopping: Cargo, meters: Size
   require line < cableway.loops.size
   proved require line < cableway.loops.size and may_call_for(cableway.loops[line], shopping, meters)
   claim is_same_loop(old cableway, cableway, line)
+  claim cableway.butts.has_kept_ice(old cableway.butts)
 
   // The weight lasts a whole trip, so it helps as much at every point of the way.
   spec before = (old cableway).loops[line]
@@ -168,6 +174,7 @@ fn add_weight(edit cableway: Cableway, line: Size, shopping: Cargo, meters: Size
 fn balance(edit cableway: Cableway, line: Size) {
   require line < cableway.loops.size
   claim is_same_loop(old cableway, cableway, line)
+  claim cableway.butts.has_kept_ice(old cableway.butts)
 
   // No weight is spent unless the loop then moves.
   claim identical(cableway, old cableway) or cableway.loops[line].shortfall() <= 0
@@ -182,6 +189,7 @@ fn keep_promise(edit cableway: Cableway, line: Size, shopping: Cargo) {
   require line < cableway.loops.size
   proved require line < cableway.loops.size and is_promised(cableway.loops[line], shopping)
   claim is_same_loop(old cableway, cableway, line)
+  claim cableway.butts.has_kept_ice(old cableway.butts)
 
   // It adds nothing or enough for the whole trip, and it's enough whenever that much is at hand.
   spec before = (old cableway).loops[line]
@@ -207,6 +215,7 @@ fn next_shopping(cableway: Cableway, rope: Loop) -> Rider? {
 // some that was kept for bread is aboard, more shopping may count on it and follow.
 fn load_shopping(edit cableway: Cableway, line: Size) {
   require line < cableway.loops.size
+  claim cableway.butts.has_kept_ice(old cableway.butts)
 
   var promised: Cargo? = none
   loop {
@@ -233,6 +242,8 @@ pub fn load(edit cableway: Cableway, line: Size) {
   claim before Cableway.clip_parcel(state, chosen, side, waiting) {
     waited_if_it_must(state, chosen, side, waiting.parcel.cargo)
   }
+
+  claim cableway.butts.has_kept_ice(old cableway.butts)
 
   rope = copy cableway.loops[line]
   for rider in riders(cableway, rope) {

@@ -38,6 +38,11 @@ const frost_lifts = 9 * hour
 const frost_falls = 17 * hour
 
 pub fn has_frost(now: Int) -> Bool {
+  // It's on Days 13 to 16 of each year, until 08:59 and again from 17:00.
+  claim if now >= 0 {
+    result == (now / 1440 % 16 + 1 is 13..=16 and now % 1440 / 60 is 0..=8 | 17..=23)
+  }
+
   season_at(now) is :winter and not frost_lifts <= now % day < frost_falls
 }
 

@@ -172,6 +172,14 @@ pub fn Village.pass_minute(edit self) {
     == old @cableway.rope_owned
       + @cableway.handed_over[earlier..].count(parcel => came_in_time(parcel, @now))
 
+  // The frost keeps its hours, and no butt that's frozen in this minute has lost water in it.
+  claim @cableway.butts.has_frost == seasons.has_frost(@now)
+  claim every place: Place {
+    if @cableway.butts.is_frozen(place) {
+      @cableway.butts.kilos(place) >= (old @cableway.butts).kilos(place)
+    }
+  }
+
   @now += 1
   @cableway.set_frost(seasons.has_frost(@now))
   for line in 0..@cableway.loops.size { @cableway.turn(line) }
