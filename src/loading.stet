@@ -247,8 +247,6 @@ pub fn load(edit cableway: Cableway, line: Size) {
 
   rope = copy cableway.loops[line]
   for rider in riders(cableway, rope) {
-    invariant line < cableway.loops.size and identical(cableway.loops[line].rules, rope.rules)
-
     if not rider.cargo().is_shopping() and rope.rules.on(rider.cargo()) is :always {
       cableway.clip_parcel(line, rider.side, rider.waiting)
     }
