@@ -47,7 +47,7 @@ None.
 - A household doesn't order something again until the last one has come, so a late loaf costs it the next baking. It has at most two loads each of laundry and jars under way.
 - Contentment is judged at midnight.
 - At noon on a season's last day, the status line says what the next will bring. When a year ends, its feast days and the best year's, which may be that one, are reported in place of the day.
-- The season, its day and this year's feast days are always in view. The map and a place's status line show whether a butt is frozen, wrapped or bigger, and the status line has the prices of what can still be bought there.
+- The season, its day and this year's feast days are always in view. The map and a place's status line show whether a butt is frozen, wrapped or bigger, and the status line has the prices of what can still be bought there. If that line would be too long, the prices lose their labels, and then the parcels are given by their letters.
 - The panel says "frozen" when the selected loop is stalled and there's frozen water at its top, whatever its rule for water.
 - While no loop is selected, `x`, `a` and `1` to `6` change nothing, don't hold the clock, and say "No loop is selected." on the status line. The panel says so too, or "No loops are strung." if there are none. Tab then selects the oldest loop, and Shift-Tab the newest.
 - The clock stops while the help is open or the terminal is too small, and for about a second after a rule is changed with `1` to `6`.
