@@ -1,12 +1,12 @@
 # Notes
 
 ## Open questions about the spec
-None.
+- **May `c` lift a basket that's partway down back to the top?** The ticket empties every basket where it clipped on, but that would lift this one for free, against rule 3: laundry that has ridden 12 m down could then pull up another loaf. So it's lowered to the bottom end, as `x` does. None of the ticket's cases has such a basket.
 
 ## Rules that must always hold
 1. A resting loop starts when, and only when, the weight going down beats the weight going up plus friction.
 2. All the baskets on a loop move together, or none does.
-3. Nothing is lifted for free: whenever a loop moves, more weight comes down than goes up.
+3. Nothing is lifted for free: whenever a loop moves, more weight comes down than goes up. Clearing a loop or taking it down lifts nothing.
 4. Every parcel is in exactly one basket, landing or home until it's handed over where it was meant to go, even if I take its loop down.
 5. No basket clips on against the rules that I set.
 6. The village tells me the truth: bread is only called warm if it came in time, and a loop that's stuck is shown as stalled.
@@ -16,6 +16,8 @@ None.
 10. `x` only takes down the loop that's shown as selected, and a second `x` straight after it takes down nothing.
 11. No water leaves a frozen butt, and no loop counts on it.
 12. The first 90 m and every meter that I've earned is spare, strung or spent on a butt, and I never own less than 90 m.
+13. Clearing a loop loses no parcel, and makes no loaf fresher.
+14. A cleared loop keeps its rope, its rules and its turn at a shared landing.
 
 ## Other rules
 - A loop joins two places at different heights, at most 24 m apart, and two places have at most one loop.
@@ -36,6 +38,9 @@ None.
 - A loop is stalled if it can't move while a parcel hangs on it or shopping waits for it. One that holds only water is resting.
 - The kilos that a stalled loop lacks are those that would start it from rest with what hangs on it, or if no parcel does, with the waiting shopping that needs least.
 - Taking a loop down lowers all its baskets to its bottom end.
+- `c` clears the selected loop if it's stalled. Climbing baskets are emptied at its bottom end, and those that haven't left the top are emptied there. One that's partway down is lowered to the bottom. Parcels wait at that end, and water goes in its butt, frozen or not, or runs away if it doesn't fit.
+- Clearing costs nothing, happens at once, works while paused, doesn't hold the clock and leaves the loop selected. Nothing clips on again until the next minute, and then by the rules as they are.
+- A refused `c` changes nothing, and gives the first reason that applies: no loop is selected, it isn't stalled, or it has no baskets.
 - Ballast is emptied into the butt below. At first a home's holds 20 kg and a public landing's 60 kg, and a shop has none. The rest runs away.
 - A day is dry, or has 4 or 9 wet hours. An hour's rain gives a home 4 kg and a landing 6 kg, and dew gives each 3 kg at 04:00, whatever the season or the size of the butt.
 - A year is spring, summer, autumn and winter, of four days each, and Day 1 begins spring. Day numbers and the run of feasts carry on across years.
@@ -49,6 +54,6 @@ None.
 - At noon on a season's last day, the status line says what the next will bring. When a year ends, its feast days and the best year's, which may be that one, are reported in place of the day.
 - The season, its day and this year's feast days are always in view. The map and a place's status line show whether a butt is frozen, wrapped or bigger, and the status line has the prices of what can still be bought there. If that line would be too long, the prices lose their labels, and then the parcels are given by their letters.
 - The panel says "frozen" when the selected loop is stalled and there's frozen water at its top, whatever its rule for water.
-- While no loop is selected, `x`, `a` and `1` to `6` change nothing, don't hold the clock, and say "No loop is selected." on the status line. The panel says so too, or "No loops are strung." if there are none. Tab then selects the oldest loop, and Shift-Tab the newest.
+- While no loop is selected, `x`, `c`, `a` and `1` to `6` change nothing, don't hold the clock, and say "No loop is selected." on the status line. The panel says so too, or "No loops are strung." if there are none. Tab then selects the oldest loop, and Shift-Tab the newest.
 - The clock stops while the help is open or the terminal is too small, and for about a second after a rule is changed with `1` to `6`.
 - While the terminal is too small, `q` is the only one of the game's keys that works.
