@@ -175,6 +175,19 @@ pub fn Cableway.take_down(edit self, line: Size) {
   unload(edit @waiting, edit @butts, rope.baskets, rope.bottom, rope.bottom)
 }
 
+// Empties a loop's baskets, and leaves it strung. Each goes back to the end where it clipped on,
+// except that one which is partway down is lowered to the bottom, so nothing gets a free lift.
+pub fn Cableway.clear(edit self, line: Size) {
+  require line < @loops.size
+
+  baskets = @loops[line].unclip_all()
+  rope = @loops[line]
+  at_top = baskets.filter(basket => basket.height == rope.length)
+  below = baskets.filter(basket => basket.height != rope.length)
+  unload(edit @waiting, edit @butts, at_top, rope.top, rope.top)
+  unload(edit @waiting, edit @butts, below, rope.bottom, rope.bottom)
+}
+
 // Makes a new parcel, which waits at its shop or at its home.
 pub fn Cableway.pack(edit self, cargo: Cargo, home: Place, now: Int) {
   require cargo is not :water

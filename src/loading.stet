@@ -1,4 +1,5 @@
-// Decides what clips on to a loop, by the player's rules, and says why a loop isn't moving.
+// Decides what clips on to a loop, by the player's rules, says why a loop isn't moving, and clears
+// one that has stalled.
 import ./cableway { Cableway, Waiting }
 import ./cargo { Cargo }
 import ./pulley { Loop, Side }
@@ -291,8 +292,19 @@ pub fn status(cableway: Cableway, rope: Loop) -> Status {
   stalled_by(least + to_restart)
 }
 
-// Nothing is lacking if the player has just changed a rule or wrapped a butt, and the loop hasn't
-// been loaded since.
+// Nothing is lacking if the player has just changed a rule, wrapped a butt or cleared a loop, and
+// this one hasn't been loaded since.
 fn stalled_by(kilos: Int) -> Status {
   if kilos > 0 { :stalled(kilos) } else { :resting }
+}
+
+pub type Refusal = not_stalled | no_baskets
+
+// Empties the baskets of a stalled loop, or fails with a `Refusal`.
+pub fn clear_stall(edit cableway: Cableway, line: Size) {
+  require line < cableway.loops.size
+
+  if status(cableway, cableway.loops[line]) is not :stalled(_) { fail Refusal.not_stalled }
+  if cableway.loops[line].baskets.is_empty() { fail Refusal.no_baskets }
+  cableway.clear(line)
 }

@@ -179,6 +179,9 @@ pub fn Loop.clip_on(edit self, load: Load, side: Side) {
   @baskets.push(Basket { load, side, height: if side is :up { 0 } else { @length } })
 }
 
+// Takes every basket off the rope, and returns them.
+pub fn Loop.unclip_all(edit self) -> List<Basket> { replace(edit @baskets, []) }
+
 pub spec fn kilos_going(baskets: [Basket], side: Side) -> Int {
   baskets.sum(basket => if basket.side == side { Int(basket.load.kilos()) } else { 0 })
 }

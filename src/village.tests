@@ -643,3 +643,141 @@ pub fn jump_to_bedtime(edit village: Village, is_feast: Bool) {
     family.loaves = List.filled(if is_feast { 3 } else { 0 }, loaf)
   }
 }
+
+// What's waiting and where, oldest first.
+fn Village.floors(self) -> Text {
+  oldest_first = @cableway.waiting.sorted_by(each => each.parcel.id)
+  oldest_first.map(each => "{each.parcel.cargo.name} at {each.place.title}").join(", ")
+}
+
+// The first loops at 12:20. Cleo's noon loaf and her potatoes hang at the very bottom of Well-Cleo,
+// and her butt holds 5 kg.
+pub fn stalled_by_potatoes() -> Village {
+  due = on_day(1, 12)
+  var village = quiet_village(due - 1, first_loops)
+  village.cableway.fill_butt(:well, 4 + 8)
+  village.cableway.fill_butt(:cleo, 5)
+  errands = [Cargo.bread, Cargo.potatoes].map(cargo => Errand { due, cargo, home: :cleo })
+  village.run_quietly_until(on_day(1, 12, 20), errands)
+  village
+}
+
+test "once a loop is cleared, the loaf goes without the potatoes if their rule has changed" {
+  var village = stalled_by_potatoes()
+  expect village.status_of(2) == :stalled(4)
+  village.set_everywhere(:potatoes, :if_it_lifts)
+  loading.clear_stall(edit village.cableway, 2)
+  expect village.floors() == "bread at Well, potatoes at Well"
+
+  village.run_quietly_until(on_day(1, 12, 21))
+  expect village.cableway.loops[2].weight(:up) == 1 and village.cableway.loops[2].weight(:down) == 4
+  village.run_quietly_until(on_day(1, 12, 35))
+  expect village.loaves_at(:cleo) == [Loaf { came_at: on_day(1, 12, 35), was_warm: true }]
+  expect village.floors() == "potatoes at Well" and village.status_of(2) == :stalled(7)
+}
+
+test "a cleared loop stalls again if no rule has changed" {
+  var village = stalled_by_potatoes()
+  loading.clear_stall(edit village.cableway, 2)
+  village.run_quietly_until(on_day(1, 12, 21))
+  expect village.cableway.loops[2].weight(:up) == 6 and village.status_of(2) == :stalled(4)
+  expect village.cableway.butts.kilos(:cleo) == 5
+}
+
+// Day 1 at 06:08, when Ada's laundry has just come off and left her loaf hanging, 8 m up.
+fn loaf_left_hanging() -> Village {
+  var village = quiet_village(on_day(1, 5, 54), [(:bakery, :ada)])
+  village.run_quietly_until(on_day(1, 6, 8), [
+    Errand { due: on_day(1, 5, 55), cargo: :laundry, home: :ada },
+    Errand { due: on_day(1, 6), cargo: :bread, home: :ada },
+  ])
+
+  village
+}
+
+test "a loaf that's cleared loses its climb, and gets no fresher" {
+  (is_cleared, came_at) = each((true, on_day(1, 7, 3)), (false, on_day(1, 6, 55)))
+  var village = loaf_left_hanging()
+  village.run_quietly_until(on_day(1, 6, 30))
+  expect village.cableway.loops[0].baskets.map(basket => basket.height) == [8]
+  if is_cleared {
+    loading.clear_stall(edit village.cableway, 0)
+    expect village.floors() == "bread at Bakery"
+    village.run_quietly_until(on_day(1, 6, 31))
+    expect village.cableway.loops[0].baskets.map(basket => basket.height) == [0]
+  }
+
+  laundry = Errand { due: on_day(1, 6, 50), cargo: :laundry, home: :ada }
+  village.run_quietly_until(on_day(1, 8), [laundry])
+  expect village.loaves_at(:ada) == [Loaf { came_at, was_warm: not is_cleared }]
+}
+
+test "a loop that's cleared in the minute that it stalls has to start again from rest" {
+  var village = loaf_left_hanging()
+  loading.clear_stall(edit village.cableway, 0)
+  village.cableway.fill_butt(:ada, 3)
+  expect village.status_of(0) == :stalled(1)
+  village.run_quietly_until(on_day(1, 6, 10))
+  expect village.status_of(0) == :stalled(1) and village.cableway.butts.kilos(:ada) == 3
+}
+
+test "clearing puts back what hasn't moved, and water goes in its butt if it fits, frozen or not" {
+  ((gained, kilos), has_frost) = (each((u16(0), 2), (u16(19), 20)), each(false, true))
+  due = on_day(1, 14)
+  var village = quiet_village(due - 1, [(:grocer, :bruno)])
+  village.set_everywhere(:water, :always)
+  village.cableway.fill_butt(:bruno, 2)
+  errands = [Cargo.potatoes, Cargo.laundry].map(cargo => Errand { due, cargo, home: :bruno })
+  village.run_quietly_until(due, errands)
+  expect village.status_of(0) == :stalled(1) and village.cableway.butts.kilos(:bruno) == 0
+
+  if gained > 0 { village.set_everywhere(:water, :barred) }
+  village.cableway.fill_butt(:bruno, gained)
+  village.cableway.set_frost(has_frost)
+  loading.clear_stall(edit village.cableway, 0)
+  expect village.floors() == "potatoes at Grocer, laundry at Bruno"
+  expect village.cableway.butts.kilos(:bruno) == kilos
+}
+
+test "a cleared loop keeps its rope, and its turn at a shared landing" {
+  due = on_day(1, 6)
+  var village = quiet_village(due - 1, first_loops)
+  errands = [Cargo.bread, Cargo.milk].map(cargo => Errand { due, cargo, home: :cleo })
+  village.run_quietly_until(due, errands)
+  loading.clear_stall(edit village.cableway, 0)
+  expect village.floors() == "bread at Bakery" and village.cableway.spare_rope() == 48
+
+  village.cableway.fill_butt(:well, 6)
+  village.run_quietly_until(due + 1)
+  expect village.cableway.loops[0].weight(:down) == 4 and village.status_of(1) == :stalled(4)
+}
+
+test "a loop that's running isn't cleared, and its loaf arrives when it would have" {
+  var village = Village.new(0)
+  village.run_until(6 * hour + each(0..14))
+  expect loading.clear_stall(edit village.cableway, 0) fails :not_stalled
+  village.run_until(7 * hour)
+  expect village.loaves_at(:cleo) == [Loaf { came_at: 6 * hour + 28, was_warm: true }]
+}
+
+// Grocer-Bruno with an empty butt, and milk that waits at the grocer's under "if it lifts".
+pub fn stalled_with_no_baskets() -> Village {
+  due = on_day(1, 8)
+  var village = quiet_village(due - 1, [(:grocer, :bruno)])
+  village.set_everywhere(:milk, :if_it_lifts)
+  village.run_quietly_until(due, [Errand { due, cargo: :milk, home: :bruno }])
+  village
+}
+
+test "a stalled loop is only cleared if it has a basket, though water will do" {
+  var village = stalled_with_no_baskets()
+  expect village.status_of(0) == :stalled(6)
+  expect loading.clear_stall(edit village.cableway, 0) fails :no_baskets
+
+  village.set_everywhere(:water, :always)
+  village.cableway.fill_butt(:bruno, 2)
+  village.run_quietly_until(village.now + 1)
+  expect village.status_of(0) == :stalled(4) and village.cableway.butts.kilos(:bruno) == 0
+  loading.clear_stall(edit village.cableway, 0)
+  expect village.floors() == "milk at Grocer" and village.cableway.butts.kilos(:bruno) == 2
+}
