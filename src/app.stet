@@ -3,6 +3,7 @@ import ./butts { Improvement }
 import ./cableway { Refusal }
 import ./cargo { Cargo }
 import ./hill { Direction, Place }
+import ./loading
 import ./pulley
 import ./seasons { Season, days_in_year }
 import ./village { Report, Village, YearReport }
@@ -152,6 +153,21 @@ pub fn App.take_down(edit self) {
   @notice = "Took down {rope.title()}, and got {rope.length} m of rope back."
   @village.cableway.take_down(line)
   @selected = none
+}
+
+table explain_not_cleared(refusal: loading.Refusal) -> Str {
+  :not_stalled => "That loop isn't stalled."
+  :no_baskets  => "Nothing hangs on that loop."
+}
+
+pub fn App.clear_stall(edit self) {
+  line = @line_to_change() else return
+  loading.clear_stall(edit @village.cableway, line) catch refusal {
+    @notice = explain_not_cleared(refusal)
+    return
+  }
+
+  @notice = "Cleared {@village.cableway.loops[line].title()}."
 }
 
 // The village waits a moment, or stepping past "always" would empty a butt on the way to another

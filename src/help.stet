@@ -16,7 +16,7 @@ const keys = [
   ("arrows", "move between places", "tab", "select the next loop"),
   ("enter", "tie each end of a loop", "1-6", "change one of its rules"),
   ("space", "pause", "a", "give all loops its rules"),
-  ("+ -", "faster, slower", "x", "take it down"),
+  ("+ -", "faster, slower", "x c", "take it down, clear its stall"),
   ("?", "this page, then the next", "q", "quit"),
 ]
 

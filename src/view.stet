@@ -74,6 +74,7 @@ fn handle_key(edit app: App, event: tui.Event) -> Bool {
     :char(digit) if digit is '1'..='6' => app.step_rule(Cargo.all[Int(digit) - Int('1')])
     :char('a') => app.share_rules()
     :char('x') => app.take_down()
+    :char('c') => app.clear_stall()
     :char('b') => app.improve_butt(:enlarge)
     :char('w') => app.improve_butt(:wrap)
     :char(' ') => app.is_paused = not app.is_paused

@@ -295,6 +295,7 @@ test "no keys lose a parcel or a meter of rope, or leave a loop selected that is
     "\t",
     shift_tab,
     "x",
+    "c",
     "a",
     "1",
     "2",
@@ -339,7 +340,7 @@ test "`x` takes down just the loop that's shown as selected, and no key then act
   expect game.has_yellow_rope() == (others.size < loops.size)
 
   _ = game.press("x")
-  for key in ["x", "a", "1", "2", "3", "4", "5", "6"] {
+  for key in ["x", "c", "a", "1", "2", "3", "4", "5", "6"] {
     after = game.press(key)
     expect game.app.village.cableway.loops == others and not game.has_yellow_rope()
     expect after.count("No loop is selected.") == if others.is_empty() { 1 } else { 2 }
@@ -631,4 +632,53 @@ test "a second `?` explains the seasons and butts, and one key then starts the g
   expect not screen.contains("…") and game.wait(1s).contains("05:40")
   expect not game.press(each("?", "b", " ")).contains("Press any key")
   expect game.status() == "Bakery: nothing is waiting" and game.wait(150ms).contains("05:41")
+}
+
+test "`c` clears the selected loop at once, even while paused, and leaves it selected" {
+  var game = Game()
+  game.app.village = village.stalled_by_potatoes()
+  expect game.press("{shift_tab}3{each("", " ")}").contains("stalled, 4 kg short")
+
+  screen = game.press("c")
+  expect game.status() == "Cleared Well-Cleo."
+  expect screen.contains("12:20") and screen.contains("Well-Cleo 14 m")
+  expect screen.contains("↓0 ↑0 friction 2 kg") and screen.contains("3 p potatoes if it lifts")
+
+  screen_later = game.skip_to(12 * 60 + 35)
+  expect screen_later.contains("Cleo   ●·· warm") and screen_later.contains("stalled, 7 kg short")
+}
+
+test "`c` doesn't hold the clock" {
+  var game = Game()
+  game.app.village = village.stalled_by_potatoes()
+  _ = game.press("{shift_tab}c")
+  screen = game.wait(150ms)
+  expect screen.contains("12:21") and screen.contains("↓0 ↑6 friction 2 kg")
+}
+
+test "`c` says why it can't clear a loop, and changes nothing" {
+  (start, keys, reason) = each<(Village, Str, Str)>(
+    (Village.new(1), "", "That loop isn't stalled."),
+    (village.stalled_by_potatoes(), "", "That loop isn't stalled."),
+    (village.stalled_by_potatoes(), "x", "No loop is selected."),
+    (village.stalled_with_no_baskets(), "", "Nothing hangs on that loop."),
+  )
+
+  var game = Game()
+  game.app.village = start
+  _ = game.press(keys)
+  before = copy game.app
+  _ = game.press("c")
+  expect game.status() == reason
+  expect game.app.village.cableway.loops == before.village.cableway.loops
+  expect game.app.village.cableway.waiting == before.village.cableway.waiting
+  expect game.app.village.cableway.butts == before.village.cableway.butts
+  expect game.app.selected == before.selected and game.app.held_for == 0s
+}
+
+test "the first page of help lists `c` beside `x`, and fits" {
+  var game = Game()
+  screen = game.press("?")
+  expect screen.contains("x c  take it down, clear its stall")
+  expect screen.contains("Press any key to play.") and not screen.contains("…")
 }
