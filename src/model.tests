@@ -1,5 +1,5 @@
-// A slow, plain version of routing and loading, written from NOTES.md and README.md. It shares no
-// code with routes or loading, and mustn't, or one slip would change both.
+// A slow, plain version of routing, loading and clearing, written from NOTES.md and README.md. It
+// shares no code with routes or loading, and mustn't, or one slip would change both.
 import ./cableway { Cableway, Waiting }
 import ./cargo { Cargo, Load, Parcel }
 import ./hill { Place }
@@ -190,4 +190,10 @@ pub fn kilos_short(cableway: Cableway, line: Size) -> Int? {
 
   shopping = plain.queue.filter(each => is_shopping(each.load.cargo()))
   shopping.map(each => plain.lacking_all_the_way(each)).min()
+}
+
+// Where clearing a loop should empty a basket: where it clipped on, unless that would lift it.
+pub fn place_after_clearing(rope: Loop, basket: Basket) -> Place {
+  clipped_on_at = if basket.side is :up { 0 } else { Int(rope.length) }
+  if clipped_on_at == 0 or clipped_on_at > basket.height { rope.bottom } else { rope.top }
 }

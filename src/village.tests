@@ -781,3 +781,47 @@ test "a stalled loop is only cleared if it has a basket, though water will do" {
   loading.clear_stall(edit village.cableway, 0)
   expect village.floors() == "milk at Grocer" and village.cableway.butts.kilos(:bruno) == 2
 }
+
+// Every load in a basket or on a floor, and all the water in butts, times its height on the hill.
+fn stored_power(cableway: Cableway) -> F64 {
+  on_floors = cableway.waiting.sum(each => Int(each.parcel.cargo.kilos) * each.place.y)
+  in_butts = Place.all.sum(place => Int(cableway.butts.kilos(place)) * place.y)
+  F64(on_floors + in_butts) + cableway.loops.sum(rope => rope.baskets.sum(basket => {
+    climbed = F64(basket.height * (Int(rope.top.y) - rope.bottom.y)) / F64(rope.length)
+    F64(basket.load.kilos()) * (F64(rope.bottom.y) + climbed)
+  }))
+}
+
+test "in random play, `c` lifts nothing, changes no parcel and leaves every loop as it was strung" {
+  set_time_limit(120s)
+  var cleared_partway_down = 0
+  for seed in 0..12 {
+    var village = connected_village(seed), luck = random.new(seed + 500)
+    village.jump_to(on_day(if seed % 2 == 0 { 9 } else { 13 }))
+
+    // Water that always clips on is soon spent, so loops stall more often on their way.
+    if seed >= 6 { village.set_everywhere(:water, :always) }
+    for _ in 0..2 * day {
+      if luck.below(20) == 0 { village.meddle(edit luck) }
+      village.pass_minute()
+      line = luck.below(20)
+      before = copy village.cableway
+      rope = before.loops.get(line) else continue
+      loading.clear_stall(edit village.cableway, line) catch _ { continue }
+
+      after = village.cableway
+      expect stored_power(after) <= stored_power(before) + 0.001
+      expect after.parcels().sorted_by(each => each.id)
+        == before.parcels().sorted_by(each => each.id)
+      expect after.loops.map(each => (each.title(), each.rules))
+        == before.loops.map(each => (each.title(), each.rules))
+      expect after.spare_rope() == before.spare_rope()
+      if rope.baskets.any(basket => basket.side is :down and basket.height < rope.length) {
+        cleared_partway_down += 1
+      }
+    }
+  }
+
+  // The play has to reach the hard case, where going back would be a lift.
+  expect cleared_partway_down >= 10
+}
