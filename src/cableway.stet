@@ -141,6 +141,10 @@ spec fn set_down(baskets: [Basket], up_end: Place, down_end: Place) -> [Waiting]
   earlier + [Waiting { parcel, place: if basket.side is :up { up_end } else { down_end } }]
 }
 
+spec fn water_in(baskets: [Basket]) -> Int {
+  baskets.sum(basket => if basket.load is :water(kilos) { Int(kilos) } else { 0 })
+}
+
 // Empties each basket at `up_end` or `down_end`, by the side that it was on.
 fn unload(
   edit waiting: List<Waiting>,
@@ -151,6 +155,12 @@ fn unload(
 ) {
   claim waiting == old waiting + set_down(baskets, up_end, down_end)
   claim butts.has_kept_ice(old butts)
+  claim every place: Place {
+    butts.kilos(place)
+      <= (old butts).kilos(place)
+        + if place == up_end or place == down_end { water_in(baskets) } else { 0 }
+  }
+
   claim every parcel: Parcel {
     on_floors(waiting, parcel) == on_floors(old waiting, parcel) + in_baskets(baskets, parcel)
   }
@@ -179,11 +189,41 @@ pub fn Cableway.take_down(edit self, line: Size) {
 // except that one which is partway down is lowered to the bottom, so nothing gets a free lift.
 pub fn Cableway.clear(edit self, line: Size) {
   require line < @loops.size
+  spec before = (old @loops)[line]
+
+  // The loop keeps its rope, its rules and its turn, and no other is touched.
+  claim identical(@loops, (old @loops).with_item_at(line, @loops[line]))
+  claim @loops[line].baskets.is_empty() and @loops[line].is_strung_as(before)
+  claim @rope_owned == old @rope_owned and @spare_rope() == old @spare_rope()
+
+  // No parcel is handed over or packed anew, so each is still on its way, and is just as old.
+  claim @packed == old @packed and @handed_over == old @handed_over
+
+  // Only what hung at the very top is set down there, and all the rest is at the bottom.
+  spec highest = before.baskets.filter(basket => basket.height == before.length)
+  spec lower = before.baskets.filter(basket => basket.height != before.length)
+  claim @waiting
+    == old @waiting
+      + set_down(highest, before.top, before.top)
+      + set_down(lower, before.bottom, before.bottom)
+
+  // No water is lifted: only the butt at the bottom can gain any that had left the top.
+  claim every place: Place {
+    if place != before.bottom {
+      @butts.kilos(place)
+        <= (old @butts).kilos(place) + if place == before.top { water_in(highest) } else { 0 }
+    }
+  }
 
   baskets = @loops[line].unclip_all()
   rope = @loops[line]
   at_top = baskets.filter(basket => basket.height == rope.length)
   below = baskets.filter(basket => basket.height != rope.length)
+  prove at_top == highest and below == lower
+  prove every parcel: Parcel {
+    in_baskets(at_top, parcel) + in_baskets(below, parcel) == in_baskets(baskets, parcel)
+  }
+
   unload(edit @waiting, edit @butts, at_top, rope.top, rope.top)
   unload(edit @waiting, edit @butts, below, rope.bottom, rope.bottom)
 }

@@ -182,6 +182,14 @@ pub fn Loop.clip_on(edit self, load: Load, side: Side) {
 // Takes every basket off the rope, and returns them.
 pub fn Loop.unclip_all(edit self) -> List<Basket> { replace(edit @baskets, []) }
 
+// Whether this is the same rope as `before`, between the same places and with the same rules.
+pub spec fn Loop.is_strung_as(self, before: Loop) -> Bool {
+  @bottom == before.bottom
+    and @top == before.top
+    and @length == before.length
+    and identical(@rules, before.rules)
+}
+
 pub spec fn kilos_going(baskets: [Basket], side: Side) -> Int {
   baskets.sum(basket => if basket.side == side { Int(basket.load.kilos()) } else { 0 })
 }
