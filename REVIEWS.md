@@ -19,3 +19,20 @@ The owner has since decided all three. The first and last were mended, and the s
 - **"If it lifts" doesn't set its weight aside,** as NOTES.md says. With that rule for all shopping and no meddling, it was left hanging 8 times in 180 days, counted before these fixes. The stall is shown.
 - **At a shared landing, the older loop is served first.** String Bakery-Well again, and two sacks of potatoes on Grocer-Well take the water that a loaf needs in the same minute. The player can prevent it with "for bread". It's now a question in NOTES.md.
 - **`x` can't be undone, and selects another loop,** so pressing it twice takes two down. The rope comes back, but the rules don't.
+
+## Independent review, 2027-01-07
+I read the code against SPEC.md, NOTES.md, the last three tickets and every claim. I played the built game in a terminal: pausing, clearing twice, shrinking the window, holding a key and giving it odd seeds. In tests that I didn't commit, I played 96 games of 17 days with random stringing, rules, clearing and buying, one game of 1,100 days, and a year at 200 by 60 with every loop strung. Nothing panicked or was slow. No "if it lifts" shopping stopped unless "always" shopping had joined it, no held water was poured beyond need, no key made water, and after each minute just the stuck loops were called stalled.
+
+### Bugs, worst first
+Both are in what the screen shows, and neither changes what happens in the village.
+
+1. **After `c` in a paused game, a loop that's still stuck is shown as resting.** Run `tmp/main --seed 4`, change nothing, and pause on Day 2 at 19:00. Cleo's loaf and potatoes hang on Well-Cleo, "3 kg short". Select it, and press `c`.
+   - It should still be shown as stalled. No rule has changed, both parcels wait for it, and it can't move. NOTES.md calls that a stall, and rule 6 says that a stuck loop is shown as one.
+   - The panel says "resting" and "No loop is stalled.", the `!` goes, and a second `c` says "That loop isn't stalled." That lasts as long as the pause, and at 19:01 it's "3 kg short" again. The panel gives the same verdict if you first set potatoes to "if it lifts", which does free the loaf, so you can't tell a clearing that worked from one that didn't. In 24 games of 8 days, trying `c` on every stall in every minute, about a third of the clearings that stalled again were shown as resting.
+2. **A basket can hide half of a roof's number.** Run `tmp/main --seed 0` at 80 by 24, change nothing, and pause on Day 1 at 06:27.
+   - The Well's roof should show 11, since README.md says that its blue number is the water in its butt.
+   - It shows `~41`: a basket with 4 kg, in a lighter blue, and then the butt's last digit. It lasted a minute each time that I timed it, and came at 06:27 with all six seeds that I tried.
+
+### For the owner to decide
+- **`c` can cost the water that the ticket says it gives back.** This is the open question in NOTES.md. On Grocer-Bruno, with 8 kg in his butt, milk sets off under "if it lifts" with 6 kg. A minute later, potatoes join it under a new loop's "always", and stall it. Set potatoes to "if it lifts", and press `c`. The water was 1 m from the top, but it's lowered to the Grocer's and runs away, so the milk alone is now "4 kg short". README.md says that it's lowered, but the help and the status line don't warn of it.
+- **`q` ends the game at once, and nothing is saved.** It's beside `w`, `a`, `1` and Tab, and it also quits from the help, which says "Press any key to play." One slip loses a run of feasts and the best year.
