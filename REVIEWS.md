@@ -36,3 +36,22 @@ Both are in what the screen shows, and neither changes what happens in the villa
 ### For the owner to decide
 - **`c` can cost the water that the ticket says it gives back.** This is the open question in NOTES.md. On Grocer-Bruno, with 8 kg in his butt, milk sets off under "if it lifts" with 6 kg. A minute later, potatoes join it under a new loop's "always", and stall it. Set potatoes to "if it lifts", and press `c`. The water was 1 m from the top, but it's lowered to the Grocer's and runs away, so the milk alone is now "4 kg short". README.md says that it's lowered, but the help and the status line don't warn of it.
 - **`q` ends the game at once, and nothing is saved.** It's beside `w`, `a`, `1` and Tab, and it also quits from the help, which says "Press any key to play." One slip loses a run of feasts and the best year.
+
+## Second independent review, 2027-01-07
+I read the code, and then looked where the last review didn't. In the built game, I tried Ctrl-Z, `bg` and `fg`, pasted text, function keys, the mouse, bytes that aren't text, piped input and output, and 16, 256 and no colors. I timed all four speeds, and played a year in 3 MB. In tests that I didn't commit, I read the map back every five minutes in 16 games of a week, selected each loop beside every other, and gave stalled loops the kilos that they lacked. I found no fault in the village's own rules, and nothing panicked.
+
+### Bugs, worst first
+Both are wider forms of the last review's two, which are still open. Mending only its cases would leave these. Neither changes what happens in the village.
+
+1. **A stalled loop's baskets hide numbers and parcels for hours.** Run `tmp/main --seed 0` at 80 by 24, and pause at 05:40. String Bakery-Ada, Grocer-Bruno, Cleo-Edda and Edda-Gita, in that order, and pause again on Day 6 at 21:00, when Cleo-Edda is stalled.
+   - Cleo's roof should show 1, and there should be a `j` under Edda's name. README.md says that those are the water in the butt and the parcels that wait there. The status line has both right, and so does the map at 120 by 40.
+   - Her roof reads `b2mp2`, and its number has been hidden since before 11:00. Under Edda's name is `L2`, as if laundry were waiting to help, but it's already on the loop and covers her jars.
+   - Baskets also hide each other. With the same seed, string Well-Chapel, Chapel-Dov and Chapel-Finn instead. On Day 6 at 14:00, a loaf and potatoes hang at the foot of Chapel-Dov, and a loaf and milk at the foot of Chapel-Finn. The map shows `bmp`, which is three of the four. Chapel-Dov's loaf is still hidden at 07:00 the next day.
+2. **A stuck loop is also shown as resting when it's strung in a paused game, without `c`.** Run `tmp/main --seed 0`, change nothing, and pause on Day 2 at 19:00. String Grocer-Bruno, Bruno-Dov, Dov-Finn and Finn-Gita, and move to Bruno's.
+   - Grocer-Bruno should be shown as stalled, by rule 6. Under "always", 32 kg of groceries wait for it, and Bruno has 30 kg of laundry and water.
+   - The panel says "resting" and "No loop is stalled." for as long as the pause lasts, which is when a player would plan the rules. At 19:01 it's "5 kg short".
+
+### For the owner to decide
+- **Pausing to read the year's report wipes it.** Any key clears the status line, even Space, or an arrow that's pressed just as midnight passes. "Your best is 9." is shown nowhere else, so it's gone for another 16 days. The day's report and the warning of the next season go the same way.
+- **`a` straight after stringing resets every loop's rules, with no undo.** Stringing selects the new loop. So a player who presses `a` to give it the others' rules gives them its first rules instead. In a new game, pause, and press `3`, `6`, `a`, Enter, Up, Enter, `a`.
+- **Yesterday's late loaf takes one of today's three marks.** With `--seed 5`, string Bakery-Ada at 05:40. On Day 4 at 12:30, Ada's row is `○●●`, which looks like a finished day that can't be a feast. But the cold loaf was Day 3's, and one baking is still to come. At 18:30 the row is `●●●`, and she ends the day content.
