@@ -1,7 +1,7 @@
 # Notes
 
 ## Open questions about the spec
-- **May `c` lift a basket that's partway down back to the top?** The ticket empties every basket where it clipped on, but that would lift this one for free, against rule 3: laundry that has ridden 12 m down could then pull up another loaf. So it's lowered to the bottom end, as `x` does. None of the ticket's cases has such a basket.
+None.
 
 ## Rules that must always hold
 1. A resting loop starts when, and only when, the weight going down beats the weight going up plus friction.
