@@ -9,8 +9,8 @@ const shift_tab = "\x1b[Z"
 type Game { app: App, session: ui.Session }
 
 // A game whose opening page has been dismissed.
-fn Game.new(size: (Int, Int) = (80, 24)) -> Game {
-  var game = Game { app: App.new(1), session: ui.Session.new(size) }
+fn Game.new(size: (Int, Int) = (80, 24), seed: Int = 1) -> Game {
+  var game = Game { app: App.new(seed), session: ui.Session.new(size) }
   _ = game.screen()
   _ = game.press(" ")
   game
@@ -681,4 +681,65 @@ test "the first page of help lists `c` beside `x`, and fits" {
   screen = game.press("?")
   expect screen.contains("x c  take it down, clear its stall")
   expect screen.contains("Press any key to play.") and not screen.contains("…")
+}
+
+fn Game.skip_to_day(edit self, number: Int, hours: Int, minutes: Int = 0) -> Text {
+  @skip_to((number - 1) * weather.day + hours * weather.hour + minutes)
+}
+
+// Strings each loop as the player would, with Enter at both of its ends.
+fn Game.string(edit self, loops: [(Place, Place)]) {
+  for (from, to) in loops {
+    for place in [from, to] {
+      @app.cursor = place
+      _ = @press("\r")
+    }
+
+    expect @status().starts_with("Strung")
+  }
+}
+
+// Cleo's loaf and potatoes hang on Well-Cleo, which is selected.
+fn paused_at_cleos_stall() -> Game {
+  var game = Game(seed: 4)
+  _ = game.skip_to_day(2, 19)
+  expect game.press(" {shift_tab}").contains("stalled, 3 kg short")
+  game
+}
+
+test "a loop that's cleared in a paused game, and is still stuck, is shown as stalled" {
+  var game = paused_at_cleos_stall()
+  screen = game.press("c")
+  expect screen.contains("stalled, 3 kg short") and screen.contains("↓0 ↑0 friction 2 kg")
+  expect screen.contains("1 loop has stalled") and screen.count("!") == 1
+
+  at_well = game.app.village.cableway.waiting.filter(waiting => waiting.place is :well)
+  expect at_well.map(waiting => waiting.parcel.cargo).sorted_by(kind => Int(kind))
+    == [Cargo.bread, Cargo.potatoes]
+  expect game.refusal_of("c") == "Nothing hangs on that loop."
+}
+
+test "a loop that's cleared after a change of rule that frees it rests until the next minute" {
+  var game = paused_at_cleos_stall()
+  screen = game.press("3c")
+  expect screen.contains("resting") and screen.contains("No loop is stalled.")
+  screen_later = game.skip_to_day(2, 19, 1)
+  expect screen_later.contains("running") and screen_later.contains("↑1 friction")
+}
+
+test "a loop that's strung in a paused game shows at once whether its shopping will move" {
+  (keys, verdict, next_verdict, weights) = each(
+    ("", "stalled, 5 kg short", "stalled, 5 kg short", "↑32"),
+    ("3", "resting", "running", "↓30 ↑27"),
+  )
+
+  var game = Game(seed: 0)
+  _ = game.skip_to_day(2, 19)
+  _ = game.press(" ")
+  game.string([(:grocer, :bruno), (:bruno, :dov), (:dov, :finn), (:finn, :gita)])
+  screen = game.press("ljj{keys}")
+  expect screen.contains("Grocer-Bruno 13 m") and screen.contains("↓0 ↑0 friction 2 kg")
+  expect screen.contains(verdict)
+  screen_later = game.skip_to_day(2, 19, 1)
+  expect screen_later.contains(next_verdict) and screen_later.contains(weights)
 }
