@@ -825,3 +825,65 @@ test "in random play, `c` lifts nothing, changes no parcel and leaves every loop
   // The play has to reach the hard case, where going back would be a lift.
   expect cleared_partway_down >= 10
 }
+
+// Does what a few keys might do between two minutes.
+fn Village.meddle_while_paused(edit self, edit luck: Rng) {
+  for _ in 0..=luck.below(4) {
+    match luck.below(4) {
+      0 if not @cableway.loops.is_empty() => loading.clear_stall(
+        edit @cableway,
+        luck.below(@cableway.loops.size),
+      ) catch _ {}
+      1 => _ = @cableway.improve_butt(Place.all[luck.below(Place.all.size)], :wrap) catch _ {}
+      else => @meddle(edit luck)
+    }
+  }
+}
+
+// The cableway after a minute in which nothing is packed, caught or frozen. It's none if a basket
+// comes off in that minute, since what that brings isn't at hand yet.
+fn after_quiet_minute(cableway: Cableway) -> Cableway? {
+  var next = copy cableway
+  for line, rope in cableway.loops {
+    next.turn(line)
+    if next.loops[line].baskets.size != rope.baskets.size { return none }
+  }
+
+  for line in 0..next.loops.size { loading.load(edit next, line) }
+  next
+}
+
+test "after any keys, a loop that isn't moving is stalled just as it will be in the next minute" {
+  set_time_limit(120s)
+  var stalled_by_keys = 0, freed_by_keys = 0
+  for seed in 0..8 {
+    var village = connected_village(seed), luck = random.new(seed + 600)
+    village.jump_to(on_day(if seed % 2 == 0 { 9 } else { 13 }))
+    village.cableway.add_rope(60)
+    for _ in 0..day {
+      village.pass_minute()
+      if luck.below(20) == 0 { village.meddle(edit luck) }
+      if luck.below(3) != 0 { continue }
+
+      var paused = copy village
+      paused.meddle_while_paused(edit luck)
+      next = after_quiet_minute(paused.cableway) else continue
+      for line, rope in next.loops {
+        expected: loading.Status = if rope.is_running {
+          :running
+        } else if model.kilos_short(next, line) is some(kilos) {
+          :stalled(kilos)
+        } else {
+          :resting
+        }
+
+        expect paused.status_of(line) == expected
+        if rope.is_running or rope.baskets == paused.cableway.loops[line].baskets { continue }
+        if expected is :resting { freed_by_keys += 1 } else { stalled_by_keys += 1 }
+      }
+    }
+  }
+
+  // The keys have to reach the hard case, where the answer depends on what has yet to clip on.
+  expect stalled_by_keys >= 100 and freed_by_keys >= 100
+}
