@@ -9,7 +9,7 @@ None.
 3. Nothing is lifted for free: whenever a loop moves, more weight comes down than goes up. Clearing a loop or taking it down lifts nothing.
 4. Every parcel is in exactly one basket, landing or home until it's handed over where it was meant to go, even if I take its loop down.
 5. No basket clips on against the rules that I set.
-6. The village tells me the truth: bread is only called warm if it came in time, and a loop that's stuck is shown as stalled.
+6. The village tells me the truth: bread is only called warm if it came in time, and a loop that's stuck is shown as stalled, whether or not the game is paused.
 7. I can't string more rope than I own, and taking a loop down gives all of its rope back.
 8. Shopping that clips on under "if it lifts" arrives without a stop, whatever other loops do and whatever rules I change, unless "always" shopping joins it on that loop or I take the loop down.
 9. Held weight only clips on for shopping that needs it, and no more of that water is poured than it needs.
@@ -37,6 +37,8 @@ None.
 - A new loop's rules are "always", except that jars and water go "for shopping".
 - A loop is stalled if it can't move while a parcel hangs on it or shopping waits for it. One that holds only water is resting.
 - The kilos that a stalled loop lacks are those that would start it from rest with what hangs on it, or if no parcel does, with the waiting shopping that needs least.
+- Both are judged after every key, as if all that may clip on had done so, oldest loop first, though nothing does until the next minute. So jars that would hang under "always" make a stall too. Rain, parcels and baskets that have yet to come don't count.
+- A loop that could set off is resting until it does. One that has the weight to move now is running, even if shopping will join it and stall it in the next minute. `c` goes by what's shown.
 - Taking a loop down lowers all its baskets to its bottom end.
 - `c` clears the selected loop if it's stalled. Climbing baskets are emptied at its bottom end, and those that haven't left the top are emptied there. One that's partway down is lowered to the bottom. Parcels wait at that end, and water goes in its butt, frozen or not, or runs away if it doesn't fit.
 - Clearing costs nothing, happens at once, works while paused, doesn't hold the clock and leaves the loop selected. Nothing clips on again until the next minute, and then by the rules as they are.

@@ -128,6 +128,13 @@ spec fn is_same_loop(before: Cableway, after: Cableway, line: Size) -> Bool {
     }
 }
 
+// Whether every loop that had a parcel on it still has one.
+spec fn keeps_parcels(before: Cableway, after: Cableway) -> Bool {
+  after.loops.size == before.loops.size and every line, rope in before.loops {
+    if rope.has_parcel() { after.loops[line].has_parcel() }
+  }
+}
+
 // Clips on just enough of the weight that may help this shopping for the loop to move on once it
 // has run `meters`, or nothing if there isn't enough. Laundry and jars go before water, since they
 // have to go down anyway.
@@ -136,6 +143,7 @@ fn add_weight(edit cableway: Cableway, line: Size, shopping: Cargo, meters: Size
   proved require line < cableway.loops.size and may_call_for(cableway.loops[line], shopping, meters)
   claim is_same_loop(old cableway, cableway, line)
   claim cableway.butts.has_kept_ice(old cableway.butts)
+  claim keeps_parcels(old cableway, cableway)
 
   // The weight lasts a whole trip, so it helps as much at every point of the way.
   spec before = (old cableway).loops[line]
@@ -176,6 +184,7 @@ fn balance(edit cableway: Cableway, line: Size) {
   require line < cableway.loops.size
   claim is_same_loop(old cableway, cableway, line)
   claim cableway.butts.has_kept_ice(old cableway.butts)
+  claim keeps_parcels(old cableway, cableway)
 
   // No weight is spent unless the loop then moves.
   claim identical(cableway, old cableway) or cableway.loops[line].shortfall() <= 0
@@ -191,6 +200,7 @@ fn keep_promise(edit cableway: Cableway, line: Size, shopping: Cargo) {
   proved require line < cableway.loops.size and is_promised(cableway.loops[line], shopping)
   claim is_same_loop(old cableway, cableway, line)
   claim cableway.butts.has_kept_ice(old cableway.butts)
+  claim keeps_parcels(old cableway, cableway)
 
   // It adds nothing or enough for the whole trip, and it's enough whenever that much is at hand.
   spec before = (old cableway).loops[line]
@@ -217,6 +227,7 @@ fn next_shopping(cableway: Cableway, rope: Loop) -> Rider? {
 fn load_shopping(edit cableway: Cableway, line: Size) {
   require line < cableway.loops.size
   claim cableway.butts.has_kept_ice(old cableway.butts)
+  claim keeps_parcels(old cableway, cableway)
 
   var promised: Cargo? = none
   loop {
@@ -245,9 +256,12 @@ pub fn load(edit cableway: Cableway, line: Size) {
   }
 
   claim cableway.butts.has_kept_ice(old cableway.butts)
+  claim keeps_parcels(old cableway, cableway)
 
   rope = copy cableway.loops[line]
   for rider in riders(cableway, rope) {
+    invariant keeps_parcels(old cableway, cableway)
+
     if not rider.cargo().is_shopping() and rope.rules.on(rider.cargo()) is :always {
       cableway.clip_parcel(line, rider.side, rider.waiting)
     }
@@ -260,42 +274,79 @@ pub fn load(edit cableway: Cableway, line: Size) {
 
 pub type Status = running | resting | stalled(kilos_short: Int)
 
-// A loop is stalled if a parcel is hanging on it or shopping is waiting for it, and it can't move.
-pub fn status(cableway: Cableway, rope: Loop) -> Status {
-  // It's shown as running when, and only when, it will move in the next minute.
-  claim (result is :running) == (pulley.kilos_going(rope.baskets, :down) > rope.kilos_to_beat())
-  claim if result is :stalled(kilos) { kilos > 0 }
+// A copy of the cableway as the next loading will leave it, if nothing new comes first. A loop
+// that's about to set something down is left where it is, since that weight isn't at hand yet.
+fn rehearsal(cableway: Cableway) -> Cableway {
+  claim keeps_parcels(cableway, result)
 
-  // If a parcel hangs on a loop that can't move, that's a stall unless the weight is at hand.
-  claim if rope.shortfall() > 0 and rope.baskets.any(basket => basket.load is :parcel(_)) {
-    result is :stalled(_)
-      or (shopping_aboard(rope) is some(shopping)
-        and spare_kilos(cableway, rope, shopping) >= rope.shortfall())
-  }
-
-  if rope.shortfall() <= 0 { return :running }
-
-  // If it has run until now, it will have stopped before any more weight can clip on.
-  to_restart = rope.friction() - rope.drag()
-  if rope.baskets.any(basket => basket.load is :parcel(_)) {
-    spare = if shopping_aboard(rope) is some(shopping) {
-      spare_kilos(cableway, rope, shopping)
-    } else {
-      0
+  var next = copy cableway
+  for line, rope in cableway.loops {
+    invariant keeps_parcels(cableway, next)
+    invariant every later in line..next.loops.size {
+      identical(next.loops[later], cableway.loops[later])
     }
 
-    return stalled_by(rope.shortfall() + to_restart - spare)
+    var ahead = copy rope
+    if ahead.turn().is_empty() { next.turn(line) }
   }
 
-  shopping = riders(cableway, rope).filter(rider => rider.cargo().is_shopping())
-  least = shopping.map(rider => kilos_lacking(cableway, rope, rider)).min() else return :resting
-  stalled_by(least + to_restart)
+  for line in 0..next.loops.size {
+    invariant keeps_parcels(cableway, next)
+
+    load(edit next, line)
+  }
+
+  next
 }
 
-// Nothing is lacking if the player has just changed a rule, wrapped a butt or cleared a loop, and
-// this one hasn't been loaded since.
-fn stalled_by(kilos: Int) -> Status {
-  if kilos > 0 { :stalled(kilos) } else { :resting }
+// The kilos that a loop lacks for what hangs on it, or else for the shopping that waits for it.
+// That's only the whole story once every loop has been loaded.
+fn kilos_short(loaded: Cableway, rope: Loop) -> Int {
+  if rope.shortfall() <= 0 { return 0 }
+  if rope.has_parcel() {
+    shopping = shopping_aboard(rope) else return rope.shortfall()
+    return rope.shortfall() - spare_kilos(loaded, rope, shopping)
+  }
+
+  queue = riders(loaded, rope).filter(rider => rider.cargo().is_shopping())
+  queue.map(rider => kilos_lacking(loaded, rope, rider)).min() else 0
+}
+
+// Whether a loop can move, or carries shopping and has enough weight waiting at its top.
+spec fn has_weight_at_hand(loaded: Cableway, line: Size) -> Bool {
+  rope = loaded.loops.get(line) else return false
+  rope.shortfall() <= 0
+    or (shopping_aboard(rope) is some(shopping)
+      and spare_kilos(loaded, rope, shopping) >= rope.shortfall())
+}
+
+// Each loop's status. One is stalled if a parcel hangs on it or shopping waits for it, and it can't
+// move even with all that may clip on. A key may have changed that since the last loading.
+pub fn statuses(cableway: Cableway) -> List<Status> {
+  claim result.size == cableway.loops.size
+
+  // It's shown as running when, and only when, it will move in the next minute.
+  claim every line, rope in cableway.loops {
+    (result[line] is :running) == (pulley.kilos_going(rope.baskets, :down) > rope.kilos_to_beat())
+  }
+
+  claim every status in result {
+    if status is :stalled(kilos) { kilos > 0 }
+  }
+
+  // If a parcel hangs on a loop that can't move, that's a stall unless the weight is at hand.
+  claim every line, rope in cableway.loops {
+    if rope.shortfall() > 0 and rope.has_parcel() {
+      result[line] is :stalled(_) or has_weight_at_hand(rehearsal(cableway), line)
+    }
+  }
+
+  loaded = rehearsal(cableway)
+  List.filled_by(cableway.loops.size, line => {
+    if cableway.loops[line].shortfall() <= 0 { return :running }
+    kilos = kilos_short(loaded, loaded.loops[line])
+    if kilos > 0 { :stalled(kilos) } else { :resting }
+  })
 }
 
 pub type Refusal = not_stalled | no_baskets
@@ -304,14 +355,14 @@ pub type Refusal = not_stalled | no_baskets
 pub fn clear_stall(edit cableway: Cableway, line: Size) {
   require line < cableway.loops.size
   spec rope = (old cableway).loops[line]
-  claim succeeds == (status(old cableway, rope) is :stalled(_) and not rope.baskets.is_empty())
+  claim succeeds == (statuses(old cableway)[line] is :stalled(_) and not rope.baskets.is_empty())
   claim if succeeds { cableway.loops[line].baskets.is_empty() }
   claim if fails { identical(cableway, old cableway) }
 
   // It never stops a loop that has the weight to move.
   claim if pulley.kilos_going(rope.baskets, :down) > rope.kilos_to_beat() { fails }
 
-  if status(cableway, cableway.loops[line]) is not :stalled(_) { fail Refusal.not_stalled }
+  if statuses(cableway)[line] is not :stalled(_) { fail Refusal.not_stalled }
   if cableway.loops[line].baskets.is_empty() { fail Refusal.no_baskets }
   cableway.clear(line)
 }

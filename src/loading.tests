@@ -26,7 +26,7 @@ fn loaded(take cableway: Cableway) -> Text {
   load(edit after, 0)
   rope = after.loops[0]
   baskets = rope.baskets.map(basket => "{basket.load.cargo().name} {basket.load.kilos()}")
-  state = match status(after, rope) {
+  state = match statuses(after)[0] {
     :running => "running"
     :resting => "resting"
     :stalled(kilos) => "{kilos} short"
@@ -369,7 +369,7 @@ test "shopping that waited until it would lift never stops, whatever happens aro
   for seed in 0..draws {
     var cableway = drawn_loop(seed), luck = random.new(seed + draws), minutes_promised = 0
     for _ in 0..2 * cableway.loops[0].length {
-      was_moving = status(cableway, cableway.loops[0]) is :running
+      was_moving = statuses(cableway)[0] is :running
       for basket in load_and_list(edit cableway) {
         if cableway.loops[0].rules.on(basket.load.cargo()) is :if_it_lifts {
           minutes_promised = cableway.loops[0].length
@@ -447,10 +447,10 @@ test "a loop that has just lost its weight lacks what it will take to start it a
 test "a stalled loop lacks the same kilos a minute later, if nothing has come or gone" {
   var cableway = drawn_loop(each(0..draws))
   load(edit cableway, 0)
-  :stalled(kilos) = status(cableway, cableway.loops[0]) else return
+  :stalled(kilos) = statuses(cableway)[0] else return
   cableway.turn(0)
   load(edit cableway, 0)
-  expect status(cableway, cableway.loops[0]) == :stalled(kilos)
+  expect statuses(cableway)[0] == :stalled(kilos)
 }
 
 // Loads every loop and then turns it, once for each minute.
@@ -488,7 +488,7 @@ test "another loop can't take the water that a loaf counted on" {
   for _ in 6..19 {
     expect loaves_at(cableway, :well) == 0
     pass_minutes(edit cableway, 1)
-    expect status(cableway, cableway.loops[1]) == :stalled(3)
+    expect statuses(cableway)[1] == :stalled(3)
   }
 
   expect loaves_at(cableway, :well) == 1
@@ -598,7 +598,7 @@ test "a loop under a frozen butt is loaded, and stalls, just as if the butt were
   expected = model.baskets_after_loading(frozen, 0)
   expect load_and_list(edit frozen) == load_and_list(edit drained)
   expect frozen.loops[0].baskets == expected and frozen.butts.kilos(top) == water
-  expect status(frozen, frozen.loops[0]) == status(drained, drained.loops[0])
+  expect statuses(frozen)[0] == statuses(drained)[0]
 }
 
 test "drawn loops are cleared as the plain model says, or else left just as they were" {

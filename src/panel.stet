@@ -5,7 +5,7 @@ import ./app { App, nothing_selected }
 import ./cableway { Cableway }
 import ./cargo { Cargo }
 import ./household
-import ./loading
+import ./loading { Status }
 import ./pulley { Loop }
 import ./routes
 import ./tokens { Token }
@@ -24,16 +24,17 @@ pub fn tile(token: Token) -> Run {
 
 pub fn show(app: App) {
   cableway = app.village.cableway
+  statuses = loading.statuses(cableway)
   ui.column(width: :fixed(28), padding: (1, 0), () => {
     households(app.village)
     ui.label("")
     if app.selected is some(line) {
-      selected_loop(cableway, cableway.loops[line])
+      selected_loop(cableway, cableway.loops[line], statuses[line])
     } else {
       ui.label(if cableway.loops.is_empty() { "No loops are strung." } else { nothing_selected })
     }
 
-    stalls(cableway)
+    stalls(cableway.loops, statuses)
   })
 }
 
@@ -74,8 +75,7 @@ fn bread_today(family: household.Household) -> List<Run> {
   runs
 }
 
-fn selected_loop(cableway: Cableway, rope: Loop) {
-  status = loading.status(cableway, rope)
+fn selected_loop(cableway: Cableway, rope: Loop, status: Status) {
   has_ice = cableway.butts.is_frozen(rope.top) and cableway.butts.kilos(rope.top) > 0
 
   // The line that gives the stall has no room for this.
@@ -112,10 +112,10 @@ fn selected_loop(cableway: Cableway, rope: Loop) {
   }
 }
 
-fn stalls(cableway: Cableway) {
+fn stalls(loops: [Loop], statuses: [Status]) {
   var lines = List<Text>()
-  for rope in cableway.loops {
-    if loading.status(cableway, rope) is :stalled(kilos) {
+  for line, rope in loops {
+    if statuses[line] is :stalled(kilos) {
       lines.push("{rope.title().pad_end(14)}{kilos} kg short")
     }
   }

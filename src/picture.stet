@@ -204,7 +204,7 @@ fn draw_calendar(edit canvas: Canvas, village: Village) {
 pub fn draw(edit canvas: Canvas, app: App) {
   village = app.village
   loops = village.cableway.loops
-  statuses = loops.map(rope => loading.status(village.cableway, rope))
+  statuses = loading.statuses(village.cableway)
   sky = Sky { now: village.now, is_raining: village.weather.is_raining(village.now) }
   scenery.draw_land(edit canvas, sky)
   draw_calendar(edit canvas, village)

@@ -119,7 +119,11 @@ test "on a crowded hill, the map flags each stalled loop and no other" {
   for _ in 0..40 {
     for _ in 0..20 { app.village.pass_minute() }
     cableway = app.village.cableway
-    stalled = cableway.loops.filter(rope => loading.status(cableway, rope) is :stalled(_))
+    var stalled = List<Loop>()
+    for line, status in loading.statuses(cableway) {
+      if status is :stalled(_) { stalled.push(cableway.loops[line]) }
+    }
+
     canvas = drawn(app)
     flags = flags_on(canvas)
     expect flags.size == stalled.size

@@ -110,6 +110,8 @@ pub fn Loop.hardest_point(self) -> Size {
   hardest
 }
 
+pub fn Loop.has_parcel(self) -> Bool { @baskets.any(basket => basket.load is :parcel(_)) }
+
 pub spec fn Loop.carries(self, cargo: Cargo) -> Bool {
   @baskets.any(basket => basket.load.cargo() == cargo)
 }

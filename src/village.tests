@@ -326,8 +326,11 @@ test "in random play, routes, loading and stalls agree with a plain model" {
   watch_loading(village, seed, (before, after, line) => {
     expect after.loops[line].baskets == model.baskets_after_loading(before, line)
 
-    status = loading.status(after, after.loops[line])
-    expect model.kilos_short(after, line) == if status is :stalled(kilos) { kilos } else { none }
+    if line == after.loops.size - 1 {
+      for at, status in loading.statuses(after) {
+        expect model.kilos_short(after, at) == if status is :stalled(kilos) { kilos } else { none }
+      }
+    }
 
     expect water_on_the_hill(after) == water_on_the_hill(before)
     home = after.loops[line].top
@@ -394,13 +397,14 @@ test "whatever the player does, rules are kept, stalls are shown and water only 
     caught = Place.all.sum(place => Int(village.weather.catch_at(place.role, village.now)))
     expect water_on_the_hill(village.cableway) <= water_on_the_hill(before) + caught
 
+    statuses = loading.statuses(village.cableway)
     for line, rope in village.cableway.loops {
       var turned = copy before.loops[line], next = copy rope
       _ = turned.turn()
       for at in turned.baskets.size..rope.baskets.size { expect kept_its_rule(rope, at) }
 
       _ = next.turn()
-      status = loading.status(village.cableway, rope)
+      status = statuses[line]
       expect (status is :running) == next.is_running
       expect (status is :stalled(_))
         == (not next.is_running and is_holding_anything_up(village.cableway, rope))
@@ -465,9 +469,7 @@ fn quiet_village(now: Int, loops: [(Place, Place)]) -> Village {
   village
 }
 
-fn Village.status_of(self, line: Size) -> loading.Status {
-  loading.status(@cableway, @cableway.loops[line])
-}
+fn Village.status_of(self, line: Size) -> loading.Status { loading.statuses(@cableway)[line] }
 
 // Day 13 at 06:00, when Ada's loaf has just been baked and her butt holds 10 kg.
 fn frosty_baking() -> Village {
@@ -868,6 +870,7 @@ test "after any keys, a loop that isn't moving is stalled just as it will be in 
       var paused = copy village
       paused.meddle_while_paused(edit luck)
       next = after_quiet_minute(paused.cableway) else continue
+      statuses = loading.statuses(paused.cableway)
       for line, rope in next.loops {
         expected: loading.Status = if rope.is_running {
           :running
@@ -877,7 +880,7 @@ test "after any keys, a loop that isn't moving is stalled just as it will be in 
           :resting
         }
 
-        expect paused.status_of(line) == expected
+        expect statuses[line] == expected
         if rope.is_running or rope.baskets == paused.cableway.loops[line].baskets { continue }
         if expected is :resting { freed_by_keys += 1 } else { stalled_by_keys += 1 }
       }
