@@ -204,3 +204,91 @@ test "the hill has its own plants and its own color in each season" {
     colors.push(foot)
   }
 }
+
+// A cell as the player sees it. Baskets and waiting parcels are both tiles.
+data Seen { glyph: Char, is_tile: Bool }
+
+fn read_back(canvas: Canvas) -> List<List<Seen>> {
+  looks = Cargo.all.map(kind => tokens.of_cargo(kind)) + [tokens.cold_bread]
+  var frame = Frame.new((canvas.columns, canvas.rows))
+  canvas.paint(edit frame)
+  frame.runs().map(runs => runs.flat_map(run => {
+    is_tile = run.style.color == tokens.ink.color()
+      and looks.any(look => run.style.background == look.color.color())
+    run.text.char_list().map(glyph => Seen { glyph, is_tile })
+  }))
+}
+
+// The words and numbers of a row that reach into these columns, each in full. A flag isn't one.
+fn words_in(cells: [Seen], first: Int, last: Int) -> Text {
+  var words = List<Text>(), word = ""
+  for column in 0..=cells.size {
+    if cells.get(column) is some(cell) and cell.glyph is '"'..='~' {
+      word.push_char(cell.glyph)
+    } else if not word.is_empty() {
+      if column > first and column - word.size <= last { words.push(copy word) }
+      word.clear()
+    }
+  }
+
+  words.join(" ")
+}
+
+// What can be read on a place's roof, on its front and under it.
+fn labels_at(canvas: Canvas, map: [List<Seen>], place: Place) -> List<Text> {
+  front = scenery.front(canvas, place)
+  List.filled_by(
+    3,
+    at => words_in(map[front.row - 1 + at], front.left - 1, front.left + front.size),
+  )
+}
+
+// How many of each letter the tiles in these cells come to.
+fn count_tiles(cells: [Seen]) -> Map<Char, Int> {
+  var counts = Map<Char, Int>()
+  for at, cell in cells {
+    if not cell.is_tile or cell.glyph.is_digit() { continue }
+    var digits = ""
+    for next in cells[at + 1..] {
+      if not next.is_tile or not next.glyph.is_digit() { break }
+      digits.push_char(next.glyph)
+    }
+
+    counts.get_or_insert(cell.glyph, 0) += digits.to_int() else 1
+  }
+
+  counts
+}
+
+// A game in which these loops were strung at 05:40, and nothing was changed until this time.
+fn left_until(number: Int, hours: Int, minutes: Int, loops: [(Place, Place)]) -> App {
+  var app = App.new(0)
+  for (from, to) in loops { app.village.cableway.string(from, to) }
+  while app.village.now < (number - 1) * weather.day + hours * weather.hour + minutes {
+    app.village.pass_minute()
+  }
+
+  app
+}
+
+test "water that's passing the well isn't joined to the number on its roof" {
+  canvas = drawn(left_until(1, 6, 27, []))
+  expect labels_at(canvas, read_back(canvas), :well)[0] == "11"
+}
+
+test "a stalled loop's baskets hide neither Cleo's water nor Edda's jars" {
+  app = left_until(6, 21, 0, [(:bakery, :ada), (:grocer, :bruno), (:cleo, :edda), (:edda, :gita)])
+  canvas = drawn(app)
+  map = read_back(canvas)
+  expect labels_at(canvas, map, :cleo)[0] == "1" and labels_at(canvas, map, :edda)[2] == "j"
+  expect flags_on(canvas).any(flag => is_along(canvas, flag, app.village.cableway.loops[5]))
+}
+
+test "the baskets of two loops that have stalled at the chapel can all be seen" {
+  canvas = drawn(left_until(6, 14, 0, [(:well, :chapel), (:chapel, :dov), (:chapel, :finn)]))
+  map = read_back(canvas)
+  front = scenery.front(canvas, :chapel)
+  nearby = map[front.row - 3..front.row + 1].flat_map(row => copy row[front.left..front.left + 12])
+  expect count_tiles(nearby) == Map.of_pairs([('b', 2), ('m', 1), ('p', 1)])
+  expect labels_at(canvas, map, :chapel)[0] == "27"
+}
