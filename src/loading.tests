@@ -194,8 +194,8 @@ test "under \"always\", weight isn't set aside, and if another loop takes it, th
 
 // Packs some shopping, and lifts it to each of these places in turn by a loop that's then taken
 // down.
-fn bring(edit cableway: Cableway, cargo: Cargo, home: Place, stops: [Place]) {
-  cableway.pack(cargo, home, 0)
+pub fn bring(edit cableway: Cableway, cargo: Cargo, home: Place, stops: [Place], now: Int = 0) {
+  cableway.pack(cargo, home, now)
   line = cableway.loops.size
   for stop in stops {
     waiting = copy cableway.waiting[cableway.waiting.size - 1]

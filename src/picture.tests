@@ -29,8 +29,8 @@ fn flags_on(canvas: Canvas) -> List<Spot> {
   flags
 }
 
-fn drawn(app: App) -> Canvas {
-  var canvas = Canvas.new(Size(smallest.0), Size(smallest.1))
+fn drawn(app: App, size: (Int, Int) = smallest) -> Canvas {
+  var canvas = Canvas.new(Size(size.0), Size(size.1))
   draw(edit canvas, app)
   canvas
 }
@@ -291,4 +291,147 @@ test "the baskets of two loops that have stalled at the chapel can all be seen" 
   nearby = map[front.row - 3..front.row + 1].flat_map(row => copy row[front.left..front.left + 12])
   expect count_tiles(nearby) == Map.of_pairs([('b', 2), ('m', 1), ('p', 1)])
   expect labels_at(canvas, map, :chapel)[0] == "27"
+}
+
+fn letter_of(load: Load, now: Int) -> Char { tokens.of_loads([load], now)[0].text.char_list()[0] }
+
+// What a place's roof, its front and the row under it ought to read.
+fn true_labels(app: App, place: Place) -> List<Text> {
+  cableway = app.village.cableway
+  var roof = if cableway.butts.kilos(place) > 0 { "{cableway.butts.kilos(place)}" } else { "" }
+  if cableway.butts.is_frozen(place) { roof.add("*") }
+  if cableway.butts.is_wrapped(place) { roof.add("#") }
+  if cableway.butts.is_enlarged(place) { roof.add("+") }
+
+  here = cableway.waiting.filter(waiting => waiting.place == place)
+  tiles = tokens.of_loads(here.map(waiting => Load.parcel(waiting.parcel)), app.village.now)
+  name = if place == app.cursor { "[{place.title}]" } else { "{place.title}" }
+  [roof, name, tiles.map(token => token.text).join("")]
+}
+
+// The number of baskets that the map says it has left out.
+fn baskets_left_out(map: [List<Seen>]) -> Int {
+  (number, rest) = words_in(map[1], 0, 20).cut(' ')
+  if rest is not ("basket not shown" | "baskets not shown") { return 0 }
+  number.to_int() else panic("they're counted")
+}
+
+// Reads the whole map back, and compares it with the village. Returns the baskets left out.
+fn check_map(app: App, size: (Int, Int)) -> Int {
+  cableway = app.village.cableway
+  canvas = drawn(app, size)
+  map = read_back(canvas)
+  for place in Place.all {
+    expect labels_at(canvas, map, place) == true_labels(app, place)
+  }
+
+  flags = flags_on(canvas)
+  statuses = loading.statuses(cableway)
+  expect flags.size == statuses.count(status => status is :stalled(_))
+  for line, rope in cableway.loops {
+    if statuses[line] is :stalled(_) { expect flags.any(flag => is_along(canvas, flag, rope)) }
+  }
+
+  // Every parcel and every kilo in a basket is on the map once, unless it says otherwise.
+  var unseen = Map<Char, Int>()
+  loads = cableway.waiting.map(waiting => Load.parcel(waiting.parcel))
+    + cableway.loops.flat_map(rope => rope.baskets.map(basket => basket.load))
+  for load in loads {
+    amount = if load is :water(kilos) { Int(kilos) } else { 1 }
+    unseen.get_or_insert(letter_of(load, app.village.now), 0) += amount
+  }
+
+  for row in map {
+    for letter, count in count_tiles(row) { unseen.get_or_insert(letter, 0) -= count }
+  }
+
+  left_out = baskets_left_out(map)
+  expect unseen.all((_, count) => count >= 0)
+  expect unseen.values().sum() >= left_out >= unseen.values().sum() - (unseen.get('~') else 0)
+  expect (left_out == 0) == (unseen.values().sum() == 0)
+  left_out
+}
+
+fn drawn_size(edit luck: random.Rng) -> (Int, Int) {
+  (smallest.0 + luck.below(3) * luck.below(30), smallest.1 + luck.below(3) * luck.below(10))
+}
+
+test "in random play at any size, every label can be read, and every basket is seen" {
+  set_time_limit(120s)
+  seed = each(0..12)
+  var app = App.new(seed), luck = random.new(seed)
+  string_every_loop(edit app.village.cableway)
+  for _ in 0..2 * seed {
+    app.village.cableway.take_down(luck.below(app.village.cableway.loops.size))
+  }
+
+  for _ in 0..60 {
+    for _ in 0..luck.below(40) { app.village.pass_minute() }
+    app.selected = luck.below(app.village.cableway.loops.size)
+    app.step_rule(Cargo.all[luck.below(Cargo.all.size)])
+    app.cursor = Place.all[luck.below(Place.all.size)]
+    if luck.below(6) == 0 { app.improve_butt(butts.Improvement.all[luck.below(2)]) }
+    app.village.cableway.set_frost(luck.below(2) == 0)
+    expect check_map(app, smallest) == 0 and check_map(app, drawn_size(edit luck)) == 0
+  }
+}
+
+// Leaves as long a row of parcels at a place as the village can have: b3B4m7p7L14j14.
+fn pile_up(edit cableway: Cableway, place: Place, now: Int) {
+  stops: List<Place> = match place {
+    :well | :bruno => [:well]
+    :dov | :finn | :gita => [:well, :chapel, place]
+    else => [:well, place]
+  }
+
+  for at, home in hill.homes() {
+    loading.bring(edit cableway, :bread, home, stops, if at < 3 { 0 } else { now })
+    for kind in [Cargo.milk, Cargo.potatoes] { loading.bring(edit cableway, kind, home, stops) }
+    for kind in [Cargo.laundry, Cargo.jars, Cargo.laundry, Cargo.jars] {
+      cableway.pack(kind, place, 0)
+    }
+  }
+
+  // Bruno lives below the well, so his are lowered from there.
+  if place is not :bruno { return }
+  cableway.string(:bruno, :well)
+  for waiting in cableway.waiting.filter(other => other.place is :well) {
+    cableway.clip_parcel(0, :down, waiting)
+  }
+
+  cableway.take_down(0)
+}
+
+test "the longest row of parcels can be read at any place, among the flags of stalled loops" {
+  set_time_limit(120s)
+  place = each(Place.all.filter(other => other.role is not :shop))
+  var app = App.new(0), luck = random.new(Int(place))
+  edit cableway = app.village.cableway
+  cableway = Cableway.new(90)
+  pile_up(edit cableway, place, 340)
+  string_every_loop(edit cableway)
+  cableway.set_frost(true)
+  expect true_labels(app, place)[2] == "b3B4m7p7L14j14"
+  for size in [smallest] + List.filled_by(4, _ => drawn_size(edit luck)) {
+    expect check_map(app, size) == 0
+  }
+}
+
+test "with water on every meter of every loop, the map says how many baskets it has no room for" {
+  var app = App.new(0)
+  edit cableway = app.village.cableway
+  string_every_loop(edit cableway)
+  for line, rope in copy cableway.loops {
+    for _ in 1..rope.length {
+      cableway.fill_butt(rope.top, 10)
+      cableway.clip_water(line, 10)
+      cableway.turn(line)
+    }
+  }
+
+  // Each basket has 10 kg, so the kilos on the map say how many it shows.
+  baskets = cableway.loops.sum(rope => rope.baskets.size)
+  kilos_shown = read_back(drawn(app)).sum(row => count_tiles(row).get('~') else 0)
+  expect kilos_shown < 10 * baskets and check_map(app, smallest) == baskets - kilos_shown / 10
+  expect check_map(app, (172, 57)) == 0
 }
