@@ -36,8 +36,6 @@ fn Canvas.cell(self, column: Int, row: Int) -> edit Cell? {
   @cells[row * @columns + column]
 }
 
-pub fn Canvas.glyph_at(self, column: Int, row: Int) -> Char? { @cell(column, row)?.glyph }
-
 // Writes text whose characters are each one cell wide. Without `paper`, the background stays.
 pub fn Canvas.write(
   edit self,

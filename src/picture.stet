@@ -7,6 +7,7 @@ import ./hill { Place }
 import ./household { Household }
 import ./loading { Status }
 import ./pulley { Loop, Side }
+import ./room { Room, Strip }
 import ./scenery
 import ./seasons
 import ./sky { Sky }
@@ -61,107 +62,114 @@ pub table status_color(status: Status) -> Rgb {
   :stalled(_) => rgb(0xff5f52)
 }
 
-// Climbing baskets hang to the left of the rope, and descending ones to its right.
-fn draw_baskets(edit canvas: Canvas, rope: Loop, now: Int) {
+// The one cell that a dot is in.
+fn Dot.cell(self) -> Strip { Strip { column: @x / 2, row: @y / 4, width: 1 } }
+
+// Climbing baskets hang to the left of the rope, and descending ones to its right, or as near as
+// there's room. Returns how many there was no room for.
+fn draw_baskets(edit canvas: Canvas, edit room: Room, rope: Loop, now: Int) -> Int {
   (from, to) = pulleys(canvas, rope.bottom, rope.top)
-  var bunches = Map<(Side, Int, Int), List<Load>>()
+  var bunches = Map<(Side, Strip), List<Load>>(), left_out = 0
   for basket in rope.baskets {
     dot = from.toward(to, basket.height + 2, rope.length + 4)
-    bunches.get_or_insert((basket.side, dot.x / 2, dot.y / 4), []).push(basket.load)
+    bunches.get_or_insert((basket.side, dot.cell()), []).push(basket.load)
   }
 
-  for (side, column, row), loads in bunches {
+  for (side, cell), loads in bunches {
     tiles = tokens.of_loads(loads, now)
-    tokens.draw(
-      edit canvas,
-      if side is :up { column + 1 - tokens.width(tiles) } else { column + 1 },
-      row,
-      tiles,
-    )
+    width = tokens.width(tiles)
+    wanted = Strip { ..cell, width }.moved(if side is :up { 1 - width } else { 1 }, 0)
+    match room.reserve_near(wanted) {
+      some(strip) => tokens.draw(edit canvas, strip.column, strip.row, tiles)
+      none => left_out += loads.size
+    }
   }
+
+  left_out
+}
+
+// No rope crosses this corner of the sky.
+const left_out_corner = Strip { column: 0, row: 1, width: 24 }
+
+// Stalled loops have the first choice of room, since their baskets stay for hours.
+fn draw_all_baskets(edit canvas: Canvas, edit room: Room, village: Village, statuses: [Status]) {
+  room.reserve(left_out_corner)
+  var left_out = 0
+  lines = List.filled_by(statuses.size, line => line)
+  for line in lines.sorted_by(each => statuses[each] is not :stalled(_)) {
+    left_out += draw_baskets(edit canvas, edit room, village.cableway.loops[line], village.now)
+  }
+
+  if left_out == 0 { return }
+  words = " {left_out.with_noun("basket", "baskets")} not shown "
+  canvas.write(left_out_corner.column, left_out_corner.row, words, rgb(0xffffff), tokens.ink)
 }
 
 // The places for a flag, in sixteenths of the way along a rope, from the middle outward.
 const flag_places = [8, 7, 9, 6, 10, 5, 11, 4, 12, 3, 13, 2, 14, 1, 15]
 
-// How bad it is to draw a flag over this. Rope is drawn in braille, and the signs mark butts.
-table harm_of_covering(glyph: Char?) -> Int {
-  some('\u{2800}'..='\u{28ff}') => 0
-  some('!') or none             => 3
-  some('*' | '#' | '+')         => 2
-  else                          => 1
-}
-
-// A flag goes on bare rope if there is any, so that it hides no basket, name or other flag.
-fn draw_stall_flag(edit canvas: Canvas, rope: Loop, status: Status) {
+// A flag goes on its rope, or beside the middle of that if labels and other flags take it all.
+fn draw_stall_flag(edit canvas: Canvas, edit room: Room, rope: Loop, status: Status) {
   (from, to) = pulleys(canvas, rope.bottom, rope.top)
-  dots = flag_places.map(part => from.toward(to, part, 16))
-  dot = dots.min_by(each => harm_of_covering(canvas.glyph_at(each.x / 2, each.y / 4)))
-    else panic("there are places for a flag")
-  canvas.write(dot.x / 2, dot.y / 4, "!", rgb(0xffffff), status_color(status), is_bold: true)
+  cells = flag_places.map(part => from.toward(to, part, 16).cell())
+  cell = room.reserve_near(cells.first_where(each => room.is_free(each)) else cells[0])
+    else panic("labels and flags never fill all the room around a rope")
+  canvas.write(cell.column, cell.row, "!", rgb(0xffffff), status_color(status), is_bold: true)
 }
 
-// Where the two digits for a butt's water begin.
-fn butt_column(front: scenery.Front) -> Int { front.left + (front.size - 2) / 2 }
+// Whatever hung on a roof or under a name would look like the place's own, even with none there.
+fn reserve_building(edit room: Room, front: scenery.Front) {
+  walls = Strip { column: front.left, row: front.row, width: front.size }.widened()
+  room.reserve(walls.moved(0, -1))
+  room.reserve(walls.widened())
+  room.reserve(walls.widened().moved(0, 1))
+}
 
-// The parcels that wait at a place are under its name, and the water in its butt is on its roof.
-fn draw_stores(edit canvas: Canvas, village: Village, place: Place) {
-  front = scenery.front(canvas, place)
+// The parcels that wait at a place are under its name, and nothing may touch them.
+fn draw_waiting(edit canvas: Canvas, edit room: Room, village: Village, place: Place) {
   here = village.cableway.waiting.filter(waiting => waiting.place == place)
+  if here.is_empty() { return }
+
+  front = scenery.front(canvas, place)
   tiles = tokens.of_loads(here.map(waiting => Load.parcel(waiting.parcel)), village.now)
-  tokens.draw(
-    edit canvas,
-    front.left + (front.size - tokens.width(tiles)) / 2,
-    front.row + 1,
-    tiles,
-  )
-
-  water = village.cableway.butts.kilos(place)
-  if water > 0 {
-    canvas.write(
-      butt_column(front),
-      front.row - 1,
-      "{water}".pad_start(2),
-      rgb(0xd8ecff),
-      rgb(0x2a5f9e),
-    )
-  }
+  width = tokens.width(tiles)
+  column = (front.left + (front.size - width) / 2).clamp(0, canvas.columns - width)
+  strip = Strip { column, row: front.row + 1, width }
+  tokens.draw(edit canvas, strip.column, strip.row, tiles)
+  room.reserve(strip.widened())
+  room.reserve(strip.widened().moved(0, 1))
 }
 
-// The cells in part of a row that are off the canvas, or have a name, a basket or a number.
-fn cells_taken(canvas: Canvas, column: Int, row: Int, width: Size) -> Int {
-  List
-    .filled_by(width, at => canvas.glyph_at(column + at, row))
-    .count(glyph => glyph is none | some('!'..='~'))
-}
+// The water in a butt is on its roof, with the butt's marks after it, and nothing may touch them.
+fn draw_butt(edit canvas: Canvas, edit room: Room, butts: Butts, place: Place) {
+  if place.role is :shop { return }
 
-// A butt's marks go beside its water, or elsewhere on its building if baskets are in the way.
-fn draw_butt_marks(edit canvas: Canvas, butts: Butts, place: Place) {
   var marks = ""
   if butts.is_frozen(place) { marks.add("*") }
   if butts.is_wrapped(place) { marks.add("#") }
   if butts.is_enlarged(place) { marks.add("+") }
 
   front = scenery.front(canvas, place)
-  spots = [
-    (butt_column(front) + 2, front.row - 1),
-    (butt_column(front) - marks.size, front.row - 1),
-    (front.left + front.size, front.row),
-    (front.left - marks.size, front.row),
-    (butt_column(front), front.row - 2),
-    (front.left + front.size + 1, front.row),
-    (front.left - marks.size - 1, front.row),
-  ]
+  strip = Strip {
+    column: front.left + (front.size - 2) / 2,
+    row: front.row - 1,
+    width: 2 + marks.size,
+  }
 
-  (column, row) = spots.min_by(spot => cells_taken(canvas, spot.0, spot.1, marks.size))
-    else panic("there are spots for the marks")
-  canvas.write(column, row, marks, tokens.ink, rgb(0xd8ecff), is_bold: true)
+  water = butts.kilos(place)
+  if water > 0 {
+    canvas.write(strip.column, strip.row, "{water}".pad_start(2), rgb(0xd8ecff), rgb(0x2a5f9e))
+  }
+
+  canvas.write(strip.column + 2, strip.row, marks, tokens.ink, rgb(0xd8ecff), is_bold: true)
+  room.reserve(strip.widened())
+  room.reserve(strip.widened().moved(0, -1))
 }
 
 const shout_minutes = 25
 
 // A household calls out from its roof for a while after its bread has come.
-fn draw_shout(edit canvas: Canvas, family: Household, now: Int) {
+fn draw_shout(edit canvas: Canvas, edit room: Room, family: Household, now: Int) {
   loaf = family.loaves.last() else return
   if now - loaf.came_at > shout_minutes { return }
   front = scenery.front(canvas, family.home)
@@ -171,14 +179,14 @@ fn draw_shout(edit canvas: Canvas, family: Household, now: Int) {
     ("cold…", tokens.cold_bread)
   }
 
-  canvas.write(
-    front.left + front.size / 2 - 2,
-    front.row - 2,
-    words,
-    token.color,
-    tokens.ink,
-    is_bold: true,
-  )
+  strip = Strip {
+    column: front.left + front.size / 2 - 2,
+    row: front.row - 2,
+    width: words.char_count(),
+  }
+
+  canvas.write(strip.column, strip.row, words, token.color, tokens.ink, is_bold: true)
+  room.reserve(strip.widened())
 }
 
 // The loop that's being strung, which is red where it can't go.
@@ -216,18 +224,24 @@ pub fn draw(edit canvas: Canvas, app: App) {
 
   draw_loose_end(edit canvas, app)
 
+  var room = Room.new(canvas.columns, canvas.rows)
+  room.reserve(Strip { column: 0, row: 0, width: canvas.columns })  // This is the calendar's.
   for place in Place.all {
     scenery.draw_building(edit canvas, place, sky)
-    draw_stores(edit canvas, village, place)
+    reserve_building(edit room, scenery.front(canvas, place))
+    draw_butt(edit canvas, edit room, village.cableway.butts, place)
+    draw_waiting(edit canvas, edit room, village, place)
   }
 
-  for family in village.households { draw_shout(edit canvas, family, village.now) }
+  for family in village.households { draw_shout(edit canvas, edit room, family, village.now) }
   scenery.draw_cursor(edit canvas, app.cursor)
-  for rope in loops { draw_baskets(edit canvas, rope, village.now) }
-  for place in Place.all { draw_butt_marks(edit canvas, village.cableway.butts, place) }
 
-  // The flags come last, since the panel may not have room to name every stalled loop.
+  // The flags get their room before the baskets, since the panel may not name every stalled loop.
   for line, rope in loops {
-    if statuses[line] is :stalled(_) { draw_stall_flag(edit canvas, rope, statuses[line]) }
+    if statuses[line] is :stalled(_) {
+      draw_stall_flag(edit canvas, edit room, rope, statuses[line])
+    }
   }
+
+  draw_all_baskets(edit canvas, edit room, village, statuses)
 }

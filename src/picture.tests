@@ -95,10 +95,11 @@ test "loops that cross each have a flag of their own" {
   // At the last two sizes, some loops cross in the middle.
   (columns, rows) = each(smallest, (172, 57), (72, 27), (92, 37))
   var cableway = Cableway.new(0), canvas = Canvas.new(Size(columns), Size(rows))
+  var room = Room.new(columns, rows)
   string_every_loop(edit cableway)
   for line, rope in cableway.loops {
     before = flags_on(canvas)
-    draw_stall_flag(edit canvas, rope, :stalled(1))
+    draw_stall_flag(edit canvas, edit room, rope, :stalled(1))
     after = flags_on(canvas)
     expect after.size == line + 1
     expect after.all(flag => before.has(flag) or is_along(canvas, flag, rope))
@@ -135,12 +136,12 @@ test "on a crowded hill, the map flags each stalled loop and no other" {
 }
 
 // The marks for a butt that are on this place's building, or next to it.
-fn marks_at(canvas: Canvas, place: Place) -> Text {
+fn marks_at(canvas: Canvas, map: [List<Seen>], place: Place) -> Text {
   front = scenery.front(canvas, place)
   var marks = ""
   for row in front.row - 2..=front.row {
     for column in front.left - 3..front.left + front.size + 3 {
-      glyph = canvas.glyph_at(column, row) else continue
+      glyph = map[row].get(column)?.glyph else continue
       if glyph is '*' | '#' | '+' { marks.push_char(glyph) }
     }
   }
@@ -169,7 +170,8 @@ test "frozen, wrapped and bigger butts are marked, even if they're empty" {
   if is_bigger { app.improve_butt(:enlarge) }
 
   canvas = drawn(app)
-  expect marks_at(canvas, place) == marks and marks_at(canvas, :bakery) == ""
+  map = read_back(canvas)
+  expect marks_at(canvas, map, place) == marks and marks_at(canvas, map, :bakery) == ""
 }
 
 test "on a crowded hill in winter, baskets and flags hide no butt's marks" {
@@ -186,8 +188,9 @@ test "on a crowded hill in winter, baskets and flags hide no butt's marks" {
     app.village.cableway.set_frost(true)
     app.cursor = Place.all[step % Place.all.size]
     canvas = drawn(app)
+    map = read_back(canvas)
     for place in Place.all {
-      expect marks_at(canvas, place) == if place.role is :shop { "" } else { "*+" }
+      expect marks_at(canvas, map, place) == if place.role is :shop { "" } else { "*+" }
     }
   }
 }
