@@ -743,3 +743,25 @@ test "a loop that's strung in a paused game shows at once whether its shopping w
   screen_later = game.skip_to_day(2, 19, 1)
   expect screen_later.contains(next_verdict) and screen_later.contains(weights)
 }
+
+// Lets the timer bring this minute, so that its news is announced.
+fn Game.tick_into(edit self, number: Int, hours: Int) {
+  _ = @skip_to_day(number, hours, -1)
+  _ = @wait(150ms)
+}
+
+test "the warning of summer and the year's report stay while the player pauses to read them" {
+  set_time_limit(120s)
+  var game = Game(seed: 3)
+  game.tick_into(4, 12)
+  _ = game.press(" +-? ")
+  expect game.status().starts_with("Summer comes tomorrow")
+
+  _ = game.press(" ")
+  game.tick_into(17, 0)
+  _ = game.skip_to_day(17, 0, 12)
+  _ = game.press(" +-? ")
+  expect game.status() == "Year 1: 0 feast days of 16. Your best is 0."
+  _ = game.press(up)
+  expect game.status().starts_with("Ada: water")
+}
