@@ -228,9 +228,12 @@ test "`x` doesn't take down a loop that can't be seen" {
   expect game.loop_titles() == "Bakery-Well Grocer-Well Well-Cleo"
 }
 
+fn all_keys() -> List<Text> {
+  List.filled_by(95, at => "{Char(u8(at + 32))}") + ["\r", "\t", shift_tab, up, right, left]
+}
+
 test "while the terminal is too small, q quits and no key changes the game" {
-  keys = List.filled_by(95, at => "{Char(u8(at + 32))}") + ["\r", "\t", shift_tab, up, right, left]
-  (earlier, key) = (each("", "?", "\r{up}"), each(keys))
+  (earlier, key) = (each("", "?", "\r{up}"), each(all_keys()))
   var game = Game()
   before = game.press(earlier)
   game.session.resize((40, 6))
@@ -764,4 +767,47 @@ test "the warning of summer and the year's report stay while the player pauses t
   expect game.status() == "Year 1: 0 feast days of 16. Your best is 0."
   _ = game.press(up)
   expect game.status().starts_with("Ada: water")
+}
+
+type News = day_report | season_warning | year_report
+
+fn game_with(news: News) -> Game {
+  var game = Game()
+  days = match news {
+    :day_report => 1
+    :season_warning => 3
+    :year_report => 16
+  }
+
+  for _ in 0..days { _ = game.end_day() }
+  if news is :season_warning { game.tick_into(4, 12) }
+  game
+}
+
+test "news stays through the keys for the clock and the help, and any other key replaces it" {
+  set_time_limit(120s)
+  var start = game_with(each(News.all))
+  news = start.status()
+  for key in all_keys().filter(other => other != "q") {
+    var game = Game()
+    game.app = copy start.app
+    _ = game.press("?{key}")
+    if game.app.help_page is not none { _ = game.press(key) }
+    expect game.status() == news
+
+    _ = game.press(key)
+    if game.app.help_page is not none { _ = game.press("x") }
+    expect (game.status() == news) == (key is " " | "+" | "=" | "-" | "?")
+  }
+}
+
+test "later news replaces news and replies alike, and a reply goes at the next key" {
+  var game = game_with(:season_warning)
+  _ = game.press(each("  ", "b"))
+  _ = game.end_day()
+  expect game.status().starts_with("Day 4: ")
+  _ = game.press("b")
+  expect game.status() == "A shop has no butt."
+  _ = game.press(each(" ", "+", "-", "? "))
+  expect game.status().starts_with("Bakery: ")
 }
