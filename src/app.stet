@@ -38,8 +38,11 @@ pub data App {
   // The position of the selected loop. After one is taken down, it's none until another is chosen.
   selected: Size? = 0,
 
-  // What the last key did, why it did nothing, or how the last day went.
+  // What the last key did, or why it did nothing.
   notice: Text = "",
+
+  // How the last day or year went, or what the next season brings.
+  news: Text = "",
 }
 
 pub fn App.new(seed: Int) -> App { App { village: Village.new(seed) } }
@@ -52,12 +55,12 @@ pub fn App.beat(edit self) {
 
   for _ in 0..@speed.minutes {
     @village.pass_minute()
-    if news(@village) is some(text) { @notice = text }
+    if announcement(@village) is some(text) { (@news, @notice) = (text, "") }
   }
 }
 
 // What the status line has to announce in this minute.
-fn news(village: Village) -> Text? {
+fn announcement(village: Village) -> Text? {
   if village.is_new_year() { return sum_up_year(try village.last_year) }
   if village.now % weather.day == 0 {
     return sum_up_day(village.day_number() - 1, try village.yesterday, village.households.size)

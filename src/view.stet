@@ -62,6 +62,8 @@ fn handle_key(edit app: App, event: tui.Event) -> Bool {
     return true
   }
 
+  // The news stays while the player stops the clock to read it.
+  if key is not :char(' ' | '+' | '=' | '-' | '?') { app.news.clear() }
   app.notice.clear()
   match key {
     :left | :char('h') => app.move_cursor(:left)
@@ -90,6 +92,7 @@ fn handle_key(edit app: App, event: tui.Event) -> Bool {
 
 fn status_line(app: App, room: Int) -> Text {
   if not app.notice.is_empty() { return app.notice }
+  if not app.news.is_empty() { return app.news }
   from = app.tied_at else return describe_place(app.village, app.cursor, room)
   if from == app.cursor { return "Tied on at {from.title}. Now move to the other end." }
   rope = app.village.cableway.plan(from, app.cursor) catch refusal { return explain(refusal) }
