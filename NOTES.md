@@ -56,7 +56,7 @@ None.
 - Contentment is judged at midnight.
 - At noon on a season's last day, the status line says what the next will bring. When a year ends, its feast days and the best year's, which may be that one, are reported in place of the day.
 - That warning, a day's report and a year's report stay through Space, `+`, `=`, `-`, `?` and the key that closes the help. Any other key, or later news, replaces them. What a key did is only shown until the next key.
-- The season, its day and this year's feast days are always in view. The map and a place's status line show whether a butt is frozen, wrapped or bigger, and the status line has the prices of what can still be bought there. If that line would be too long, the prices lose their labels, and then the parcels are given by their letters.
+- The season, its day and this year's feast days are always in view, and so are the best year's once one has ended. The map and a place's status line show whether a butt is frozen, wrapped or bigger, and the status line has the prices of what can still be bought there. If that line would be too long, the prices lose their labels, and then the parcels are given by their letters.
 - No basket or `!` is drawn on a roof, just under a name, or touching a name, a roof's number, a butt's marks or waiting parcels. Baskets go in the nearest free cells, up to 8 columns or 4 rows from where they hang. Flags have the first choice, and then stalled loops' baskets.
 - The panel says "frozen" when the selected loop is stalled and there's frozen water at its top, whatever its rule for water.
 - While no loop is selected, `x`, `c`, `a` and `1` to `6` change nothing, don't hold the clock, and say "No loop is selected." on the status line. The panel says so too, or "No loops are strung." if there are none. Tab then selects the oldest loop, and Shift-Tab the newest.

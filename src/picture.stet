@@ -200,12 +200,13 @@ fn draw_loose_end(edit canvas: Canvas, app: App) {
 }
 
 // The header is full, so this goes along the top of the sky, which the help leaves in view. At 80
-// by 24 it shares that row with Gita's call, so the words can't be any longer.
+// by 24 it's on both sides of Gita's call, so the words can't be any longer.
 fn draw_calendar(edit canvas: Canvas, village: Village) {
   season = seasons.season_at(village.now)
   date = " {season.title} day {seasons.day_of_season(village.now)} of {seasons.days_in_season} "
+  best = if village.last_year is some(report) { "· Best {report.best} " } else { "" }
   feasts = " Year's feasts {village.feasts_this_year} "
-  canvas.write(0, 0, date, rgb(0xffffff), tokens.ink)
+  canvas.write(0, 0, date + best, rgb(0xffffff), tokens.ink)
   canvas.write(canvas.columns - feasts.size, 0, feasts, rgb(0xffffff), tokens.ink)
 }
 

@@ -545,10 +545,29 @@ test "the season and its day are in view, even behind the help" {
   }
 }
 
-test "Gita's call from the hilltop and the year's feasts are both shown in full" {
-  feasts = each(0, 10)
+test "once a year has ended, the best year's feast days are in view, even behind the help" {
+  var game = Game(each((80, 24), (200, 60))), best: Int? = none
+  for feasts in [3, 1, 12] {
+    for number in 1..=16 {
+      for key in ["?", " "] {
+        screen = game.press(key)
+        expect screen.contains("Best") == (best is not none)
+        if best is some(most) { expect screen.contains("Best {most} ") }
+      }
+
+      _ = game.end_day(number <= feasts)
+    }
+
+    best = max(feasts, best else 0)
+  }
+
+  expect game.press(up).contains("Best 12 ")
+}
+
+test "Gita's call from the hilltop, the year's feasts and the best are all shown in full" {
+  (days, feasts) = each((0, 0), (10, 10), (26, 10))
   var game = Game()
-  for _ in 0..feasts { _ = game.end_day(true) }
+  for _ in 0..days { _ = game.end_day(true) }
   game.string_whole_hill()
   while not game.app.village.households.any(
     family => family.home is :gita and not family.loaves.is_empty()
@@ -559,6 +578,7 @@ test "Gita's call from the hilltop and the year's feasts are both shown in full"
   screen = game.screen()
   top_of_map = screen.lines()[1]
   expect top_of_map.contains("warm!") and top_of_map.contains(" Year's feasts {feasts} ")
+  expect top_of_map.contains(" Best 16 ") == (days > 16)
 }
 
 test "at noon on a season's last day, the status line says what the next will bring" {
@@ -765,8 +785,7 @@ test "the warning of summer and the year's report stay while the player pauses t
   _ = game.skip_to_day(17, 0, 12)
   _ = game.press(" +-? ")
   expect game.status() == "Year 1: 0 feast days of 16. Your best is 0."
-  _ = game.press(up)
-  expect game.status().starts_with("Ada: water")
+  expect game.press(up).contains("Best 0 ") and game.status().starts_with("Ada: water")
 }
 
 type News = day_report | season_warning | year_report
