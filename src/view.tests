@@ -830,3 +830,36 @@ test "later news replaces news and replies alike, and a reply goes at the next k
   _ = game.press(each(" ", "+", "-", "? "))
   expect game.status().starts_with("Bakery: ")
 }
+
+test "yesterday's late loaf takes none of today's marks" {
+  var game = Game(seed: 5)
+  game.string([(:bakery, :ada)])
+  for (hours, row) in [(6, "●·· warm"), (12, "●●· warm"), (18, "●●● warm")] {
+    expect game.skip_to_day(4, hours, 30).contains("Ada    {row}")
+  }
+}
+
+// Has Ada's waiting loaf come at this hour, by stringing her a loop just in time.
+fn Game.bring_adas_loaf(edit self, number: Int, hours: Int) -> Text {
+  _ = @skip_to_day(number, hours, -14)
+  @app.village.cableway.fill_butt(:ada, 20)
+  @string([(:bakery, :ada)])
+  expect @skip_to_day(number, hours, -1).contains("Ada    ···")
+  @skip_to_day(number, hours)
+}
+
+test "a baking that a late loaf has cost keeps its empty mark" {
+  var game = Game()
+  expect game.bring_adas_loaf(1, 13).contains("Ada    ○·· cold")
+  expect game.skip_to_day(1, 18, 30).contains("Ada    ○·● warm")
+}
+
+test "a loaf from the evening before gets no mark, and no word" {
+  var game = Game()
+  game.string([(:bakery, :ada)])
+  expect game.skip_to_day(1, 17).contains("Ada    ●●· warm")
+  _ = game.press("x")
+  screen = game.bring_adas_loaf(2, 7)
+  expect screen.contains("cold…") and screen.contains("Ada    ···      ")
+  expect game.skip_to_day(2, 12, 30).contains("Ada    ·●· warm")
+}
