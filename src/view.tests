@@ -863,3 +863,49 @@ test "a loaf from the evening before gets no mark, and no word" {
   expect screen.contains("cold…") and screen.contains("Ada    ···      ")
   expect game.skip_to_day(2, 12, 30).contains("Ada    ·●· warm")
 }
+
+// A household's row, going by the loaves that were seen to leave the cableway, and when they did.
+fn true_row(home: Place, delivered: [(cargo.Parcel, Int)], now: Int) -> Text {
+  var marks = "", word = "    "
+  for baked_at in [360, 720, 1080].map(minute => now / 1440 * 1440 + minute) {
+    found = delivered.first_where(((loaf, _)) => loaf.home == home and loaf.packed_at == baked_at)
+    (_, came_at) = found else {
+      marks.add("·")
+      continue
+    }
+
+    marks.add(if came_at <= baked_at + 60 { "●" } else { "○" })
+    word = if came_at <= baked_at + 60 { "warm" } else { "cold" }
+  }
+
+  "{home.title.pad_end(7)}{marks} {word} "
+}
+
+test "in random play, each mark tells how the loaf from that baking came" {
+  set_time_limit(120s)
+  var days_late = 0
+  for seed in 0..4 {
+    var game = Game(seed: seed), luck = random.new(seed), delivered = List<(cargo.Parcel, Int)>()
+    game.string_whole_hill()
+    for _ in 0..4 * weather.day {
+      if luck.below(100) == 0 {
+        game.app.selected = luck.below(10)
+        game.app.step_rule(Cargo.all[luck.below(Cargo.all.size)])
+      }
+
+      loaves = game.app.village.cableway.parcels().filter(parcel => parcel.cargo is :bread)
+      game.app.village.pass_minute()
+      (now, on_their_way) = (game.app.village.now, game.app.village.cableway.parcels())
+      came = loaves.filter(loaf => not on_their_way.has(loaf))
+      delivered += came.map(loaf => (loaf, now))
+      days_late += came.count(loaf => loaf.packed_at / 1440 < now / 1440)
+      if came.is_empty() and now % 360 != 0 { continue }
+
+      screen = game.screen().replace("\n", "      \n")  // Its lines have been trimmed.
+      for home in hill.homes() { expect screen.contains(true_row(home, delivered, now)) }
+    }
+  }
+
+  // The play has to reach the hard case, where a loaf comes on a later day.
+  expect days_late >= 10
+}
