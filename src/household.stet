@@ -41,12 +41,18 @@ pub fn Errand.is_needed(self, on_their_way: [Parcel]) -> Bool {
   already < if @cargo.is_shopping() { 1 } else { 2 }
 }
 
-pub data Loaf { came_at: Int, was_warm: Bool }
+pub data Loaf { baked_at: Int, came_at: Int, was_warm: Bool }
 
-// `loaves` has those that came today.
+// `loaves` has those that came today, whenever they were baked.
 pub data Household { home: Place, loaves: List<Loaf> = [] }
 
 pub fn Household.warm_loaves(self) -> Int { @loaves.count(loaf => loaf.was_warm) }
+
+// The loaf from each of today's bakings, in order, if it has come.
+pub fn Household.todays_loaves(self, now: Int) -> List<Loaf?> {
+  midnight = now - now % day
+  bakings.map(minute => @loaves.first_where(loaf => loaf.baked_at == midnight + minute))
+}
 
 // The shopping that it's still waiting for.
 pub fn Household.awaited(self, on_their_way: [Parcel]) -> List<Parcel> {

@@ -9,7 +9,7 @@ test "a loaf is warm for an hour exactly" {
 }
 
 test "contentment takes three warm loaves and all the groceries" {
-  warm = Loaf { came_at: 0, was_warm: true }
+  warm = Loaf { baked_at: 0, came_at: 0, was_warm: true }
   milk = Parcel { id: 0, cargo: :milk, home: :ada, packed_at: 0 }
   ada = Household { home: :ada, loaves: [warm, warm, warm] }
   expect ada.is_content([Parcel { ..milk, home: :dov }, Parcel { ..milk, cargo: :jars }])

@@ -43,7 +43,7 @@ fn households(village: Village) {
   parcels = village.cableway.parcels()
   for family in village.households {
     var runs: List<Run> = [Run { text: family.home.title.pad_end(7) }]
-    runs += bread_today(family)
+    runs += bread_today(family, village.now)
     awaited = family.awaited(parcels).map(parcel => cargo.Load.parcel(parcel))
     runs += tokens.of_loads(awaited, village.now).map(token => tile(token))
     if routes.is_cut_off(village.cableway, family.home) {
@@ -54,19 +54,18 @@ fn households(village: Village) {
   }
 }
 
-// A mark for each of today's loaves, and a word for the latest.
-fn bread_today(family: household.Household) -> List<Run> {
+// A mark for each of today's bakings, and a word for the latest loaf that has one.
+fn bread_today(family: household.Household, now: Int) -> List<Run> {
   warm = Style { color: tokens.of_cargo(:bread).color.color(), bold: true }
   cold = Style { color: tokens.cold_bread.color.color() }
-  shown = family.loaves.last_items(household.bakings.size)
-  var runs = shown.map(loaf => if loaf.was_warm {
-    Run { text: "●", style: warm }
-  } else {
-    Run { text: "○", style: cold }
+  loaves = family.todays_loaves(now)
+  var runs = loaves.map(baking => match baking {
+    none => Run { text: "·", style: muted }
+    some(loaf) if loaf.was_warm => Run { text: "●", style: warm }
+    some(_) => Run { text: "○", style: cold }
   })
 
-  runs.push(Run { text: "·".repeat(household.bakings.size - shown.size), style: muted })
-  runs.push(match shown.last() {
+  runs.push(match loaves.filter_map(baking => baking).last() {
     none => Run { text: "      " }
     some(loaf) if loaf.was_warm => Run { text: " warm ", style: warm }
     some(_) => Run { text: " cold ", style: cold }

@@ -668,7 +668,7 @@ test "`c` clears the selected loop at once, even while paused, and leaves it sel
   expect screen.contains("↓0 ↑0 friction 2 kg") and screen.contains("3 p potatoes if it lifts")
 
   screen_later = game.skip_to(12 * 60 + 35)
-  expect screen_later.contains("Cleo   ●·· warm") and screen_later.contains("stalled, 7 kg short")
+  expect screen_later.contains("Cleo   ·●· warm") and screen_later.contains("stalled, 7 kg short")
 }
 
 test "`c` doesn't hold the clock" {
@@ -860,7 +860,7 @@ test "a loaf from the evening before gets no mark, and no word" {
   expect game.skip_to_day(1, 17).contains("Ada    ●●· warm")
   _ = game.press("x")
   screen = game.bring_adas_loaf(2, 7)
-  expect screen.contains("cold…") and screen.contains("Ada    ···      ")
+  expect screen.contains("cold…") and screen.contains("Ada    ···\n")
   expect game.skip_to_day(2, 12, 30).contains("Ada    ·●· warm")
 }
 

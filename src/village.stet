@@ -130,7 +130,7 @@ fn Village.receive(edit self, parcel: Parcel) {
     @households[at].home == before.home
       and @households[at].loaves
         == if parcel.cargo is :bread and before.home == parcel.home {
-          before.loaves + [Loaf { came_at: @now, was_warm: in_time }]
+          before.loaves + [Loaf { baked_at: parcel.packed_at, came_at: @now, was_warm: in_time }]
         } else {
           before.loaves
         }
@@ -140,7 +140,12 @@ fn Village.receive(edit self, parcel: Parcel) {
 
   if parcel.cargo is not :bread { return }
 
-  loaf = Loaf { came_at: @now, was_warm: household.is_warm(parcel, @now) }
+  loaf = Loaf {
+    baked_at: parcel.packed_at,
+    came_at: @now,
+    was_warm: household.is_warm(parcel, @now),
+  }
+
   edit family = @households.first_where(each => each.home == parcel.home)
     else panic("bread is only baked for a household")
   family.loaves.push(loaf)

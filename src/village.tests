@@ -45,7 +45,8 @@ fn Village.has_on_its_way(self, cargo: Cargo, home: Place) -> Bool {
 test "the first loops bring Cleo a warm loaf, which earns a meter of rope" {
   var village = Village.new(each(0..4))
   village.run_until(7 * hour)
-  expect village.loaves_at(:cleo) == [Loaf { came_at: 6 * hour + 28, was_warm: true }]
+  expect village.loaves_at(:cleo)
+    == [Loaf { baked_at: 6 * hour, came_at: 6 * hour + 28, was_warm: true }]
   expect village.loaves_at(:ada).is_empty() and village.cableway.rope_owned == 91
 }
 
@@ -67,7 +68,7 @@ test "a loaf that comes an hour after its baking is warm, and one a minute later
   village.run_until(came_at - 14)
   village.cableway.string(:bakery, :ada)
   village.run_until(8 * hour)
-  expect village.loaves_at(:ada) == [Loaf { came_at, was_warm }]
+  expect village.loaves_at(:ada) == [Loaf { baked_at: 6 * hour, came_at, was_warm }]
   expect village.cableway.rope_owned == rope
 }
 
@@ -81,7 +82,7 @@ test "a loaf goes on cooling while it waits to change lines" {
 
   village.cableway.string(:well, :cleo)
   village.run_until(8 * hour)
-  expect village.loaves_at(:cleo) == [Loaf { came_at, was_warm }]
+  expect village.loaves_at(:cleo) == [Loaf { baked_at: 6 * hour, came_at, was_warm }]
 }
 
 test "parcels don't pile up for ever in a village with no loops" {
@@ -491,7 +492,8 @@ test "a loaf hangs below a frozen butt until 09:00, and arrives cold" {
   village.run_quietly_until(on_day(13, 9))
   expect village.cableway.loops[0].weight(:down) == 4 and village.cableway.butts.kilos(:ada) == 6
   village.run_quietly_until(on_day(13, 10))
-  expect village.loaves_at(:ada) == [Loaf { came_at: on_day(13, 9, 13), was_warm: false }]
+  expect village.loaves_at(:ada)
+    == [Loaf { baked_at: on_day(13, 6), came_at: on_day(13, 9, 13), was_warm: false }]
 }
 
 test "wrapping a butt thaws it at once, in time for a warm loaf" {
@@ -504,7 +506,8 @@ test "wrapping a butt thaws it at once, in time for a warm loaf" {
   village.run_quietly_until(on_day(13, 6, 31))
   expect village.cableway.loops[0].weight(:down) == 4
   village.run_quietly_until(on_day(13, 7))
-  expect village.loaves_at(:ada) == [Loaf { came_at: on_day(13, 6, 44), was_warm: true }]
+  expect village.loaves_at(:ada)
+    == [Loaf { baked_at: on_day(13, 6), came_at: on_day(13, 6, 44), was_warm: true }]
 }
 
 // The minute in which Bruno's milk is packed, under "if it lifts" and with 10 kg in his butt.
@@ -640,7 +643,7 @@ test "through a winter of careless buying, no frozen butt loses water and no rop
 pub fn jump_to_bedtime(edit village: Village, is_feast: Bool) {
   village.now = on_day(village.day_number(), 23, 59)
   village.errands.clear()
-  loaf = Loaf { came_at: 0, was_warm: true }
+  loaf = Loaf { baked_at: 0, came_at: 0, was_warm: true }
   for edit family in village.households {
     family.loaves = List.filled(if is_feast { 3 } else { 0 }, loaf)
   }
@@ -674,7 +677,8 @@ test "once a loop is cleared, the loaf goes without the potatoes if their rule h
   village.run_quietly_until(on_day(1, 12, 21))
   expect village.cableway.loops[2].weight(:up) == 1 and village.cableway.loops[2].weight(:down) == 4
   village.run_quietly_until(on_day(1, 12, 35))
-  expect village.loaves_at(:cleo) == [Loaf { came_at: on_day(1, 12, 35), was_warm: true }]
+  expect village.loaves_at(:cleo)
+    == [Loaf { baked_at: on_day(1, 12), came_at: on_day(1, 12, 35), was_warm: true }]
   expect village.floors() == "potatoes at Well" and village.status_of(2) == :stalled(7)
 }
 
@@ -711,7 +715,7 @@ test "a loaf that's cleared loses its climb, and gets no fresher" {
 
   laundry = Errand { due: on_day(1, 6, 50), cargo: :laundry, home: :ada }
   village.run_quietly_until(on_day(1, 8), [laundry])
-  expect village.loaves_at(:ada) == [Loaf { came_at, was_warm: not is_cleared }]
+  expect village.loaves_at(:ada) == [Loaf { baked_at: 6 * hour, came_at, was_warm: not is_cleared }]
 }
 
 test "a loop that's cleared in the minute that it stalls has to start again from rest" {
@@ -759,7 +763,8 @@ test "a loop that's running isn't cleared, and its loaf arrives when it would ha
   village.run_until(6 * hour + each(0..14))
   expect loading.clear_stall(edit village.cableway, 0) fails :not_stalled
   village.run_until(7 * hour)
-  expect village.loaves_at(:cleo) == [Loaf { came_at: 6 * hour + 28, was_warm: true }]
+  expect village.loaves_at(:cleo)
+    == [Loaf { baked_at: 6 * hour, came_at: 6 * hour + 28, was_warm: true }]
 }
 
 // Grocer-Bruno with an empty butt, and milk that waits at the grocer's under "if it lifts".
