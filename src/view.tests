@@ -909,3 +909,29 @@ test "in random play, each mark tells how the loaf from that baking came" {
   // The play has to reach the hard case, where a loaf comes on a later day.
   expect days_late >= 10
 }
+
+const question = "Nothing is saved. Press q again to quit."
+
+test "`q` stops the clock and asks, another key takes that back, and a second `q` quits" {
+  is_paused = each(false, true)
+  var game = Game()
+  _ = game.press(if is_paused { " q" } else { "q" })
+  expect not game.session.has_quit() and game.status() == question
+  expect game.wait(1s).contains("05:40")
+
+  _ = game.press("x")
+  expect game.status() != question and game.loop_titles() == "Bakery-Well Grocer-Well Well-Cleo"
+  expect game.wait(150ms).contains(if is_paused { "05:40  PAUSED" } else { "05:41  1×" })
+
+  expect not game.press(each("?q", "??q")).contains("Press any key")
+  expect not game.session.has_quit() and game.status() == question
+  _ = game.press("q")
+  expect game.session.has_quit()
+}
+
+test "one `q` quits on the opening page" {
+  var game = Game { app: App.new(1), session: ui.Session.new((80, 24)) }
+  _ = game.screen()
+  _ = game.press("q")
+  expect game.session.has_quit()
+}
