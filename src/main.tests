@@ -29,9 +29,9 @@ test "--seed decides the weather" {
   expect Stdout.out.contains("then {Village.new(seed).weather.tomorrow.name}")
 }
 
-test "Ctrl-C isn't a success" {
+test "Ctrl-C quits at once, whatever is on the screen, and isn't a success" {
   run_as_written()
-  Stdin.after(1s, "\x03")
+  Stdin.after(1s, "{each("", " ", " ?", " q")}\x03")
   expect main() == 130
 }
 

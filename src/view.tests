@@ -935,3 +935,33 @@ test "one `q` quits on the opening page" {
   _ = game.press("q")
   expect game.session.has_quit()
 }
+
+// Keys that leave a game with a page of help, a reply, a loose end, a held clock or a pause.
+const earlier_keys: List<Text> = ["", "?", "??", "x", "\r{up}", "6", " "]
+
+test "no one key ends a game that has begun, except for Ctrl-C" {
+  set_time_limit(120s)
+  var game = Game()
+  _ = game.press(each(earlier_keys + ["qx", "qx?"]))
+  _ = game.press(each(all_keys()))
+  expect not game.session.has_quit()
+}
+
+test "each of the game's keys takes back the question and does nothing else, and no other does" {
+  set_time_limit(120s)
+  var start = game_with(:day_report)
+  _ = start.press(each(earlier_keys))
+  before = start.press(if start.app.help_page is none { "" } else { " " })
+  for key in all_keys().filter(other => other != "q") + ["\x1b[B", "\x1b"] {
+    var game = Game()
+    game.app = copy start.app
+    _ = game.press("q")
+    if key == "\x1b" { game.session.send_event(:key(:escape, :plain)) } else { _ = game.press(key) }
+    is_the_games = key.size > 1 or "hjkl123456axcbw +=-?\r\t\x1b".contains(key)
+    expect (game.status() == question) == not is_the_games
+    expect (game.screen() == before) == is_the_games
+
+    _ = game.press("q")
+    expect game.session.has_quit() == not is_the_games
+  }
+}
