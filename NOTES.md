@@ -1,7 +1,7 @@
 # Notes
 
 ## Open questions about the spec
-None.
+- **Does `q` wipe a report for good?** The ticket has keys other than Space, `+`, `-` and the help replace a report, but also has the next key take `q`'s question back. So that a slip loses nothing, the question only covers the status line, and what was there comes back.
 
 ## Rules that must always hold
 1. A resting loop starts when, and only when, the weight going down beats the weight going up plus friction.
@@ -19,6 +19,7 @@ None.
 13. Clearing a loop loses no parcel, and makes no loaf fresher.
 14. A cleared loop keeps its rope, its rules and its turn at a shared landing.
 15. At any size, I can read every name, every butt's water and marks, and what waits at every place, whatever hangs on the loops.
+16. Working out what to show, and asking whether to quit, change nothing in the village.
 
 ## Other rules
 - A loop joins two places at different heights, at most 24 m apart, and two places have at most one loop.
@@ -60,5 +61,7 @@ None.
 - No basket or `!` is drawn on a roof, just under a name, or touching a name, a roof's number, a butt's marks or waiting parcels. Baskets go in the nearest free cells, up to 8 columns or 4 rows from where they hang. Flags have the first choice, and then stalled loops' baskets.
 - The panel says "frozen" when the selected loop is stalled and there's frozen water at its top, whatever its rule for water.
 - While no loop is selected, `x`, `c`, `a` and `1` to `6` change nothing, don't hold the clock, and say "No loop is selected." on the status line. The panel says so too, or "No loops are strung." if there are none. Tab then selects the oldest loop, and Shift-Tab the newest.
-- The clock stops while the help is open or the terminal is too small, and for about a second after a rule is changed with `1` to `6`.
-- While the terminal is too small, `q` is the only one of the game's keys that works.
+- The clock stops while the help is open, `q` has asked its question or the terminal is too small, and for about a second after a rule is changed with `1` to `6`.
+- `q` closes the help, and puts "Nothing is saved. Press q again to quit." on the status line. A second `q` quits. Any other of the game's keys takes the question back and does nothing else, and a key that isn't the game's does nothing.
+- `q` quits at once on the opening page, though not on the second page of help. Ctrl-C does at any time.
+- While the terminal is too small, `q` is the only one of the game's keys that works, and it quits at once.

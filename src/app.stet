@@ -19,13 +19,17 @@ pub table Speed | title: Str | beat: Duration | minutes: u8 {
 
 pub const nothing_selected = "No loop is selected."
 
-pub type HelpPage = basics | seasons
+// The opening page is the basics, when they're shown before the game has begun.
+pub type HelpPage = opening | basics | seasons
 
 pub data App {
   village: Village,
   speed: Speed = :usual,
   is_paused: Bool = false,
-  help_page: HelpPage? = :basics,
+  help_page: HelpPage? = :opening,
+
+  // Whether the player has been asked to confirm that they want to quit.
+  is_about_to_quit: Bool = false,
 
   // How much longer the village waits for the player to settle on a rule.
   held_for: Duration = 0s,
@@ -46,6 +50,10 @@ pub data App {
 }
 
 pub fn App.new(seed: Int) -> App { App { village: Village.new(seed) } }
+
+pub fn App.is_clock_stopped(self) -> Bool {
+  @is_paused or @help_page is not none or @is_about_to_quit
+}
 
 pub fn App.beat(edit self) {
   if @held_for > 0s {

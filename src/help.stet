@@ -103,7 +103,7 @@ pub fn show(page: HelpPage) {
     "The Clothesline Cableway",
     width: :fixed(76),
     () => ui.column(gap: 1, padding: (1, 0), () => match page {
-      :basics => basics()
+      :opening | :basics => basics()
       :seasons => seasons_and_butts()
     }),
   )

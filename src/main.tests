@@ -24,7 +24,7 @@ test "--seed decides the weather" {
   seed = each(0..6)
   Env.arguments = ["--seed", "{seed}"]
   Stdin.after(1s, " ")
-  Stdin.after(2s, "q")
+  Stdin.after(2s, "qq")
   expect main() == 0
   expect Stdout.out.contains("then {Village.new(seed).weather.tomorrow.name}")
 }

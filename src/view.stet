@@ -6,7 +6,7 @@ import ./butts { Butts, Improvement }
 import ./canvas { Canvas }
 import ./cargo { Cargo, Load }
 import ./help
-import ./hill { Place }
+import ./hill { Direction, Place }
 import ./panel
 import ./picture
 import ./tokens
@@ -27,9 +27,7 @@ pub fn show(edit app: App) {
     }
 
     ui.intercept_keys(event => handle_key(edit app, event))
-    if not app.is_paused and app.help_page is none and ui.every("clock", app.speed.beat) {
-      app.beat()
-    }
+    if not app.is_clock_stopped() and ui.every("clock", app.speed.beat) { app.beat() }
 
     game(app, columns)
     if app.help_page is some(page) { help.show(page) }
@@ -52,45 +50,95 @@ fn game(app: App, columns: Int) {
   ui.label(" {key_line(app)}", style: Style { dim: true })
 }
 
-// Returns whether the key was one of the game's.
+type Action =
+  | move(Direction)
+  | tie
+  | untie
+  | select(steps: Int)
+  | step_rule(Cargo)
+  | share_rules
+  | take_down
+  | clear_stall
+  | improve_butt(Improvement)
+  | pause
+  | change_speed(steps: Int)
+  | open_help
+  | quit
+
+// It's none if the key isn't one of the game's.
+fn action_of(key: tui.Key, is_shifted: Bool) -> Action? {
+  match key {
+    :left | :char('h') => :move(:left)
+    :right | :char('l') => :move(:right)
+    :up | :char('k') => :move(:up)
+    :down | :char('j') => :move(:down)
+    :enter => :tie
+    :escape => :untie
+    :tab => :select(if is_shifted { -1 } else { 1 })
+    :char(digit) if digit is '1'..='6' => :step_rule(Cargo.all[Int(digit) - Int('1')])
+    :char('a') => :share_rules
+    :char('x') => :take_down
+    :char('c') => :clear_stall
+    :char('b') => :improve_butt(:enlarge)
+    :char('w') => :improve_butt(:wrap)
+    :char(' ') => :pause
+    :char('+') | :char('=') => :change_speed(1)
+    :char('-') => :change_speed(-1)
+    :char('?') => :open_help
+    :char('q') => :quit
+    else => none
+  }
+}
+
+// Returns whether the key was used.
 fn handle_key(edit app: App, event: tui.Event) -> Bool {
   :key(key, mods) = event else return false
   if mods is not :plain | :shift { return false }
+  action = action_of(key, mods is :shift)
 
-  if app.help_page is some(page) and key is not :char('q') {
-    app.help_page = if page is :basics and key is :char('?') { :seasons } else { none }
-    return true
+  // `q` leaves the status line's text alone, so that taking its question back loses nothing.
+  if action != :quit {
+    if app.is_about_to_quit {
+      if action is none { return false }
+      app.is_about_to_quit = false
+      return true
+    }
+
+    if app.help_page is some(page) {
+      app.help_page = if page is not :seasons and action == :open_help { :seasons } else { none }
+      return true
+    }
+
+    // The news stays while the player stops the clock to read it.
+    if action is not some(:pause | :change_speed(_) | :open_help) { app.news.clear() }
+    app.notice.clear()
   }
 
-  // The news stays while the player stops the clock to read it.
-  if key is not :char(' ' | '+' | '=' | '-' | '?') { app.news.clear() }
-  app.notice.clear()
-  match key {
-    :left | :char('h') => app.move_cursor(:left)
-    :right | :char('l') => app.move_cursor(:right)
-    :up | :char('k') => app.move_cursor(:up)
-    :down | :char('j') => app.move_cursor(:down)
-    :enter => app.tie()
-    :escape => app.tied_at = none
-    :tab => app.select_next(if mods is :shift { -1 } else { 1 })
-    :char(digit) if digit is '1'..='6' => app.step_rule(Cargo.all[Int(digit) - Int('1')])
-    :char('a') => app.share_rules()
-    :char('x') => app.take_down()
-    :char('c') => app.clear_stall()
-    :char('b') => app.improve_butt(:enlarge)
-    :char('w') => app.improve_butt(:wrap)
-    :char(' ') => app.is_paused = not app.is_paused
-    :char('+') | :char('=') => app.change_speed(1)
-    :char('-') => app.change_speed(-1)
-    :char('?') => app.help_page = :basics
-    :char('q') => ui.quit()
-    else => return false
-  }
-
+  act(edit app, action else return false)
   true
 }
 
+fn act(edit app: App, action: Action) {
+  match action {
+    :move(direction) => app.move_cursor(direction)
+    :tie => app.tie()
+    :untie => app.tied_at = none
+    :select(steps) => app.select_next(steps)
+    :step_rule(kind) => app.step_rule(kind)
+    :share_rules => app.share_rules()
+    :take_down => app.take_down()
+    :clear_stall => app.clear_stall()
+    :improve_butt(improvement) => app.improve_butt(improvement)
+    :pause => app.is_paused = not app.is_paused
+    :change_speed(steps) => app.change_speed(steps)
+    :open_help => app.help_page = :basics
+    :quit if app.is_about_to_quit or app.help_page == :opening => ui.quit()
+    :quit => (app.is_about_to_quit, app.help_page) = (true, none)
+  }
+}
+
 fn status_line(app: App, room: Int) -> Text {
+  if app.is_about_to_quit { return "Nothing is saved. Press q again to quit." }
   if not app.notice.is_empty() { return app.notice }
   if not app.news.is_empty() { return app.news }
   from = app.tied_at else return describe_place(app.village, app.cursor, room)

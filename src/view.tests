@@ -207,7 +207,7 @@ test "the village waits while the help is open, and the key that closes it does 
   var game = Game()
   expect game.press("?").contains("Press any key to play.") and game.wait(1s).contains("05:40")
   expect not game.press("x").contains("Press any key") and game.app.village.cableway.loops.size == 3
-  _ = game.press("?q")
+  _ = game.press("?qq")
   expect game.session.has_quit()
 }
 
@@ -233,7 +233,7 @@ fn all_keys() -> List<Text> {
 }
 
 test "while the terminal is too small, q quits and no key changes the game" {
-  (earlier, key) = (each("", "?", "\r{up}"), each(all_keys()))
+  (earlier, key) = (each("", "?", "\r{up}", "q"), each(all_keys()))
   var game = Game()
   before = game.press(earlier)
   game.session.resize((40, 6))

@@ -32,6 +32,8 @@ fn main() {
   terminal.add(" \rk\r+".bytes)
   wait_for(terminal, edit screen, "Ada    ●·· warm")
   terminal.add("q".bytes)
+  wait_for(terminal, edit screen, "Press q again to quit.")
+  terminal.add("q".bytes)
 
   // Read to the end, since it can't end while the terminal's buffer is full.
   while tasks.limit_waits(10s, () => terminal.next()) is not none {}
