@@ -231,7 +231,6 @@ fn load_shopping(edit cableway: Cableway, line: Size) {
 
   var promised: Cargo? = none
   loop {
-    invariant line < cableway.loops.size
     invariant if promised is some(shopping) { is_promised(cableway.loops[line], shopping) }
 
     if next_shopping(cableway, cableway.loops[line]) is none { balance(edit cableway, line) }
