@@ -24,7 +24,7 @@ The owner has since decided all three. The first and last were mended, and the s
 I read the code against SPEC.md, NOTES.md, the last three tickets and every claim. I played the built game in a terminal: pausing, clearing twice, shrinking the window, holding a key and giving it odd seeds. In tests that I didn't commit, I played 96 games of 17 days with random stringing, rules, clearing and buying, one game of 1,100 days, and a year at 200 by 60 with every loop strung. Nothing panicked or was slow. No "if it lifts" shopping stopped unless "always" shopping had joined it, no held water was poured beyond need, no key made water, and after each minute just the stuck loops were called stalled.
 
 ### Bugs, worst first
-Both are in what the screen shows, and neither changes what happens in the village.
+Both are fixed, and the commits tell how. They were in what the screen shows, and neither changed what happens in the village.
 
 1. **After `c` in a paused game, a loop that's still stuck is shown as resting.** Run `tmp/main --seed 4`, change nothing, and pause on Day 2 at 19:00. Cleo's loaf and potatoes hang on Well-Cleo, "3 kg short". Select it, and press `c`.
    - It should still be shown as stalled. No rule has changed, both parcels wait for it, and it can't move. NOTES.md calls that a stall, and rule 6 says that a stuck loop is shown as one.
@@ -34,6 +34,8 @@ Both are in what the screen shows, and neither changes what happens in the villa
    - It shows `~41`: a basket with 4 kg, in a lighter blue, and then the butt's last digit. It lasted a minute each time that I timed it, and came at 06:27 with all six seeds that I tried.
 
 ### For the owner to decide
+The owner has since decided both. `c` stays as it is, and `q` now asks first.
+
 - **`c` can cost the water that the ticket says it gives back.** This is the open question in NOTES.md. On Grocer-Bruno, with 8 kg in his butt, milk sets off under "if it lifts" with 6 kg. A minute later, potatoes join it under a new loop's "always", and stall it. Set potatoes to "if it lifts", and press `c`. The water was 1 m from the top, but it's lowered to the Grocer's and runs away, so the milk alone is now "4 kg short". README.md says that it's lowered, but the help and the status line don't warn of it.
 - **`q` ends the game at once, and nothing is saved.** It's beside `w`, `a`, `1` and Tab, and it also quits from the help, which says "Press any key to play." One slip loses a run of feasts and the best year.
 
@@ -41,7 +43,7 @@ Both are in what the screen shows, and neither changes what happens in the villa
 I read the code, and then looked where the last review didn't. In the built game, I tried Ctrl-Z, `bg` and `fg`, pasted text, function keys, the mouse, bytes that aren't text, piped input and output, and 16, 256 and no colors. I timed all four speeds, and played a year in 3 MB. In tests that I didn't commit, I read the map back every five minutes in 16 games of a week, selected each loop beside every other, and gave stalled loops the kilos that they lacked. I found no fault in the village's own rules, and nothing panicked.
 
 ### Bugs, worst first
-Both are wider forms of the last review's two, which are still open. Mending only its cases would leave these. Neither changes what happens in the village.
+Both are fixed, along with the last review's two, of which they were wider forms. Neither changed what happens in the village.
 
 1. **A stalled loop's baskets hide numbers and parcels for hours.** Run `tmp/main --seed 0` at 80 by 24, and pause at 05:40. String Bakery-Ada, Grocer-Bruno, Cleo-Edda and Edda-Gita, in that order, and pause again on Day 6 at 21:00, when Cleo-Edda is stalled.
    - Cleo's roof should show 1, and there should be a `j` under Edda's name. README.md says that those are the water in the butt and the parcels that wait there. The status line has both right, and so does the map at 120 by 40.
@@ -52,6 +54,8 @@ Both are wider forms of the last review's two, which are still open. Mending onl
    - The panel says "resting" and "No loop is stalled." for as long as the pause lasts, which is when a player would plan the rules. At 19:01 it's "5 kg short".
 
 ### For the owner to decide
+The owner has since decided all three. The first and last were mended, and `a` stays as it is.
+
 - **Pausing to read the year's report wipes it.** Any key clears the status line, even Space, or an arrow that's pressed just as midnight passes. "Your best is 9." is shown nowhere else, so it's gone for another 16 days. The day's report and the warning of the next season go the same way.
 - **`a` straight after stringing resets every loop's rules, with no undo.** Stringing selects the new loop. So a player who presses `a` to give it the others' rules gives them its first rules instead. In a new game, pause, and press `3`, `6`, `a`, Enter, Up, Enter, `a`.
 - **Yesterday's late loaf takes one of today's three marks.** With `--seed 5`, string Bakery-Ada at 05:40. On Day 4 at 12:30, Ada's row is `○●●`, which looks like a finished day that can't be a feast. But the cold loaf was Day 3's, and one baking is still to come. At 18:30 the row is `●●●`, and she ends the day content.
