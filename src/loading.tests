@@ -1,4 +1,5 @@
 import random
+import ./helpers/setup { bring, set_rule }
 import ./hill { Place }
 import ./model
 import ./pulley { Basket }
@@ -10,14 +11,8 @@ fn adas_loop(water: u16, parcels: [Cargo], settings: [(Cargo, Rule)] = []) -> Ca
   cableway.string(:bakery, :ada)
   cableway.fill_butt(:ada, water)
   for cargo in parcels { cableway.pack(cargo, :ada, 0) }
-  for (cargo, rule) in settings { set_rule(edit cableway, cargo, rule) }
+  for (cargo, rule) in settings { set_rule(edit cableway, 0, cargo, rule) }
   cableway
-}
-
-fn set_rule(edit cableway: Cableway, cargo: Cargo, rule: Rule) {
-  var changed = copy cableway.loops[0].rules
-  while changed.on(cargo) != rule { changed.step(cargo) }
-  cableway.set_rules(0, changed)
 }
 
 // Loads the first loop, and describes its baskets and its status.
@@ -192,23 +187,6 @@ test "under \"always\", weight isn't set aside, and if another loop takes it, th
   expect loaded(cableway) == "bread 1: 4 short"
 }
 
-// Packs some shopping, and lifts it to each of these places in turn by a loop that's then taken
-// down.
-pub fn bring(edit cableway: Cableway, cargo: Cargo, home: Place, stops: [Place], now: Int = 0) {
-  cableway.pack(cargo, home, now)
-  line = cableway.loops.size
-  for stop in stops {
-    waiting = copy cableway.waiting[cableway.waiting.size - 1]
-    cableway.string(waiting.place, stop)
-    cableway.clip_parcel(line, :up, waiting)
-    kilos = u16(cableway.loops[line].shortfall())
-    cableway.fill_butt(stop, kilos)
-    cableway.clip_water(line, kilos)
-    for _ in 0..cableway.loops[line].length { cableway.turn(line) }
-    cableway.take_down(line)
-  }
-}
-
 // Leaves shopping at one end of the first loop, for the household at its other end.
 fn add_shopping(edit cableway: Cableway, cargo: Cargo, side: Side) {
   rope = copy cableway.loops[0]
@@ -221,7 +199,7 @@ fn two_way_loop(water: u16, shopping: [(Cargo, Side)], settings: [(Cargo, Rule)]
   cableway.string(:ada, :cleo)
   for (cargo, side) in shopping { add_shopping(edit cableway, cargo, side) }
   cableway.fill_butt(:cleo, water)
-  for (cargo, rule) in settings { set_rule(edit cableway, cargo, rule) }
+  for (cargo, rule) in settings { set_rule(edit cableway, 0, cargo, rule) }
   cableway
 }
 
@@ -309,7 +287,7 @@ test "no shopping is left behind that could have gone, alone or together" {
 test "shopping that waited until it would lift arrives, whichever way it's going" {
   var cableway = drawn_loop(each(0..draws))
   for cargo in Cargo.all {
-    if cargo.is_shopping() { set_rule(edit cableway, cargo, :if_it_lifts) }
+    if cargo.is_shopping() { set_rule(edit cableway, 0, cargo, :if_it_lifts) }
   }
 
   earlier = cableway.loops[0].baskets.size
@@ -469,7 +447,7 @@ test "another loop can't take the water that a loaf counted on" {
   var cableway = Cableway.new(100)
   cableway.string(:bakery, :well)
   cableway.string(:grocer, :well)
-  set_rule(edit cableway, :bread, :if_it_lifts)
+  set_rule(edit cableway, 0, :bread, :if_it_lifts)
   cableway.fill_butt(:well, 6)
 
   // Cleo's laundry is lowered to the well, and her loop is strung again.
@@ -502,7 +480,7 @@ test "a loaf still arrives if the water that it counted on is barred after it ha
   expect loaded(cableway) == "laundry 5, bread 1, jars 2, water 1: running"
 
   pass_minutes(edit cableway, 1)
-  set_rule(edit cableway, :water, :barred)
+  set_rule(edit cableway, 0, :water, :barred)
   pass_minutes(edit cableway, 11)
   expect loaves_at(cableway, :ada) == 0
   pass_minutes(edit cableway, 1)
@@ -544,8 +522,8 @@ fn moving_loop(water: u16, shopping: [(Cargo, Side)], settings: [(Cargo, Rule)])
   pass_minutes(edit cableway, 5)
   for (cargo, side) in shopping { add_shopping(edit cableway, cargo, side) }
   cableway.fill_butt(:cleo, water)
-  set_rule(edit cableway, :water, :for_shopping)
-  for (cargo, rule) in settings { set_rule(edit cableway, cargo, rule) }
+  set_rule(edit cableway, 0, :water, :for_shopping)
+  for (cargo, rule) in settings { set_rule(edit cableway, 0, cargo, rule) }
   cableway
 }
 

@@ -2,7 +2,7 @@ import random
 import extra/tui { Frame }
 import ./cableway { Cableway }
 import ./cargo { Cargo }
-import ./weather
+import ./helpers/setup { bring, on_day, run_until, string_every_loop, village_without_loops }
 
 // The canvas that a terminal of 80 by 24 leaves for the picture.
 const smallest = (52, 21)
@@ -42,21 +42,11 @@ fn is_along(canvas: Canvas, flag: Spot, rope: Loop) -> Bool {
     and to.y / 4 <= flag.row <= from.y / 4
 }
 
-fn string_every_loop(edit cableway: Cableway) {
-  cableway.add_rope(1000)
-  for from in Place.all {
-    // Some are level or too far.
-    for to in Place.all {
-      cableway.string(from, to) catch _ {}
-    }
-  }
-}
-
 test "a stalled loop's flag and its basket both show, wherever the basket hangs" {
   height = each(1..13)
   var app = App.new(0)
+  app.village = village_without_loops(0)
   edit cableway = app.village.cableway
-  for _ in 0..3 { cableway.take_down(0) }
   cableway.string(:bakery, :ada)
 
   // The water sets off first, so it comes off first and leaves the loaf hanging.
@@ -82,7 +72,7 @@ test "a rope is red when its loop has stalled, and not before" {
   app.selected = 2
   app.village.cableway.clip_water(0, 15)  // This leaves the well dry.
   for minute in [5 * 60 + 59, 6 * 60] {
-    while app.village.now < minute { app.village.pass_minute() }
+    run_until(edit app.village, minute)
     var frame = Frame.new(smallest)
     drawn(app).paint(edit frame)
     has_red_rope =
@@ -199,7 +189,7 @@ test "the hill has its own plants and its own color in each season" {
   var colors = List<tui.Color>()
   for at, plant in ["♣", "✿", "♠", "↟"] {
     var canvas = Canvas.new(Size(smallest.0), Size(smallest.1)), frame = Frame.new(smallest)
-    noon = 4 * at * weather.day + 12 * weather.hour
+    noon = on_day(4 * at + 1, 12)
     scenery.draw_land(edit canvas, Sky { now: noon, is_raining: false })
     canvas.paint(edit frame)
     foot = frame.runs()[canvas.rows - 1][0].style.background
@@ -263,24 +253,26 @@ fn count_tiles(cells: [Seen]) -> Map<Char, Int> {
   counts
 }
 
-// A game in which these loops were strung at 05:40, and nothing was changed until this time.
-fn left_until(number: Int, hours: Int, minutes: Int, loops: [(Place, Place)]) -> App {
+// A game in which these loops were strung at 05:40, and nothing was changed until this minute.
+fn left_until(minute: Int, loops: [(Place, Place)]) -> App {
   var app = App.new(0)
   for (from, to) in loops { app.village.cableway.string(from, to) }
-  while app.village.now < (number - 1) * weather.day + hours * weather.hour + minutes {
-    app.village.pass_minute()
-  }
-
+  run_until(edit app.village, minute)
   app
 }
 
 test "water that's passing the well isn't joined to the number on its roof" {
-  canvas = drawn(left_until(1, 6, 27, []))
+  canvas = drawn(left_until(on_day(1, 6, 27), []))
   expect labels_at(canvas, read_back(canvas), :well)[0] == "11"
 }
 
 test "a stalled loop's baskets hide neither Cleo's water nor Edda's jars" {
-  app = left_until(6, 21, 0, [(:bakery, :ada), (:grocer, :bruno), (:cleo, :edda), (:edda, :gita)])
+  app = left_until(on_day(6, 21), [
+    (:bakery, :ada),
+    (:grocer, :bruno),
+    (:cleo, :edda),
+    (:edda, :gita),
+  ])
   canvas = drawn(app)
   map = read_back(canvas)
   expect labels_at(canvas, map, :cleo)[0] == "1" and labels_at(canvas, map, :edda)[2] == "j"
@@ -288,7 +280,7 @@ test "a stalled loop's baskets hide neither Cleo's water nor Edda's jars" {
 }
 
 test "the baskets of two loops that have stalled at the chapel can all be seen" {
-  canvas = drawn(left_until(6, 14, 0, [(:well, :chapel), (:chapel, :dov), (:chapel, :finn)]))
+  canvas = drawn(left_until(on_day(6, 14), [(:well, :chapel), (:chapel, :dov), (:chapel, :finn)]))
   map = read_back(canvas)
   front = scenery.front(canvas, :chapel)
   nearby = map[front.row - 3..front.row + 1].flat_map(row => copy row[front.left..front.left + 12])
@@ -388,8 +380,8 @@ fn pile_up(edit cableway: Cableway, place: Place, now: Int) {
   }
 
   for at, home in hill.homes() {
-    loading.bring(edit cableway, :bread, home, stops, if at < 3 { 0 } else { now })
-    for kind in [Cargo.milk, Cargo.potatoes] { loading.bring(edit cableway, kind, home, stops) }
+    bring(edit cableway, :bread, home, stops, if at < 3 { 0 } else { now })
+    for kind in [Cargo.milk, Cargo.potatoes] { bring(edit cableway, kind, home, stops) }
     for kind in [Cargo.laundry, Cargo.jars, Cargo.laundry, Cargo.jars] {
       cableway.pack(kind, place, 0)
     }

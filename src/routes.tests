@@ -1,4 +1,5 @@
 import ./cargo { Cargo }
+import ./helpers/setup { step_to }
 import ./pulley { Length }
 
 fn loops_between(ends: [(Place, Place)]) -> List<Loop> {
@@ -22,7 +23,7 @@ test "shopping takes the shortest way" {
 
 test "it goes around a loop that bars it" {
   var loops = two_ways()
-  while loops[3].rules.allow(:bread) { loops[3].rules.step(:bread) }
+  step_to(edit loops[3].rules, :bread, :barred)
   expect next_stops(loops, :bread, :bakery) == [Place.well]
   expect next_stops(loops, :bread, :ada) == [Place.bakery]
 }

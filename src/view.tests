@@ -1,5 +1,6 @@
 // A Session runs the view with no terminal.
 import random
+import ./helpers/setup { on_day, run_until, string_whole_hill }
 
 const up = "\x1b[A"
 const right = "\x1b[C"
@@ -36,7 +37,7 @@ fn Game.wait(edit self, time: Duration) -> Text {
 }
 
 fn Game.skip_to(edit self, minute: Int) -> Text {
-  while @app.village.now < minute { @app.village.pass_minute() }
+  run_until(edit @app.village, minute)
   @screen()
 }
 
@@ -56,15 +57,16 @@ test "the clock runs, pauses and speeds up" {
 
 test "the loaves that have no loop wait at the bakery, and go cold" {
   var game = Game()
-  expect game.skip_to(7 * 60).contains("B6")
-  expect game.skip_to(7 * 60 + 1).contains("b6")
+  expect game.skip_to(on_day(1, 7)).contains("B6")
+  expect game.skip_to(on_day(1, 7, 1)).contains("b6")
 }
 
 test "a loaf goes cold at the same minute in its basket and in the panel" {
   var game = Game()
   _ = game.press("44466")  // With no laundry or water, Cleo's loaf hangs at the bakery.
-  expect game.skip_to(7 * 60).contains("▖B") and game.screen().contains("Cleo   ···      B")
-  expect game.skip_to(7 * 60 + 1).contains("▖b") and game.screen().contains("Cleo   ···      b")
+  expect game.skip_to(on_day(1, 7)).contains("▖B") and game.screen().contains("Cleo   ···      B")
+  expect game.skip_to(on_day(1, 7, 1)).contains("▖b")
+    and game.screen().contains("Cleo   ···      b")
 }
 
 fn Game.loop_titles(self) -> Text {
@@ -133,7 +135,7 @@ test "the keys still work when every loop is gone" {
 
 test "the status line counts what's at the cursor" {
   var game = Game()
-  expect game.skip_to(6 * 60).contains("Bakery: bread ×6")
+  expect game.skip_to(on_day(1, 6)).contains("Bakery: bread ×6")
   expect game.press(up).contains("Ada: water 15/20 kg")
 }
 
@@ -146,16 +148,16 @@ test "a digit changes one loop's rule, and `a` gives its rules to every loop" {
 
 test "the panel shows who got their bread warm, and who got it cold" {
   var game = Game()
-  expect game.skip_to(8 * 60).contains("Cleo   ●·· warm")
+  expect game.skip_to(on_day(1, 8)).contains("Cleo   ●·· warm")
   _ = game.press("\r{up}\r")
-  expect game.skip_to(9 * 60).contains("Ada    ○·· cold")
-  expect game.skip_to(13 * 60).contains("Ada    ○●· warm")
+  expect game.skip_to(on_day(1, 9)).contains("Ada    ○·· cold")
+  expect game.skip_to(on_day(1, 13)).contains("Ada    ○●· warm")
 }
 
 test "a stalled loop is named with what it lacks, and starts when it's given that" {
   var game = Game()
   expect game.press("66").contains("6 ~ water    never")
-  screen = game.skip_to(6 * 60)
+  screen = game.skip_to(on_day(1, 6))
   expect screen.contains("1 loop has stalled") and screen.contains("Bakery-Well   4 kg short")
   expect screen.contains("stalled, 4 kg short") and screen.contains("↓0 ↑1 friction 2 kg")
 
@@ -168,7 +170,7 @@ test "every stalled loop is counted and flagged, and as many as fit are named" {
   (rows, named) = each((24, 2), (25, 3))
   var game = Game((80, rows))
   _ = game.press("\r{up}\r4445566a")  // No laundry, jars or water may go down anywhere.
-  screen = game.skip_to(12 * 60)
+  screen = game.skip_to(on_day(1, 12))
   expect screen.contains("3 loops have stalled") and screen.count("!") == 3
 
   // The milk for both Cleo and Ada hangs below the well.
@@ -179,17 +181,17 @@ test "every stalled loop is counted and flagged, and as many as fit are named" {
 
 test "a household that gets cold bread doesn't call it warm" {
   var game = Game()
-  _ = game.skip_to(7 * 60)
+  _ = game.skip_to(on_day(1, 7))
   _ = game.press("\r{up}\r")
-  screen = game.skip_to(7 * 60 + 14)
+  screen = game.skip_to(on_day(1, 7, 14))
   expect screen.contains("cold…") and not screen.contains("warm!")
 }
 
 test "a household calls out when its bread comes" {
   var game = Game()
-  expect not game.skip_to(6 * 60 + 27).contains("warm!")
-  expect game.skip_to(6 * 60 + 28).contains("warm!")
-  expect not game.skip_to(7 * 60).contains("warm!")
+  expect not game.skip_to(on_day(1, 6, 27)).contains("warm!")
+  expect game.skip_to(on_day(1, 6, 28)).contains("warm!")
+  expect not game.skip_to(on_day(1, 7)).contains("warm!")
 }
 
 test "the moon comes out on a clear night, and rain is drawn when it falls" {
@@ -247,39 +249,23 @@ test "while the terminal is too small, q quits and no key changes the game" {
 
 test "a household that no loop reaches is marked" {
   var game = Game()
-  expect game.skip_to(6 * 60).contains("Ada    ···      B no way")
+  expect game.skip_to(on_day(1, 6)).contains("Ada    ···      B no way")
   expect not game.screen().contains("Cleo   ···      B no way")
   expect not game.press("\r{up}\r").contains("Ada    ···      B no way")
 }
 
 test "each day is summed up at midnight" {
   var game = Game()
-  _ = game.skip_to(24 * 60 - 1)
+  _ = game.skip_to(on_day(1, 23, 59))
   expect game.wait(150ms).contains("Day 1: 3 warm loaves, and 1 of 7 households content.")
-}
-
-fn Game.string_whole_hill(edit self) {
-  edit cableway = @app.village.cableway
-  cableway.add_rope(40)
-  for (from, to) in [
-    (Place.bakery, Place.ada),
-    (Place.grocer, Place.bruno),
-    (Place.well, Place.chapel),
-    (Place.chapel, Place.dov),
-    (Place.cleo, Place.edda),
-    (Place.chapel, Place.finn),
-    (Place.edda, Place.gita),
-  ] {
-    cableway.string(from, to)
-  }
 }
 
 test "a feast day is announced" {
   var game = Game()
-  game.string_whole_hill()
+  string_whole_hill(edit game.app.village.cableway)
   _ = game.press("4a")
   for _ in 0..6 { _ = game.wait(150ms) }
-  _ = game.skip_to(24 * 60 - 1)
+  _ = game.skip_to(on_day(1, 23, 59))
   screen = game.wait(150ms)
   expect screen.contains("Day 1 was a feast day! 21 warm loaves") and screen.contains("Feasts 1")
 }
@@ -373,7 +359,7 @@ const by_way_of_the_grocer = "l\rl\r\rk\r\rk\r\t\t"
 test "loaves that only clip on if they lift go down together if they're heavy enough together" {
   var game = Game()
   _ = game.press("{by_way_of_the_grocer}166")
-  screen = game.skip_to(6 * 60 + 14)
+  screen = game.skip_to(on_day(1, 6, 14))
   expect screen.contains("1 B bread    if it lifts") and screen.contains("6 ~ water    never")
   expect screen.contains("↓3 ↑0 friction 2 kg") and screen.contains("No loop is stalled.")
 }
@@ -381,7 +367,7 @@ test "loaves that only clip on if they lift go down together if they're heavy en
 test "no water is poured for loaves that are heavy enough to go down by themselves" {
   var game = Game()
   _ = game.press(by_way_of_the_grocer)
-  expect game.skip_to(6 * 60 + 14).contains("↓3 ↑0 friction 2 kg")
+  expect game.skip_to(on_day(1, 6, 14)).contains("↓3 ↑0 friction 2 kg")
 }
 
 fn Game.status(edit self) -> Text {
@@ -423,7 +409,7 @@ test "`b` makes a butt bigger without filling it, and 90 m is kept even with no 
 
 test "a butt stops growing at 80 kg, and strung rope can't be spent" {
   var game = Game()
-  game.string_whole_hill()
+  string_whole_hill(edit game.app.village.cableway)
   game.app.village.cableway.add_rope(40)
   game.app.cursor = :well
   expect game.app.village.cableway.rope_owned == 170 and game.screen().contains("Rope 41 m")
@@ -568,7 +554,7 @@ test "Gita's call from the hilltop, the year's feasts and the best are all shown
   (days, feasts) = each((0, 0), (10, 10), (26, 10))
   var game = Game()
   for _ in 0..days { _ = game.end_day(true) }
-  game.string_whole_hill()
+  string_whole_hill(edit game.app.village.cableway)
   while not game.app.village.households.any(
     family => family.home is :gita and not family.loaves.is_empty()
   ) {
@@ -595,7 +581,7 @@ test "at noon on a season's last day, the status line says what the next will br
   (keys, minutes_early) = each(("\t", 1), ("++", 1), ("++", 2), ("++", 4))
   var game = Game()
   for _ in 1..number { _ = game.end_day() }
-  _ = game.skip_to((number - 1) * weather.day + 12 * weather.hour - minutes_early)
+  _ = game.skip_to(on_day(number, 12) - minutes_early)
   expect not game.press(keys).contains("tomorrow")
   screen = game.wait(game.app.speed.beat)
   expect screen.contains(line) and screen.contains("tomorrow") == (line != "")
@@ -605,12 +591,12 @@ test "the panel says \"frozen\" only while the selected loop is stalled below fr
   var game = Game()
   _ = game.press("x\tx\tx")
   for _ in 1..13 { _ = game.end_day() }
-  _ = game.skip_to(12 * weather.day + 6 * weather.hour - 1)
+  _ = game.skip_to(on_day(13, 5, 59))
   _ = game.press("\r{up}\r")
   game.app.cursor = :bakery  // Ada's status line would say it too.
   expect game.screen().contains("resting") and not game.screen().contains("frozen")
 
-  screen = game.skip_to(12 * weather.day + 6 * weather.hour)
+  screen = game.skip_to(on_day(13, 6))
   expect screen.contains("Bakery-Ada 13 m     frozen") and screen.contains("stalled, 4 kg short")
 
   game.app.village.cableway.add_rope(15)
@@ -629,7 +615,7 @@ test "the panel doesn't say \"frozen\" of an empty butt, or of one that's wrappe
   }
 
   _ = game.press("66")
-  _ = game.skip_to(6 * weather.hour)
+  _ = game.skip_to(on_day(1, 6))
   game.app.village.cableway.set_frost(true)
   expect game.screen().contains("stalled, 4 kg short") and not game.screen().contains("frozen")
 }
@@ -667,7 +653,7 @@ test "`c` clears the selected loop at once, even while paused, and leaves it sel
   expect screen.contains("12:20") and screen.contains("Well-Cleo 14 m")
   expect screen.contains("↓0 ↑0 friction 2 kg") and screen.contains("3 p potatoes if it lifts")
 
-  screen_later = game.skip_to(12 * 60 + 35)
+  screen_later = game.skip_to(on_day(1, 12, 35))
   expect screen_later.contains("Cleo   ·●· warm") and screen_later.contains("stalled, 7 kg short")
 }
 
@@ -706,10 +692,6 @@ test "the first page of help lists `c` beside `x`, and fits" {
   expect screen.contains("Press any key to play.") and not screen.contains("…")
 }
 
-fn Game.skip_to_day(edit self, number: Int, hours: Int, minutes: Int = 0) -> Text {
-  @skip_to((number - 1) * weather.day + hours * weather.hour + minutes)
-}
-
 // Strings each loop as the player would, with Enter at both of its ends.
 fn Game.string(edit self, loops: [(Place, Place)]) {
   for (from, to) in loops {
@@ -725,7 +707,7 @@ fn Game.string(edit self, loops: [(Place, Place)]) {
 // Cleo's loaf and potatoes hang on Well-Cleo, which is selected.
 fn paused_at_cleos_stall() -> Game {
   var game = Game(seed: 4)
-  _ = game.skip_to_day(2, 19)
+  _ = game.skip_to(on_day(2, 19))
   expect game.press(" {shift_tab}").contains("stalled, 3 kg short")
   game
 }
@@ -746,7 +728,7 @@ test "a loop that's cleared after a change of rule that frees it rests until the
   var game = paused_at_cleos_stall()
   screen = game.press("3c")
   expect screen.contains("resting") and screen.contains("No loop is stalled.")
-  screen_later = game.skip_to_day(2, 19, 1)
+  screen_later = game.skip_to(on_day(2, 19, 1))
   expect screen_later.contains("running") and screen_later.contains("↑1 friction")
 }
 
@@ -757,19 +739,19 @@ test "a loop that's strung in a paused game shows at once whether its shopping w
   )
 
   var game = Game(seed: 0)
-  _ = game.skip_to_day(2, 19)
+  _ = game.skip_to(on_day(2, 19))
   _ = game.press(" ")
   game.string([(:grocer, :bruno), (:bruno, :dov), (:dov, :finn), (:finn, :gita)])
   screen = game.press("ljj{keys}")
   expect screen.contains("Grocer-Bruno 13 m") and screen.contains("↓0 ↑0 friction 2 kg")
   expect screen.contains(verdict)
-  screen_later = game.skip_to_day(2, 19, 1)
+  screen_later = game.skip_to(on_day(2, 19, 1))
   expect screen_later.contains(next_verdict) and screen_later.contains(weights)
 }
 
 // Lets the timer bring this minute, so that its news is announced.
 fn Game.tick_into(edit self, number: Int, hours: Int) {
-  _ = @skip_to_day(number, hours, -1)
+  _ = @skip_to(on_day(number, hours, -1))
   _ = @wait(150ms)
 }
 
@@ -782,7 +764,7 @@ test "the warning of summer and the year's report stay while the player pauses t
 
   _ = game.press(" ")
   game.tick_into(17, 0)
-  _ = game.skip_to_day(17, 0, 12)
+  _ = game.skip_to(on_day(17, 0, 12))
   _ = game.press(" +-? ")
   expect game.status() == "Year 1: 0 feast days of 16. Your best is 0."
   expect game.press(up).contains("Best 0 ") and game.status().starts_with("Ada: water")
@@ -835,33 +817,33 @@ test "yesterday's late loaf takes none of today's marks" {
   var game = Game(seed: 5)
   game.string([(:bakery, :ada)])
   for (hours, row) in [(6, "●·· warm"), (12, "●●· warm"), (18, "●●● warm")] {
-    expect game.skip_to_day(4, hours, 30).contains("Ada    {row}")
+    expect game.skip_to(on_day(4, hours, 30)).contains("Ada    {row}")
   }
 }
 
 // Has Ada's waiting loaf come at this hour, by stringing her a loop just in time.
 fn Game.bring_adas_loaf(edit self, number: Int, hours: Int) -> Text {
-  _ = @skip_to_day(number, hours, -14)
+  _ = @skip_to(on_day(number, hours, -14))
   @app.village.cableway.fill_butt(:ada, 20)
   @string([(:bakery, :ada)])
-  expect @skip_to_day(number, hours, -1).contains("Ada    ···")
-  @skip_to_day(number, hours)
+  expect @skip_to(on_day(number, hours, -1)).contains("Ada    ···")
+  @skip_to(on_day(number, hours))
 }
 
 test "a baking that a late loaf has cost keeps its empty mark" {
   var game = Game()
   expect game.bring_adas_loaf(1, 13).contains("Ada    ○·· cold")
-  expect game.skip_to_day(1, 18, 30).contains("Ada    ○·● warm")
+  expect game.skip_to(on_day(1, 18, 30)).contains("Ada    ○·● warm")
 }
 
 test "a loaf from the evening before gets no mark, and no word" {
   var game = Game()
   game.string([(:bakery, :ada)])
-  expect game.skip_to_day(1, 17).contains("Ada    ●●· warm")
+  expect game.skip_to(on_day(1, 17)).contains("Ada    ●●· warm")
   _ = game.press("x")
   screen = game.bring_adas_loaf(2, 7)
   expect screen.contains("cold…") and screen.contains("Ada    ···\n")
-  expect game.skip_to_day(2, 12, 30).contains("Ada    ·●· warm")
+  expect game.skip_to(on_day(2, 12, 30)).contains("Ada    ·●· warm")
 }
 
 // A household's row, going by the loaves that were seen to leave the cableway, and when they did.
@@ -886,7 +868,7 @@ test "in random play, each mark tells how the loaf from that baking came" {
   var days_late = 0
   for seed in 0..4 {
     var game = Game(seed: seed), luck = random.new(seed), delivered = List<(cargo.Parcel, Int)>()
-    game.string_whole_hill()
+    string_whole_hill(edit game.app.village.cableway)
     for _ in 0..4 * weather.day {
       if luck.below(100) == 0 {
         game.app.selected = luck.below(10)

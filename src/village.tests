@@ -1,38 +1,13 @@
 import ./butts { Improvement }
 import ./cargo { Cargo }
+import ./helpers/setup {
+  connected_village, on_day, run_until, set_everywhere, step_to, string_every_loop,
+  village_without_loops,
+}
 import ./model
 import ./pulley { Basket, Loop }
 import ./routes
 import ./rules { Rule, Rules }
-
-const whole_hill = [
-  (Place.bakery, Place.ada),
-  (Place.grocer, Place.bruno),
-  (Place.well, Place.chapel),
-  (Place.chapel, Place.dov),
-  (Place.cleo, Place.edda),
-  (Place.chapel, Place.finn),
-  (Place.edda, Place.gita),
-]
-
-fn Village.run_until(edit self, minute: Int) {
-  while @now < minute { @pass_minute() }
-}
-
-fn Village.set_everywhere(edit self, cargo: Cargo, rule: Rule) {
-  for line in 0..@cableway.loops.size {
-    var changed = copy @cableway.loops[line].rules
-    while changed.on(cargo) != rule { changed.step(cargo) }
-    @cableway.set_rules(line, changed)
-  }
-}
-
-fn connected_village(seed: Int) -> Village {
-  var village = Village.new(seed)
-  village.cableway.add_rope(40)
-  for (from, to) in whole_hill { village.cableway.string(from, to) }
-  village
-}
 
 fn Village.loaves_at(self, home: Place) -> List<Loaf> {
   @households.filter(family => family.home == home).flat_map(family => family.loaves)
@@ -44,7 +19,7 @@ fn Village.has_on_its_way(self, cargo: Cargo, home: Place) -> Bool {
 
 test "the first loops bring Cleo a warm loaf, which earns a meter of rope" {
   var village = Village.new(each(0..4))
-  village.run_until(7 * hour)
+  run_until(edit village, 7 * hour)
   expect village.loaves_at(:cleo)
     == [Loaf { baked_at: 6 * hour, came_at: 6 * hour + 28, was_warm: true }]
   expect village.loaves_at(:ada).is_empty() and village.cableway.rope_owned == 91
@@ -52,22 +27,21 @@ test "the first loops bring Cleo a warm loaf, which earns a meter of rope" {
 
 test "a loaf that waited for its loop arrives cold, and earns nothing" {
   var village = Village.new(0)
-  village.run_until(8 * hour)
+  run_until(edit village, 8 * hour)
   village.cableway.string(:bakery, :ada)
-  village.run_until(9 * hour)
+  run_until(edit village, 9 * hour)
   expect village.loaves_at(:ada).map(loaf => loaf.was_warm) == [false]
   expect village.cableway.rope_owned == 91
 }
 
 test "a loaf that comes an hour after its baking is warm, and one a minute later is cold" {
   (came_at, was_warm, rope) = each((7 * hour, true, 91), (7 * hour + 1, false, 90))
-  var village = Village.new(0)
-  for _ in first_loops { village.cableway.take_down(0) }
+  var village = village_without_loops(0)
 
   // It clips on in the minute after the loop is strung, and then rides for 13.
-  village.run_until(came_at - 14)
+  run_until(edit village, came_at - 14)
   village.cableway.string(:bakery, :ada)
-  village.run_until(8 * hour)
+  run_until(edit village, 8 * hour)
   expect village.loaves_at(:ada) == [Loaf { baked_at: 6 * hour, came_at, was_warm }]
   expect village.cableway.rope_owned == rope
 }
@@ -75,20 +49,19 @@ test "a loaf that comes an hour after its baking is warm, and one a minute later
 test "a loaf goes on cooling while it waits to change lines" {
   (came_at, was_warm) = each((7 * hour, true), (7 * hour + 1, false))
   var village = Village.new(0)
-  village.run_until(6 * hour)
+  run_until(edit village, 6 * hour)
   village.cableway.take_down(2)
-  village.run_until(came_at - 15)
+  run_until(edit village, came_at - 15)
   expect village.cableway.waiting.any(each => each.place is :well and each.parcel.home is :cleo)
 
   village.cableway.string(:well, :cleo)
-  village.run_until(8 * hour)
+  run_until(edit village, 8 * hour)
   expect village.loaves_at(:cleo) == [Loaf { baked_at: 6 * hour, came_at, was_warm }]
 }
 
 test "parcels don't pile up for ever in a village with no loops" {
-  var village = Village.new(0)
-  for _ in first_loops { village.cableway.take_down(0) }
-  village.run_until(4 * day)
+  var village = village_without_loops(0)
+  run_until(edit village, 4 * day)
 
   // Each of the seven households waits for three things, and has two loads of laundry.
   expect village.cableway.parcels().size == 7 * 5
@@ -97,29 +70,29 @@ test "parcels don't pile up for ever in a village with no loops" {
 
 test "feast days can be won, and a poor day ends the run" {
   var village = connected_village(1)
-  village.set_everywhere(:laundry, :for_shopping)
-  village.run_until(2 * day)
+  set_everywhere(edit village.cableway, :laundry, :for_shopping)
+  run_until(edit village, 2 * day)
   expect village.yesterday == Report { warm_loaves: 21, content_homes: 7, feast_days_running: 2 }
 
-  village.set_everywhere(:bread, :barred)
-  village.run_until(3 * day)
+  set_everywhere(edit village.cableway, :bread, :barred)
+  run_until(edit village, 3 * day)
   expect village.yesterday == Report { warm_loaves: 0, content_homes: 0, feast_days_running: 0 }
 }
 
 test "warm bread alone doesn't make a household content" {
   var village = connected_village(1)
-  village.set_everywhere(:laundry, :for_shopping)
-  village.set_everywhere(:milk, :barred)
-  village.run_until(day)
+  set_everywhere(edit village.cableway, :laundry, :for_shopping)
+  set_everywhere(edit village.cableway, :milk, :barred)
+  run_until(edit village, day)
   expect village.yesterday == Report { warm_loaves: 21, content_homes: 0, feast_days_running: 0 }
 }
 
 test "jars are sent six hours after the milk comes" {
   var village = Village.new(each(0..4))
-  village.run_until(6 * hour)
+  run_until(edit village, 6 * hour)
   while not village.has_on_its_way(:milk, :cleo) { village.pass_minute() }
   while village.has_on_its_way(:milk, :cleo) and village.now < day { village.pass_minute() }
-  village.run_until(village.now + 6 * hour - 1)
+  run_until(edit village, village.now + 6 * hour - 1)
   expect not village.has_on_its_way(:jars, :cleo)
   village.pass_minute()
   expect village.has_on_its_way(:jars, :cleo)
@@ -129,7 +102,7 @@ test "the forecast comes true" {
   var village = Village.new(3), seen = Set.of([village.weather.today])
   for days in 1..=6 {
     forecast = village.weather.tomorrow
-    village.run_until(days * day)
+    run_until(edit village, days * day)
     expect village.weather.today == forecast
     seen.add(forecast)
   }
@@ -142,11 +115,6 @@ fn Village.jump_to(edit self, minute: Int) {
   @now = minute - 1
   @errands.clear()
   @pass_minute()
-}
-
-// The minute at which the clock shows this time on the day with this number.
-fn on_day(number: Int, hours: Int = 0, minutes: Int = 0) -> Int {
-  (number - 1) * day + hours * hour + minutes
 }
 
 test "summer is dry, autumn is wet, and the forecast stays true as seasons change" (seed: Int) {
@@ -176,19 +144,17 @@ test "each kind of weather that a season has is about as likely as the others" {
 }
 
 test "dew still falls in summer" {
-  var village = Village.new(each(0..4))
-  for _ in first_loops { village.cableway.take_down(0) }
+  var village = village_without_loops(each(0..4))
   for number in 4..=5 { village.jump_to(on_day(number)) }
   before = village.cableway.butts.kilos(:well)
-  village.run_until(on_day(8, 23, 59))
+  run_until(edit village, on_day(8, 23, 59))
   expect village.cableway.butts.kilos(:well) == before + 4 * 3
 }
 
 test "in autumn, nobody orders potatoes until the last ones have come" {
-  var village = Village.new(0)
-  for _ in first_loops { village.cableway.take_down(0) }
+  var village = village_without_loops(0)
   village.jump_to(on_day(9))
-  village.run_until(on_day(each(9, 12), 18))
+  run_until(edit village, on_day(each(9, 12), 18))
   expect village.cableway.parcels().count(parcel => parcel.cargo is :potatoes) == 7
 }
 
@@ -225,22 +191,11 @@ fn kept_its_rule(rope: Loop, at: Size) -> Bool {
   }
 }
 
-fn barring(rules: Rules, cargoes: [Cargo]) -> Rules {
-  var changed = copy rules
-  for cargo in cargoes {
-    while changed.allow(cargo) { changed.step(cargo) }
-  }
-
-  changed
-}
-
 // The cableway as it will be in the next minute, just before anything clips on.
 fn Village.before_next_loading(self) -> Cableway {
-  var next = copy self
-  for line, rope in @cableway.loops {
-    next.cableway.set_rules(line, barring(rope.rules, Cargo.all))
-  }
-
+  var next = copy self, nothing_allowed = Rules.new()
+  for cargo in Cargo.all { step_to(edit nothing_allowed, cargo, :barred) }
+  for line in 0..@cableway.loops.size { next.cableway.set_rules(line, nothing_allowed) }
   next.pass_minute()
   for line, rope in @cableway.loops { next.cableway.set_rules(line, rope.rules) }
   next.cableway
@@ -283,7 +238,7 @@ test "in random play, shopping that waited until it would lift has the weight to
   for seed in 0..8 {
     var village = connected_village(seed)
     for cargo in [Cargo.bread, Cargo.milk, Cargo.potatoes] {
-      village.set_everywhere(cargo, :if_it_lifts)
+      set_everywhere(edit village.cableway, cargo, :if_it_lifts)
     }
 
     watch_loading(village, seed, (before, after, line) => {
@@ -318,10 +273,10 @@ test "in random play, routes, loading and stalls agree with a plain model" {
 
   // Half of the games start with rules that hold more back, so that parcels have to queue.
   if seed % 2 == 1 {
-    village.set_everywhere(:laundry, :for_shopping)
-    village.set_everywhere(:milk, :if_it_lifts)
-    village.set_everywhere(:potatoes, :if_it_lifts)
-    village.set_everywhere(:water, :for_bread)
+    set_everywhere(edit village.cableway, :laundry, :for_shopping)
+    set_everywhere(edit village.cableway, :milk, :if_it_lifts)
+    set_everywhere(edit village.cableway, :potatoes, :if_it_lifts)
+    set_everywhere(edit village.cableway, :water, :for_bread)
   }
 
   watch_loading(village, seed, (before, after, line) => {
@@ -415,23 +370,16 @@ test "whatever the player does, rules are kept, stalls are shown and water only 
 
 test "a seed gives the same weather however the game is played" {
   var idle = Village.new(7), busy = connected_village(7)
-  idle.run_until(3 * day)
-  busy.run_until(3 * day)
+  run_until(edit idle, 3 * day)
+  run_until(edit busy, 3 * day)
   expect idle.weather == busy.weather
 }
 
 test "the village runs with every loop that can be strung" {
   set_time_limit(120s)
   var village = Village.new(2)
-  village.cableway.add_rope(1000)
-  for from in Place.all {
-    // Some are level or too far.
-    for to in Place.all {
-      village.cableway.string(from, to) catch _ {}
-    }
-  }
-
-  village.run_until(day)
+  string_every_loop(edit village.cableway)
+  run_until(edit village, day)
   expect village.cableway.loops.size > 25 and village.yesterday?.warm_loaves == 21
 }
 
@@ -513,7 +461,7 @@ test "wrapping a butt thaws it at once, in time for a warm loaf" {
 // The minute in which Bruno's milk is packed, under "if it lifts" and with 10 kg in his butt.
 fn milk_for_bruno(due: Int) -> Village {
   var village = quiet_village(due - 1, [(:grocer, :bruno)])
-  village.set_everywhere(:milk, :if_it_lifts)
+  set_everywhere(edit village.cableway, :milk, :if_it_lifts)
   village.cableway.fill_butt(:bruno, 10)
   village.run_quietly_until(due, [Errand { due, cargo: :milk, home: :bruno }])
   village
@@ -542,7 +490,7 @@ test "milk that's packed as the frost falls doesn't count on the water until mor
 
 test "a frozen butt takes in ballast and dew, and keeps them even under \"always\"" {
   var village = quiet_village(on_day(13, 16, 54), first_loops)
-  village.set_everywhere(:water, :always)
+  set_everywhere(edit village.cableway, :water, :always)
   village.cableway.set_rules(1, Rules.new())
   village.cableway.fill_butt(:cleo, 10)
   village.run_quietly_until(on_day(13, 16, 55))
@@ -571,7 +519,7 @@ test "a bigger butt catches no more rain than a plain one, but keeps it" {
     expect village.cableway.improve_butt(:ada, :enlarge) == price
   }
 
-  village.run_until(on_day(2, 23, 59))
+  run_until(edit village, on_day(2, 23, 59))
   expect village.weather.today is :rain
   expect village.cableway.butts.kilos(:ada) == 59 and village.cableway.butts.kilos(:cleo) == 20
 }
@@ -670,7 +618,7 @@ pub fn stalled_by_potatoes() -> Village {
 test "once a loop is cleared, the loaf goes without the potatoes if their rule has changed" {
   var village = stalled_by_potatoes()
   expect village.status_of(2) == :stalled(4)
-  village.set_everywhere(:potatoes, :if_it_lifts)
+  set_everywhere(edit village.cableway, :potatoes, :if_it_lifts)
   loading.clear_stall(edit village.cableway, 2)
   expect village.floors() == "bread at Well, potatoes at Well"
 
@@ -731,13 +679,13 @@ test "clearing puts back what hasn't moved, and water goes in its butt if it fit
   ((gained, kilos), has_frost) = (each((u16(0), 2), (u16(19), 20)), each(false, true))
   due = on_day(1, 14)
   var village = quiet_village(due - 1, [(:grocer, :bruno)])
-  village.set_everywhere(:water, :always)
+  set_everywhere(edit village.cableway, :water, :always)
   village.cableway.fill_butt(:bruno, 2)
   errands = [Cargo.potatoes, Cargo.laundry].map(cargo => Errand { due, cargo, home: :bruno })
   village.run_quietly_until(due, errands)
   expect village.status_of(0) == :stalled(1) and village.cableway.butts.kilos(:bruno) == 0
 
-  if gained > 0 { village.set_everywhere(:water, :barred) }
+  if gained > 0 { set_everywhere(edit village.cableway, :water, :barred) }
   village.cableway.fill_butt(:bruno, gained)
   village.cableway.set_frost(has_frost)
   loading.clear_stall(edit village.cableway, 0)
@@ -760,9 +708,9 @@ test "a cleared loop keeps its rope, and its turn at a shared landing" {
 
 test "a loop that's running isn't cleared, and its loaf arrives when it would have" {
   var village = Village.new(0)
-  village.run_until(6 * hour + each(0..14))
+  run_until(edit village, 6 * hour + each(0..14))
   expect loading.clear_stall(edit village.cableway, 0) fails :not_stalled
-  village.run_until(7 * hour)
+  run_until(edit village, 7 * hour)
   expect village.loaves_at(:cleo)
     == [Loaf { baked_at: 6 * hour, came_at: 6 * hour + 28, was_warm: true }]
 }
@@ -771,7 +719,7 @@ test "a loop that's running isn't cleared, and its loaf arrives when it would ha
 pub fn stalled_with_no_baskets() -> Village {
   due = on_day(1, 8)
   var village = quiet_village(due - 1, [(:grocer, :bruno)])
-  village.set_everywhere(:milk, :if_it_lifts)
+  set_everywhere(edit village.cableway, :milk, :if_it_lifts)
   village.run_quietly_until(due, [Errand { due, cargo: :milk, home: :bruno }])
   village
 }
@@ -781,7 +729,7 @@ test "a stalled loop is only cleared if it has a basket, though water will do" {
   expect village.status_of(0) == :stalled(6)
   expect loading.clear_stall(edit village.cableway, 0) fails :no_baskets
 
-  village.set_everywhere(:water, :always)
+  set_everywhere(edit village.cableway, :water, :always)
   village.cableway.fill_butt(:bruno, 2)
   village.run_quietly_until(village.now + 1)
   expect village.status_of(0) == :stalled(4) and village.cableway.butts.kilos(:bruno) == 0
@@ -807,7 +755,7 @@ test "in random play, `c` lifts nothing, changes no parcel and leaves every loop
     village.jump_to(on_day(if seed % 2 == 0 { 9 } else { 13 }))
 
     // Water that always clips on is soon spent, so loops stall more often on their way.
-    if seed >= 6 { village.set_everywhere(:water, :always) }
+    if seed >= 6 { set_everywhere(edit village.cableway, :water, :always) }
     for _ in 0..2 * day {
       if luck.below(20) == 0 { village.meddle(edit luck) }
       village.pass_minute()
