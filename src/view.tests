@@ -1,45 +1,6 @@
-// A Session runs the view with no terminal.
 import random
+import ./helpers/game { Game, all_keys, at_opening_page, left, right, shift_tab, up }
 import ./helpers/setup { on_day, run_until, string_whole_hill }
-
-const up = "\x1b[A"
-const right = "\x1b[C"
-const left = "\x1b[D"
-const shift_tab = "\x1b[Z"
-
-type Game { app: App, session: ui.Session }
-
-// A game whose opening page has been dismissed.
-fn Game.new(size: (Int, Int) = (80, 24), seed: Int = 1) -> Game {
-  var game = Game { app: App.new(seed), session: ui.Session.new(size) }
-  _ = game.screen()
-  _ = game.press(" ")
-  game
-}
-
-fn Game.frame(edit self) -> tui.Frame {
-  edit app = @app
-  @session.render((edit provider) => with ui.View = edit provider { show(edit app) })
-}
-
-fn Game.screen(edit self) -> Text { @frame().text() }
-
-// Types some keys, and returns the screen.
-fn Game.press(edit self, keys: Str) -> Text {
-  @session.send_keys(keys)
-  @screen()
-}
-
-// Lets some real time pass, and returns the screen.
-fn Game.wait(edit self, time: Duration) -> Text {
-  @session.advance(time)
-  @screen()
-}
-
-fn Game.skip_to(edit self, minute: Int) -> Text {
-  run_until(edit @app.village, minute)
-  @screen()
-}
 
 test "every place is on the screen" {
   var game = Game(each((80, 24), (200, 60)))
@@ -67,10 +28,6 @@ test "a loaf goes cold at the same minute in its basket and in the panel" {
   expect game.skip_to(on_day(1, 7)).contains("▖B") and game.screen().contains("Cleo   ···      B")
   expect game.skip_to(on_day(1, 7, 1)).contains("▖b")
     and game.screen().contains("Cleo   ···      b")
-}
-
-fn Game.loop_titles(self) -> Text {
-  @app.village.cableway.loops.map(rope => rope.title()).join(" ")
 }
 
 test "a loop is previewed, strung and taken down again" {
@@ -104,7 +61,7 @@ test "a loop that can't be strung says why, and can be given up" {
   var game = Game()
   expect game.press("\r{right}\r").contains("One end has to be higher")
   expect game.press("{up}{up}{up}\r").contains("too far")
-  game.session.send_event(:key(:escape, :plain))
+  game.press_escape()
   expect game.screen().contains("arrows move") and game.app.village.cableway.loops.size == 3
 }
 
@@ -162,7 +119,7 @@ test "a stalled loop is named with what it lacks, and starts when it's given tha
   expect screen.contains("stalled, 4 kg short") and screen.contains("↓0 ↑1 friction 2 kg")
 
   _ = game.press("66")
-  for _ in 0..6 { _ = game.wait(150ms) }
+  game.wait_out_hold()
   expect game.wait(150ms).contains("No loop is stalled.") and game.screen().contains("running")
 }
 
@@ -230,10 +187,6 @@ test "`x` doesn't take down a loop that can't be seen" {
   expect game.loop_titles() == "Bakery-Well Grocer-Well Well-Cleo"
 }
 
-fn all_keys() -> List<Text> {
-  List.filled_by(95, at => "{Char(u8(at + 32))}") + ["\r", "\t", shift_tab, up, right, left]
-}
-
 test "while the terminal is too small, q quits and no key changes the game" {
   (earlier, key) = (each("", "?", "\r{up}", "q"), each(all_keys()))
   var game = Game()
@@ -264,7 +217,7 @@ test "a feast day is announced" {
   var game = Game()
   string_whole_hill(edit game.app.village.cableway)
   _ = game.press("4a")
-  for _ in 0..6 { _ = game.wait(150ms) }
+  game.wait_out_hold()
   _ = game.skip_to(on_day(1, 23, 59))
   screen = game.wait(150ms)
   expect screen.contains("Day 1 was a feast day! 21 warm loaves") and screen.contains("Feasts 1")
@@ -321,7 +274,7 @@ test "`x` takes down just the loop that's shown as selected, and no key then act
   keys = ["h", "j", "k", "l", "\r", "\r", "\rk\r", "\t", shift_tab, "x", "1", "6"]
   var game = Game(), luck = random.new(each(0..60))
   for _ in 0..luck.below(12) { _ = game.press(keys[luck.below(keys.size)]) }
-  for _ in 0..6 { _ = game.wait(150ms) }
+  game.wait_out_hold()
 
   screen = game.screen()
   loops = copy game.app.village.cableway.loops
@@ -346,7 +299,7 @@ test "stepping through the rules for water doesn't pour any away" {
   var game = Game()
   for _ in 0..4 {
     _ = game.press("6")
-    for _ in 0..3 { _ = game.wait(150ms) }
+    for _ in 0..3 { _ = game.wait(150ms) }  // That's half as long as the clock is held.
   }
 
   expect game.app.village.cableway.butts.kilos(:well) == 15
@@ -368,21 +321,6 @@ test "no water is poured for loaves that are heavy enough to go down by themselv
   var game = Game()
   _ = game.press(by_way_of_the_grocer)
   expect game.skip_to(on_day(1, 6, 14)).contains("↓3 ↑0 friction 2 kg")
-}
-
-fn Game.status(edit self) -> Text {
-  screen = @screen()
-  lines = screen.lines()
-  lines[lines.size - 2].trim()
-}
-
-// Presses a key that has to change nothing, and returns the status line.
-fn Game.refusal_of(edit self, key: Str) -> Text {
-  before = copy @app.village.cableway
-  _ = @press(key)
-  expect @app.village.cableway.butts == before.butts
-  expect @app.village.cableway.rope_owned == before.rope_owned
-  @status()
 }
 
 test "nothing can be bought at a shop, or with the first 90 m" {
@@ -485,12 +423,6 @@ test "however crowded a place is, its status line has every parcel and both pric
   cableway.set_frost(true)
   game.app.cursor = :chapel
   expect game.status() == "Chapel: water 20/60 kg, frozen, {ending}"
-}
-
-// Ends the day at once, lets midnight come, and returns the screen.
-fn Game.end_day(edit self, is_feast: Bool = false) -> Text {
-  village.jump_to_bedtime(edit @app.village, is_feast)
-  @wait(@app.speed.beat)
 }
 
 test "a year's report takes the place of the day's, and the run of feasts carries on" {
@@ -692,18 +624,6 @@ test "the first page of help lists `c` beside `x`, and fits" {
   expect screen.contains("Press any key to play.") and not screen.contains("…")
 }
 
-// Strings each loop as the player would, with Enter at both of its ends.
-fn Game.string(edit self, loops: [(Place, Place)]) {
-  for (from, to) in loops {
-    for place in [from, to] {
-      @app.cursor = place
-      _ = @press("\r")
-    }
-
-    expect @status().starts_with("Strung")
-  }
-}
-
 // Cleo's loaf and potatoes hang on Well-Cleo, which is selected.
 fn paused_at_cleos_stall() -> Game {
   var game = Game(seed: 4)
@@ -749,21 +669,15 @@ test "a loop that's strung in a paused game shows at once whether its shopping w
   expect screen_later.contains(next_verdict) and screen_later.contains(weights)
 }
 
-// Lets the timer bring this minute, so that its news is announced.
-fn Game.tick_into(edit self, number: Int, hours: Int) {
-  _ = @skip_to(on_day(number, hours, -1))
-  _ = @wait(150ms)
-}
-
 test "the warning of summer and the year's report stay while the player pauses to read them" {
   set_time_limit(120s)
   var game = Game(seed: 3)
-  game.tick_into(4, 12)
+  game.tick_into(on_day(4, 12))
   _ = game.press(" +-? ")
   expect game.status().starts_with("Summer comes tomorrow")
 
   _ = game.press(" ")
-  game.tick_into(17, 0)
+  game.tick_into(on_day(17))
   _ = game.skip_to(on_day(17, 0, 12))
   _ = game.press(" +-? ")
   expect game.status() == "Year 1: 0 feast days of 16. Your best is 0."
@@ -781,7 +695,7 @@ fn game_with(news: News) -> Game {
   }
 
   for _ in 0..days { _ = game.end_day() }
-  if news is :season_warning { game.tick_into(4, 12) }
+  if news is :season_warning { game.tick_into(on_day(4, 12)) }
   game
 }
 
@@ -912,8 +826,7 @@ test "`q` stops the clock and asks, another key takes that back, and a second `q
 }
 
 test "one `q` quits on the opening page" {
-  var game = Game { app: App.new(1), session: ui.Session.new((80, 24)) }
-  _ = game.screen()
+  var game = at_opening_page()
   _ = game.press("q")
   expect game.session.has_quit()
 }
@@ -938,7 +851,7 @@ test "each of the game's keys takes back the question and does nothing else, and
     var game = Game()
     game.app = copy start.app
     _ = game.press("q")
-    if key == "\x1b" { game.session.send_event(:key(:escape, :plain)) } else { _ = game.press(key) }
+    if key == "\x1b" { game.press_escape() } else { _ = game.press(key) }
     is_the_games = key.size > 1 or "hjkl123456axcbw +=-?\r\t\x1b".contains(key)
     expect (game.status() == question) == not is_the_games
     expect (game.screen() == before) == is_the_games
