@@ -1,56 +1,15 @@
 import random
+import ./helpers/drawn_loops {
+  disturb_loop, drain_butt, drawn_loop, drawn_or_busy_loop, draws, load_and_list,
+}
+import ./helpers/one_loop {
+  adas_loop, add_shopping, loaded, loaves_waiting, pass_minutes, two_way_loop, with_groceries,
+}
 import ./helpers/setup { bring, set_rule }
 import ./hill { Place }
 import ./model
 import ./pulley { Basket }
 import ./rules { Rule }
-
-// One loop from the bakery to Ada's, whose friction is 2, with this much water at the top.
-fn adas_loop(water: u16, parcels: [Cargo], settings: [(Cargo, Rule)] = []) -> Cableway {
-  var cableway = Cableway.new(100)
-  cableway.string(:bakery, :ada)
-  cableway.fill_butt(:ada, water)
-  for cargo in parcels { cableway.pack(cargo, :ada, 0) }
-  for (cargo, rule) in settings { set_rule(edit cableway, 0, cargo, rule) }
-  cableway
-}
-
-// Loads the first loop, and describes its baskets and its status.
-fn loaded(take cableway: Cableway) -> Text {
-  var after = cableway
-  load(edit after, 0)
-  rope = after.loops[0]
-  baskets = rope.baskets.map(basket => "{basket.load.cargo().name} {basket.load.kilos()}")
-  state = match statuses(after)[0] {
-    :running => "running"
-    :resting => "resting"
-    :stalled(kilos) => "{kilos} short"
-  }
-
-  "{baskets.join(", ")}: {state}"
-}
-
-// Brings groceries to the foot of that loop, by lifting them to the well and lowering them again.
-fn with_groceries(take cableway: Cableway, groceries: [Cargo]) -> Cableway {
-  var after = cableway
-  after.string(:grocer, :well)
-  for cargo in groceries {
-    after.pack(cargo, :ada, 0)
-    after.clip_parcel(1, :up, after.waiting[after.waiting.size - 1])
-  }
-
-  after.fill_butt(:well, 60)
-  after.clip_water(1, 60)
-  for _ in 0..14 { after.turn(1) }
-  after.take_down(1)
-  after.string(:bakery, :well)
-  for waiting in after.waiting.filter(other => other.place is :well) {
-    after.clip_parcel(1, :down, waiting)
-  }
-
-  after.take_down(1)
-  after
-}
 
 test "just enough water is poured, or none if there isn't enough" {
   expect loaded(adas_loop(20, [:bread])) == "bread 1, water 4: running"
@@ -187,65 +146,11 @@ test "under \"always\", weight isn't set aside, and if another loop takes it, th
   expect loaded(cableway) == "bread 1: 4 short"
 }
 
-// Leaves shopping at one end of the first loop, for the household at its other end.
-fn add_shopping(edit cableway: Cableway, cargo: Cargo, side: Side) {
-  rope = copy cableway.loops[0]
-  bring(edit cableway, cargo, rope.end(side), [:well, rope.start(side)])
-}
-
-// One loop from Ada's up to Cleo's, whose friction is 2, with shopping that waits to go each way.
-fn two_way_loop(water: u16, shopping: [(Cargo, Side)], settings: [(Cargo, Rule)] = []) -> Cableway {
-  var cableway = Cableway.new(100)
-  cableway.string(:ada, :cleo)
-  for (cargo, side) in shopping { add_shopping(edit cableway, cargo, side) }
-  cableway.fill_butt(:cleo, water)
-  for (cargo, rule) in settings { set_rule(edit cableway, 0, cargo, rule) }
-  cableway
-}
-
 test "potatoes that are going down don't leave without the loaf that they'd lift" {
   careful = [(Cargo.bread, Rule.if_it_lifts), (Cargo.potatoes, each(Rule.always, Rule.if_it_lifts))]
   expect loaded(two_way_loop(0, [(:bread, :up), (:potatoes, :down)], careful))
     == "bread 1, potatoes 5: running"
 }
-
-fn draw_rules(edit cableway: Cableway, edit luck: random.Rng) {
-  var changed = copy cableway.loops[0].rules
-  for cargo in Cargo.all {
-    for _ in 0..luck.below(12) { changed.step(cargo) }
-  }
-
-  cableway.set_rules(0, changed)
-}
-
-// A loop with rules, water and parcels at both ends that are drawn by lot. It may have baskets from
-// earlier minutes on it, running or hanging.
-fn drawn_loop(seed: Int) -> Cableway {
-  var luck = random.new(seed), cableway = Cableway.new(100)
-  top = [Place.cleo, Place.edda][luck.below(2)]
-  cableway.string(:ada, top)
-  cableway.string(:bakery, :ada)  // Laundry and jars need a way to a shop.
-  for _ in 0..=luck.below(2) {
-    load(edit cableway, 0)
-    for _ in 0..luck.below(24) { cableway.turn(0) }
-    _ = cableway.hand_over()
-
-    draw_rules(edit cableway, edit luck)
-    for _ in 0..luck.below(7) {
-      add_shopping(edit cableway, Cargo.all[luck.below(3)], Side.all[luck.below(2)])
-    }
-
-    for _ in 0..luck.below(3) {
-      cableway.pack([Cargo.laundry, Cargo.jars][luck.below(2)], top, 0)
-    }
-
-    cableway.fill_butt(top, u16(luck.below(6)))
-  }
-
-  cableway
-}
-
-const draws = 1500
 
 // Whether these parcels could all clip on together under "if it lifts", going by NOTES.md.
 fn could_go_together(cableway: Cableway, group: [Waiting]) -> Bool {
@@ -302,45 +207,6 @@ test "shopping that waited until it would lift arrives, whichever way it's going
   expect sent.all(parcel => not parcel.cargo.is_shopping() or arrived.has(parcel))
 }
 
-// Loads the first loop, and returns the baskets that clipped on.
-fn load_and_list(edit cableway: Cableway) -> List<Basket> {
-  earlier = cableway.loops[0].baskets.size
-  load(edit cableway, 0)
-  cableway.loops[0].baskets[earlier..]
-}
-
-// Has another loop empty the butt above a drawn loop.
-fn drain_butt(edit cableway: Cableway) {
-  top = cableway.loops[0].top
-  cableway.string(:well, top)
-  cableway.clip_water(2, cableway.butts.kilos(top))
-  cableway.take_down(2)
-}
-
-// Changes the first loop's rules, brings it more shopping, and has another loop drain its butt.
-fn meddle(edit cableway: Cableway, edit luck: random.Rng) {
-  draw_rules(edit cableway, edit luck)
-  add_shopping(edit cableway, Cargo.all[luck.below(3)], Side.all[luck.below(2)])
-  drain_butt(edit cableway)
-  cableway.fill_butt(cableway.loops[0].top, u16(luck.below(12)))
-}
-
-// A drawn loop after a few more loadings, which are close enough for their baskets to overlap.
-fn busy_loop(seed: Int) -> Cableway {
-  var cableway = drawn_loop(seed), luck = random.new(seed + 2 * draws)
-  for _ in 0..=luck.below(3) {
-    load(edit cableway, 0)
-    for _ in 0..=luck.below(6) { cableway.turn(0) }
-    for _ in 0..=luck.below(3) { meddle(edit cableway, edit luck) }
-  }
-
-  cableway
-}
-
-fn drawn_or_busy_loop(seed: Int) -> Cableway {
-  if seed < draws { drawn_loop(seed) } else { busy_loop(seed) }
-}
-
 test "shopping that waited until it would lift never stops, whatever happens around it" {
   set_time_limit(120s)
   var promises_behind_others = 0
@@ -360,7 +226,7 @@ test "shopping that waited until it would lift never stops, whatever happens aro
       cableway.turn(0)
       expect minutes_promised <= 0 or cableway.loops[0].is_running
       minutes_promised -= 1
-      if luck.below(6) == 0 { meddle(edit cableway, edit luck) }
+      if luck.below(6) == 0 { disturb_loop(edit cableway, edit luck) }
     }
   }
 
@@ -431,18 +297,6 @@ test "a stalled loop lacks the same kilos a minute later, if nothing has come or
   expect statuses(cableway)[0] == :stalled(kilos)
 }
 
-// Loads every loop and then turns it, once for each minute.
-fn pass_minutes(edit cableway: Cableway, minutes: Int) {
-  for _ in 0..minutes {
-    for line in 0..cableway.loops.size { load(edit cableway, line) }
-    for line in 0..cableway.loops.size { cableway.turn(line) }
-  }
-}
-
-fn loaves_at(cableway: Cableway, place: Place) -> Int {
-  cableway.waiting.count(each => each.parcel.cargo is :bread and each.place == place)
-}
-
 test "another loop can't take the water that a loaf counted on" {
   var cableway = Cableway.new(100)
   cableway.string(:bakery, :well)
@@ -464,12 +318,12 @@ test "another loop can't take the water that a loaf counted on" {
   pass_minutes(edit cableway, 1)
   cableway.pack(:milk, :cleo, 6)
   for _ in 6..19 {
-    expect loaves_at(cableway, :well) == 0
+    expect loaves_waiting(cableway, :well) == 0
     pass_minutes(edit cableway, 1)
     expect statuses(cableway)[1] == :stalled(3)
   }
 
-  expect loaves_at(cableway, :well) == 1
+  expect loaves_waiting(cableway, :well) == 1
 }
 
 test "a loaf still arrives if the water that it counted on is barred after it has set off" {
@@ -482,9 +336,9 @@ test "a loaf still arrives if the water that it counted on is barred after it ha
   pass_minutes(edit cableway, 1)
   set_rule(edit cableway, 0, :water, :barred)
   pass_minutes(edit cableway, 11)
-  expect loaves_at(cableway, :ada) == 0
+  expect loaves_waiting(cableway, :ada) == 0
   pass_minutes(edit cableway, 1)
-  expect loaves_at(cableway, :ada) == 1
+  expect loaves_waiting(cableway, :ada) == 1
 }
 
 test "a second loaf gets no water for the first, which will be off by the time that it's needed" {
@@ -495,7 +349,7 @@ test "a second loaf gets no water for the first, which will be off by the time t
 
   for minute in 6..=18 {
     pass_minutes(edit cableway, 1)
-    expect loaves_at(cableway, :ada) == [13, 18].count(arrival => arrival <= minute)
+    expect loaves_waiting(cableway, :ada) == [13, 18].count(arrival => arrival <= minute)
   }
 
   expect cableway.butts.kilos(:ada) == 3

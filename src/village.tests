@@ -1,28 +1,56 @@
+// The helpers that come first set the village's private fields, so other tests get them from here.
 import ./butts { Improvement }
 import ./cargo { Cargo }
+import ./helpers/careless_play { before_next_loading, meddle, watch_loading, water_on_the_hill }
 import ./helpers/setup {
-  connected_village, on_day, run_until, set_everywhere, step_to, string_every_loop,
-  village_without_loops,
+  connected_village, is_on_its_way, loaves_received, on_day, run_until, set_everywhere, status_of,
+  step_to, string_every_loop, village_without_loops,
 }
 import ./model
 import ./pulley { Basket, Loop }
 import ./routes
 import ./rules { Rule, Rules }
 
-fn Village.loaves_at(self, home: Place) -> List<Loaf> {
-  @households.filter(family => family.home == home).flat_map(family => family.loaves)
+// Jumps to the minute before this one, with nothing happening on the way, and lets that pass.
+pub fn jump_to(edit village: Village, minute: Int) {
+  village.now = minute - 1
+  village.errands.clear()
+  village.pass_minute()
 }
 
-fn Village.has_on_its_way(self, cargo: Cargo, home: Place) -> Bool {
-  @cableway.parcels().any(parcel => parcel.cargo == cargo and parcel.home == home)
+// Jumps to the last minute of a day that has gone perfectly, or that brought no bread at all.
+pub fn jump_to_bedtime(edit village: Village, is_feast: Bool) {
+  village.now = on_day(village.day_number(), 23, 59)
+  village.errands.clear()
+  loaf = Loaf { baked_at: 0, came_at: 0, was_warm: true }
+  for edit family in village.households {
+    family.loaves = List.filled(if is_feast { 3 } else { 0 }, loaf)
+  }
+}
+
+// Lets time pass with no rain, and no errands of the households' own.
+pub fn run_quietly_until(edit village: Village, minute: Int, errands: [Errand] = []) {
+  while village.now < minute {
+    village.weather = Weather.new(:dry, :summer, edit village.rng)
+    village.errands = errands.filter(errand => errand.due > village.now)
+    village.pass_minute()
+  }
+}
+
+// A village at this minute, with just these loops, no parcels and empty butts.
+pub fn quiet_village(now: Int, loops: [(Place, Place)] = first_loops) -> Village {
+  var village = Village { ..Village.new(0), now: now - 1, cableway: Cableway.new(first_rope) }
+  for (from, to) in loops { village.cableway.string(from, to) }
+  run_quietly_until(edit village, now)
+  village
 }
 
 test "the first loops bring Cleo a warm loaf, which earns a meter of rope" {
   var village = Village.new(each(0..4))
   run_until(edit village, 7 * hour)
-  expect village.loaves_at(:cleo)
+  expect loaves_received(village, :cleo)
     == [Loaf { baked_at: 6 * hour, came_at: 6 * hour + 28, was_warm: true }]
-  expect village.loaves_at(:ada).is_empty() and village.cableway.rope_owned == 91
+  expect loaves_received(village, :ada).is_empty() and village.cableway.rope_owned == 91
 }
 
 test "a loaf that waited for its loop arrives cold, and earns nothing" {
@@ -30,7 +58,7 @@ test "a loaf that waited for its loop arrives cold, and earns nothing" {
   run_until(edit village, 8 * hour)
   village.cableway.string(:bakery, :ada)
   run_until(edit village, 9 * hour)
-  expect village.loaves_at(:ada).map(loaf => loaf.was_warm) == [false]
+  expect loaves_received(village, :ada).map(loaf => loaf.was_warm) == [false]
   expect village.cableway.rope_owned == 91
 }
 
@@ -42,7 +70,7 @@ test "a loaf that comes an hour after its baking is warm, and one a minute later
   run_until(edit village, came_at - 14)
   village.cableway.string(:bakery, :ada)
   run_until(edit village, 8 * hour)
-  expect village.loaves_at(:ada) == [Loaf { baked_at: 6 * hour, came_at, was_warm }]
+  expect loaves_received(village, :ada) == [Loaf { baked_at: 6 * hour, came_at, was_warm }]
   expect village.cableway.rope_owned == rope
 }
 
@@ -56,7 +84,7 @@ test "a loaf goes on cooling while it waits to change lines" {
 
   village.cableway.string(:well, :cleo)
   run_until(edit village, 8 * hour)
-  expect village.loaves_at(:cleo) == [Loaf { baked_at: 6 * hour, came_at, was_warm }]
+  expect loaves_received(village, :cleo) == [Loaf { baked_at: 6 * hour, came_at, was_warm }]
 }
 
 test "parcels don't pile up for ever in a village with no loops" {
@@ -90,12 +118,12 @@ test "warm bread alone doesn't make a household content" {
 test "jars are sent six hours after the milk comes" {
   var village = Village.new(each(0..4))
   run_until(edit village, 6 * hour)
-  while not village.has_on_its_way(:milk, :cleo) { village.pass_minute() }
-  while village.has_on_its_way(:milk, :cleo) and village.now < day { village.pass_minute() }
+  while not is_on_its_way(village, :milk, :cleo) { village.pass_minute() }
+  while is_on_its_way(village, :milk, :cleo) and village.now < day { village.pass_minute() }
   run_until(edit village, village.now + 6 * hour - 1)
-  expect not village.has_on_its_way(:jars, :cleo)
+  expect not is_on_its_way(village, :jars, :cleo)
   village.pass_minute()
-  expect village.has_on_its_way(:jars, :cleo)
+  expect is_on_its_way(village, :jars, :cleo)
 }
 
 test "the forecast comes true" {
@@ -110,18 +138,11 @@ test "the forecast comes true" {
   expect seen.size > 1
 }
 
-// Jumps to the minute before this one, with nothing happening on the way, and lets that pass.
-fn Village.jump_to(edit self, minute: Int) {
-  @now = minute - 1
-  @errands.clear()
-  @pass_minute()
-}
-
 test "summer is dry, autumn is wet, and the forecast stays true as seasons change" (seed: Int) {
   var village = Village.new(seed)
   for number in 2..=33 {
     forecast = village.weather.tomorrow
-    village.jump_to(on_day(number))
+    jump_to(edit village, on_day(number))
     expect village.weather.today == forecast
 
     has_rain =
@@ -136,7 +157,7 @@ test "each kind of weather that a season has is about as likely as the others" {
   var counts = Map<weather.Outlook, Int>()
   for seed in 0..600 {
     var village = Village.new(seed)
-    village.jump_to(on_day(number - 1))
+    jump_to(edit village, on_day(number - 1))
     counts.increment(village.weather.tomorrow)
   }
 
@@ -145,7 +166,7 @@ test "each kind of weather that a season has is about as likely as the others" {
 
 test "dew still falls in summer" {
   var village = village_without_loops(each(0..4))
-  for number in 4..=5 { village.jump_to(on_day(number)) }
+  for number in 4..=5 { jump_to(edit village, on_day(number)) }
   before = village.cableway.butts.kilos(:well)
   run_until(edit village, on_day(8, 23, 59))
   expect village.cableway.butts.kilos(:well) == before + 4 * 3
@@ -153,22 +174,9 @@ test "dew still falls in summer" {
 
 test "in autumn, nobody orders potatoes until the last ones have come" {
   var village = village_without_loops(0)
-  village.jump_to(on_day(9))
+  jump_to(edit village, on_day(9))
   run_until(edit village, on_day(each(9, 12), 18))
   expect village.cableway.parcels().count(parcel => parcel.cargo is :potatoes) == 7
-}
-
-// Does something that a careless player might.
-fn Village.meddle(edit self, edit luck: Rng) {
-  (from, to) = (Place.all[luck.below(Place.all.size)], Place.all[luck.below(Place.all.size)])
-  @cableway.string(from, to) catch _ {}  // Many pairs of places are rightly refused.
-  if @cableway.loops.is_empty() { return }
-
-  line = luck.below(@cableway.loops.size)
-  var changed = copy @cableway.loops[line].rules
-  changed.step(Cargo.all[luck.below(Cargo.all.size)])
-  @cableway.set_rules(line, changed)
-  if luck.below(12) == 0 { @cableway.take_down(line) }
 }
 
 fn carries(baskets: [Basket], cargoes: [Cargo]) -> Bool {
@@ -191,16 +199,6 @@ fn kept_its_rule(rope: Loop, at: Size) -> Bool {
   }
 }
 
-// The cableway as it will be in the next minute, just before anything clips on.
-fn Village.before_next_loading(self) -> Cableway {
-  var next = copy self, nothing_allowed = Rules.new()
-  for cargo in Cargo.all { step_to(edit nothing_allowed, cargo, :barred) }
-  for line in 0..@cableway.loops.size { next.cableway.set_rules(line, nothing_allowed) }
-  next.pass_minute()
-  for line, rope in @cableway.loops { next.cableway.set_rules(line, rope.rules) }
-  next.cableway
-}
-
 // Whether a loop runs for its whole length on just the weight that's aboard now.
 fn goes_all_the_way(rope: Loop) -> Bool {
   var alone = copy rope
@@ -210,26 +208,6 @@ fn goes_all_the_way(rope: Loop) -> Bool {
   }
 
   true
-}
-
-// Plays two days with a careless player. Each time that a loop is loaded, `check` gets the
-// cableway before and after that, and the loop's position.
-fn watch_loading(take start: Village, seed: Int, check: fn(Cableway, Cableway, Size)) {
-  var village = start, luck = random.new(seed + 200)
-  for _ in 0..2 * day {
-    if luck.below(20) == 0 { village.meddle(edit luck) }
-    var cableway = village.before_next_loading()
-    for line in 0..cableway.loops.size {
-      before = copy cableway
-      loading.load(edit cableway, line)
-      check(before, cableway, line)
-    }
-
-    village.pass_minute()
-    expect village.cableway.waiting == cableway.waiting
-    expect village.cableway.loops.map(rope => rope.baskets)
-      == cableway.loops.map(rope => rope.baskets)
-  }
 }
 
 test "in random play, shopping that waited until it would lift has the weight to go all the way" {
@@ -264,7 +242,7 @@ test "in random play, routes, loading and stalls agree with a plain model" {
 
   // The last games are in winter, with some of the butts wrapped.
   if seed >= 8 {
-    village.jump_to(on_day(13))
+    jump_to(edit village, on_day(13))
     village.cableway.add_rope(45)
     for place in [Place.well, Place.cleo, Place.bruno] {
       _ = village.cableway.improve_butt(place, :wrap)
@@ -308,9 +286,9 @@ test "in random play, each butt gains just its rain and the ballast that comes d
   seed = each(0..4)
   var village = connected_village(seed), luck = random.new(seed + 300)
   for _ in 0..2 * day {
-    if luck.below(20) == 0 { village.meddle(edit luck) }
+    if luck.below(20) == 0 { meddle(edit village, edit luck) }
     before = copy village.cableway
-    after = village.before_next_loading()
+    after = before_next_loading(village)
     village.pass_minute()
     for place in Place.all {
       ballast =
@@ -335,18 +313,12 @@ fn is_holding_anything_up(cableway: Cableway, rope: Loop) -> Bool {
     )
 }
 
-fn water_on_the_hill(cableway: Cableway) -> Int {
-  baskets = cableway.loops.flat_map(rope => rope.baskets).filter(basket => basket.load is :water(_))
-  baskets.sum(basket => Int(basket.load.kilos()))
-    + Place.all.sum(place => Int(cableway.butts.kilos(place)))
-}
-
 test "whatever the player does, rules are kept, stalls are shown and water only comes from the sky" {
   set_time_limit(120s)
   seed = each(0..8)
   var village = connected_village(seed), luck = random.new(seed + 100)
   for _ in 0..3 * day {
-    if luck.below(20) == 0 { village.meddle(edit luck) }
+    if luck.below(20) == 0 { meddle(edit village, edit luck) }
     before = copy village.cableway
     village.pass_minute()
 
@@ -396,65 +368,46 @@ test "there's frost on winter's nights and mornings, and at no other time" {
       (23, 59, true),
     ),
   )
-  village.jump_to(on_day(number, hours, minutes))
+  jump_to(edit village, on_day(number, hours, minutes))
   frozen = Place.all.count(place => village.cableway.butts.is_frozen(place))
   expect frozen == if is_cold and number is 13..=16 | 29..=32 { 9 } else { 0 }
 }
-
-// Lets time pass with no rain, and no errands of the households' own.
-fn Village.run_quietly_until(edit self, minute: Int, errands: [Errand] = []) {
-  while @now < minute {
-    @weather = Weather.new(:dry, :summer, edit @rng)
-    @errands = errands.filter(errand => errand.due > @now)
-    @pass_minute()
-  }
-}
-
-// A village at this minute, with just these loops, no parcels and empty butts.
-fn quiet_village(now: Int, loops: [(Place, Place)]) -> Village {
-  var village = Village { ..Village.new(0), now: now - 1, cableway: Cableway.new(first_rope) }
-  for (from, to) in loops { village.cableway.string(from, to) }
-  village.run_quietly_until(now)
-  village
-}
-
-fn Village.status_of(self, line: Size) -> loading.Status { loading.statuses(@cableway)[line] }
 
 // Day 13 at 06:00, when Ada's loaf has just been baked and her butt holds 10 kg.
 fn frosty_baking() -> Village {
   var village = quiet_village(on_day(13, 5, 59), [(:bakery, :ada)])
   village.cableway.fill_butt(:ada, 10)
   due = on_day(13, 6)
-  village.run_quietly_until(due, [Errand { due, cargo: :bread, home: :ada }])
+  run_quietly_until(edit village, due, [Errand { due, cargo: :bread, home: :ada }])
   village
 }
 
 test "a loaf hangs below a frozen butt until 09:00, and arrives cold" {
   var village = frosty_baking()
   for minute in [on_day(13, 6), on_day(13, 8, 59)] {
-    village.run_quietly_until(minute)
-    expect village.cableway.loops[0].weight(:up) == 1 and village.status_of(0) == :stalled(4)
+    run_quietly_until(edit village, minute)
+    expect village.cableway.loops[0].weight(:up) == 1 and status_of(village, 0) == :stalled(4)
     expect village.cableway.butts.kilos(:ada) == 10
   }
 
-  village.run_quietly_until(on_day(13, 9))
+  run_quietly_until(edit village, on_day(13, 9))
   expect village.cableway.loops[0].weight(:down) == 4 and village.cableway.butts.kilos(:ada) == 6
-  village.run_quietly_until(on_day(13, 10))
-  expect village.loaves_at(:ada)
+  run_quietly_until(edit village, on_day(13, 10))
+  expect loaves_received(village, :ada)
     == [Loaf { baked_at: on_day(13, 6), came_at: on_day(13, 9, 13), was_warm: false }]
 }
 
 test "wrapping a butt thaws it at once, in time for a warm loaf" {
   var village = frosty_baking()
   village.cableway.add_rope(15)
-  village.run_quietly_until(on_day(13, 6, 30))
+  run_quietly_until(edit village, on_day(13, 6, 30))
   expect village.cableway.improve_butt(:ada, :wrap) == 15
   expect not village.cableway.butts.is_frozen(:ada) and village.cableway.butts.is_frozen(:well)
 
-  village.run_quietly_until(on_day(13, 6, 31))
+  run_quietly_until(edit village, on_day(13, 6, 31))
   expect village.cableway.loops[0].weight(:down) == 4
-  village.run_quietly_until(on_day(13, 7))
-  expect village.loaves_at(:ada)
+  run_quietly_until(edit village, on_day(13, 7))
+  expect loaves_received(village, :ada)
     == [Loaf { baked_at: on_day(13, 6), came_at: on_day(13, 6, 44), was_warm: true }]
 }
 
@@ -463,37 +416,37 @@ fn milk_for_bruno(due: Int) -> Village {
   var village = quiet_village(due - 1, [(:grocer, :bruno)])
   set_everywhere(edit village.cableway, :milk, :if_it_lifts)
   village.cableway.fill_butt(:bruno, 10)
-  village.run_quietly_until(due, [Errand { due, cargo: :milk, home: :bruno }])
+  run_quietly_until(edit village, due, [Errand { due, cargo: :milk, home: :bruno }])
   village
 }
 
 test "milk that sets off a minute before the frost keeps its water, and arrives" {
   var village = milk_for_bruno(on_day(13, 16, 59))
   expect village.cableway.loops[0].weight(:down) == 6
-  village.run_quietly_until(on_day(13, 17, 11))
-  expect village.has_on_its_way(:milk, :bruno)
-  village.run_quietly_until(on_day(13, 17, 12))
-  expect not village.has_on_its_way(:milk, :bruno)
+  run_quietly_until(edit village, on_day(13, 17, 11))
+  expect is_on_its_way(village, :milk, :bruno)
+  run_quietly_until(edit village, on_day(13, 17, 12))
+  expect not is_on_its_way(village, :milk, :bruno)
 }
 
 test "milk that's packed as the frost falls doesn't count on the water until morning" {
   var village = milk_for_bruno(on_day(13, 17))
   for minute in [on_day(13, 17), on_day(14, 8, 59)] {
-    village.run_quietly_until(minute)
+    run_quietly_until(edit village, minute)
     expect village.cableway.waiting.map(each => each.place) == [Place.grocer]
-    expect village.status_of(0) == :stalled(6)
+    expect status_of(village, 0) == :stalled(6)
   }
 
-  village.run_quietly_until(on_day(14, 9))
-  expect village.cableway.waiting.is_empty() and village.status_of(0) == :running
+  run_quietly_until(edit village, on_day(14, 9))
+  expect village.cableway.waiting.is_empty() and status_of(village, 0) == :running
 }
 
 test "a frozen butt takes in ballast and dew, and keeps them even under \"always\"" {
-  var village = quiet_village(on_day(13, 16, 54), first_loops)
+  var village = quiet_village(on_day(13, 16, 54))
   set_everywhere(edit village.cableway, :water, :always)
   village.cableway.set_rules(1, Rules.new())
   village.cableway.fill_butt(:cleo, 10)
-  village.run_quietly_until(on_day(13, 16, 55))
+  run_quietly_until(edit village, on_day(13, 16, 55))
   expect village.cableway.loops[2].weight(:down) == 10
 
   for (minute, kilos) in [
@@ -504,7 +457,7 @@ test "a frozen butt takes in ballast and dew, and keeps them even under \"always
     (on_day(14, 8, 59), 13),
     (on_day(14, 9), 0),
   ] {
-    village.run_quietly_until(minute)
+    run_quietly_until(edit village, minute)
     expect village.cableway.butts.kilos(:well) == kilos
   }
 
@@ -552,9 +505,9 @@ test "through a winter of careless buying, no frozen butt loses water and no rop
     capacities: Map.of(with_butts, place => (place, if place.role is :home { 20 } else { 60 })),
   }
 
-  village.jump_to(on_day(13))
+  jump_to(edit village, on_day(13))
   while village.now < on_day(16, 23, 59) {
-    if luck.below(120) == 0 { village.meddle(edit luck) }
+    if luck.below(120) == 0 { meddle(edit village, edit luck) }
     if luck.below(10) == 0 {
       (place, improvement) = (Place.all[luck.below(Place.all.size)], Improvement.all[luck.below(2)])
       ledger.buy(place, improvement, village.cableway.loops.sum(rope => Int(rope.length)))
@@ -587,16 +540,6 @@ test "through a winter of careless buying, no frozen butt loses water and no rop
   expect not ledger.wrapped.is_empty() and ledger.capacities.any((_, kilos) => kilos is 40 | 80)
 }
 
-// Jumps to the last minute of a day that has gone perfectly, or that brought no bread at all.
-pub fn jump_to_bedtime(edit village: Village, is_feast: Bool) {
-  village.now = on_day(village.day_number(), 23, 59)
-  village.errands.clear()
-  loaf = Loaf { baked_at: 0, came_at: 0, was_warm: true }
-  for edit family in village.households {
-    family.loaves = List.filled(if is_feast { 3 } else { 0 }, loaf)
-  }
-}
-
 // What's waiting and where, oldest first.
 fn Village.floors(self) -> Text {
   oldest_first = @cableway.waiting.sorted_by(each => each.parcel.id)
@@ -607,41 +550,41 @@ fn Village.floors(self) -> Text {
 // and her butt holds 5 kg.
 pub fn stalled_by_potatoes() -> Village {
   due = on_day(1, 12)
-  var village = quiet_village(due - 1, first_loops)
+  var village = quiet_village(due - 1)
   village.cableway.fill_butt(:well, 4 + 8)
   village.cableway.fill_butt(:cleo, 5)
   errands = [Cargo.bread, Cargo.potatoes].map(cargo => Errand { due, cargo, home: :cleo })
-  village.run_quietly_until(on_day(1, 12, 20), errands)
+  run_quietly_until(edit village, on_day(1, 12, 20), errands)
   village
 }
 
 test "once a loop is cleared, the loaf goes without the potatoes if their rule has changed" {
   var village = stalled_by_potatoes()
-  expect village.status_of(2) == :stalled(4)
+  expect status_of(village, 2) == :stalled(4)
   set_everywhere(edit village.cableway, :potatoes, :if_it_lifts)
   loading.clear_stall(edit village.cableway, 2)
   expect village.floors() == "bread at Well, potatoes at Well"
 
-  village.run_quietly_until(on_day(1, 12, 21))
+  run_quietly_until(edit village, on_day(1, 12, 21))
   expect village.cableway.loops[2].weight(:up) == 1 and village.cableway.loops[2].weight(:down) == 4
-  village.run_quietly_until(on_day(1, 12, 35))
-  expect village.loaves_at(:cleo)
+  run_quietly_until(edit village, on_day(1, 12, 35))
+  expect loaves_received(village, :cleo)
     == [Loaf { baked_at: on_day(1, 12), came_at: on_day(1, 12, 35), was_warm: true }]
-  expect village.floors() == "potatoes at Well" and village.status_of(2) == :stalled(7)
+  expect village.floors() == "potatoes at Well" and status_of(village, 2) == :stalled(7)
 }
 
 test "a cleared loop stalls again if no rule has changed" {
   var village = stalled_by_potatoes()
   loading.clear_stall(edit village.cableway, 2)
-  village.run_quietly_until(on_day(1, 12, 21))
-  expect village.cableway.loops[2].weight(:up) == 6 and village.status_of(2) == :stalled(4)
+  run_quietly_until(edit village, on_day(1, 12, 21))
+  expect village.cableway.loops[2].weight(:up) == 6 and status_of(village, 2) == :stalled(4)
   expect village.cableway.butts.kilos(:cleo) == 5
 }
 
 // Day 1 at 06:08, when Ada's laundry has just come off and left her loaf hanging, 8 m up.
 fn loaf_left_hanging() -> Village {
   var village = quiet_village(on_day(1, 5, 54), [(:bakery, :ada)])
-  village.run_quietly_until(on_day(1, 6, 8), [
+  run_quietly_until(edit village, on_day(1, 6, 8), [
     Errand { due: on_day(1, 5, 55), cargo: :laundry, home: :ada },
     Errand { due: on_day(1, 6), cargo: :bread, home: :ada },
   ])
@@ -652,27 +595,28 @@ fn loaf_left_hanging() -> Village {
 test "a loaf that's cleared loses its climb, and gets no fresher" {
   (is_cleared, came_at) = each((true, on_day(1, 7, 3)), (false, on_day(1, 6, 55)))
   var village = loaf_left_hanging()
-  village.run_quietly_until(on_day(1, 6, 30))
+  run_quietly_until(edit village, on_day(1, 6, 30))
   expect village.cableway.loops[0].baskets.map(basket => basket.height) == [8]
   if is_cleared {
     loading.clear_stall(edit village.cableway, 0)
     expect village.floors() == "bread at Bakery"
-    village.run_quietly_until(on_day(1, 6, 31))
+    run_quietly_until(edit village, on_day(1, 6, 31))
     expect village.cableway.loops[0].baskets.map(basket => basket.height) == [0]
   }
 
   laundry = Errand { due: on_day(1, 6, 50), cargo: :laundry, home: :ada }
-  village.run_quietly_until(on_day(1, 8), [laundry])
-  expect village.loaves_at(:ada) == [Loaf { baked_at: 6 * hour, came_at, was_warm: not is_cleared }]
+  run_quietly_until(edit village, on_day(1, 8), [laundry])
+  expect loaves_received(village, :ada)
+    == [Loaf { baked_at: 6 * hour, came_at, was_warm: not is_cleared }]
 }
 
 test "a loop that's cleared in the minute that it stalls has to start again from rest" {
   var village = loaf_left_hanging()
   loading.clear_stall(edit village.cableway, 0)
   village.cableway.fill_butt(:ada, 3)
-  expect village.status_of(0) == :stalled(1)
-  village.run_quietly_until(on_day(1, 6, 10))
-  expect village.status_of(0) == :stalled(1) and village.cableway.butts.kilos(:ada) == 3
+  expect status_of(village, 0) == :stalled(1)
+  run_quietly_until(edit village, on_day(1, 6, 10))
+  expect status_of(village, 0) == :stalled(1) and village.cableway.butts.kilos(:ada) == 3
 }
 
 test "clearing puts back what hasn't moved, and water goes in its butt if it fits, frozen or not" {
@@ -682,8 +626,8 @@ test "clearing puts back what hasn't moved, and water goes in its butt if it fit
   set_everywhere(edit village.cableway, :water, :always)
   village.cableway.fill_butt(:bruno, 2)
   errands = [Cargo.potatoes, Cargo.laundry].map(cargo => Errand { due, cargo, home: :bruno })
-  village.run_quietly_until(due, errands)
-  expect village.status_of(0) == :stalled(1) and village.cableway.butts.kilos(:bruno) == 0
+  run_quietly_until(edit village, due, errands)
+  expect status_of(village, 0) == :stalled(1) and village.cableway.butts.kilos(:bruno) == 0
 
   if gained > 0 { set_everywhere(edit village.cableway, :water, :barred) }
   village.cableway.fill_butt(:bruno, gained)
@@ -695,15 +639,15 @@ test "clearing puts back what hasn't moved, and water goes in its butt if it fit
 
 test "a cleared loop keeps its rope, and its turn at a shared landing" {
   due = on_day(1, 6)
-  var village = quiet_village(due - 1, first_loops)
+  var village = quiet_village(due - 1)
   errands = [Cargo.bread, Cargo.milk].map(cargo => Errand { due, cargo, home: :cleo })
-  village.run_quietly_until(due, errands)
+  run_quietly_until(edit village, due, errands)
   loading.clear_stall(edit village.cableway, 0)
   expect village.floors() == "bread at Bakery" and village.cableway.spare_rope() == 48
 
   village.cableway.fill_butt(:well, 6)
-  village.run_quietly_until(due + 1)
-  expect village.cableway.loops[0].weight(:down) == 4 and village.status_of(1) == :stalled(4)
+  run_quietly_until(edit village, due + 1)
+  expect village.cableway.loops[0].weight(:down) == 4 and status_of(village, 1) == :stalled(4)
 }
 
 test "a loop that's running isn't cleared, and its loaf arrives when it would have" {
@@ -711,7 +655,7 @@ test "a loop that's running isn't cleared, and its loaf arrives when it would ha
   run_until(edit village, 6 * hour + each(0..14))
   expect loading.clear_stall(edit village.cableway, 0) fails :not_stalled
   run_until(edit village, 7 * hour)
-  expect village.loaves_at(:cleo)
+  expect loaves_received(village, :cleo)
     == [Loaf { baked_at: 6 * hour, came_at: 6 * hour + 28, was_warm: true }]
 }
 
@@ -720,19 +664,19 @@ pub fn stalled_with_no_baskets() -> Village {
   due = on_day(1, 8)
   var village = quiet_village(due - 1, [(:grocer, :bruno)])
   set_everywhere(edit village.cableway, :milk, :if_it_lifts)
-  village.run_quietly_until(due, [Errand { due, cargo: :milk, home: :bruno }])
+  run_quietly_until(edit village, due, [Errand { due, cargo: :milk, home: :bruno }])
   village
 }
 
 test "a stalled loop is only cleared if it has a basket, though water will do" {
   var village = stalled_with_no_baskets()
-  expect village.status_of(0) == :stalled(6)
+  expect status_of(village, 0) == :stalled(6)
   expect loading.clear_stall(edit village.cableway, 0) fails :no_baskets
 
   set_everywhere(edit village.cableway, :water, :always)
   village.cableway.fill_butt(:bruno, 2)
-  village.run_quietly_until(village.now + 1)
-  expect village.status_of(0) == :stalled(4) and village.cableway.butts.kilos(:bruno) == 0
+  run_quietly_until(edit village, village.now + 1)
+  expect status_of(village, 0) == :stalled(4) and village.cableway.butts.kilos(:bruno) == 0
   loading.clear_stall(edit village.cableway, 0)
   expect village.floors() == "milk at Grocer" and village.cableway.butts.kilos(:bruno) == 2
 }
@@ -752,12 +696,12 @@ test "in random play, `c` lifts nothing, changes no parcel and leaves every loop
   var cleared_partway_down = 0
   for seed in 0..12 {
     var village = connected_village(seed), luck = random.new(seed + 500)
-    village.jump_to(on_day(if seed % 2 == 0 { 9 } else { 13 }))
+    jump_to(edit village, on_day(if seed % 2 == 0 { 9 } else { 13 }))
 
     // Water that always clips on is soon spent, so loops stall more often on their way.
     if seed >= 6 { set_everywhere(edit village.cableway, :water, :always) }
     for _ in 0..2 * day {
-      if luck.below(20) == 0 { village.meddle(edit luck) }
+      if luck.below(20) == 0 { meddle(edit village, edit luck) }
       village.pass_minute()
       line = luck.below(20)
       before = copy village.cableway
@@ -790,7 +734,7 @@ fn Village.meddle_while_paused(edit self, edit luck: Rng) {
         luck.below(@cableway.loops.size),
       ) catch _ {}
       1 => _ = @cableway.improve_butt(Place.all[luck.below(Place.all.size)], :wrap) catch _ {}
-      else => @meddle(edit luck)
+      else => meddle(edit self, edit luck)
     }
   }
 }
@@ -813,11 +757,11 @@ test "after any keys, a loop that isn't moving is stalled just as it will be in 
   var stalled_by_keys = 0, freed_by_keys = 0
   for seed in 0..8 {
     var village = connected_village(seed), luck = random.new(seed + 600)
-    village.jump_to(on_day(if seed % 2 == 0 { 9 } else { 13 }))
+    jump_to(edit village, on_day(if seed % 2 == 0 { 9 } else { 13 }))
     village.cableway.add_rope(60)
     for _ in 0..day {
       village.pass_minute()
-      if luck.below(20) == 0 { village.meddle(edit luck) }
+      if luck.below(20) == 0 { meddle(edit village, edit luck) }
       if luck.below(3) != 0 { continue }
 
       var paused = copy village

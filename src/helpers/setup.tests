@@ -2,6 +2,8 @@
 import ../cableway { Cableway }
 import ../cargo { Cargo }
 import ../hill { Place }
+import ../household { Loaf }
+import ../loading
 import ../rules { Rule, Rules }
 import ../village { Village }
 import ../weather { day, hour }
@@ -83,4 +85,17 @@ pub fn village_without_loops(seed: Int) -> Village {
 
 pub fn run_until(edit village: Village, minute: Int) {
   while village.now < minute { village.pass_minute() }
+}
+
+// The loaves that have come to this home today.
+pub fn loaves_received(village: Village, home: Place) -> List<Loaf> {
+  village.households.filter(family => family.home == home).flat_map(family => family.loaves)
+}
+
+pub fn is_on_its_way(village: Village, cargo: Cargo, home: Place) -> Bool {
+  village.cableway.parcels().any(parcel => parcel.cargo == cargo and parcel.home == home)
+}
+
+pub fn status_of(village: Village, line: Size) -> loading.Status {
+  loading.statuses(village.cableway)[line]
 }
