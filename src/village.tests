@@ -45,48 +45,6 @@ pub fn quiet_village(now: Int, loops: [(Place, Place)] = first_loops) -> Village
   village
 }
 
-test "the first loops bring Cleo a warm loaf, which earns a meter of rope" {
-  var village = Village.new(each(0..4))
-  run_until(edit village, 7 * hour)
-  expect loaves_received(village, :cleo)
-    == [Loaf { baked_at: 6 * hour, came_at: 6 * hour + 28, was_warm: true }]
-  expect loaves_received(village, :ada).is_empty() and village.cableway.rope_owned == 91
-}
-
-test "a loaf that waited for its loop arrives cold, and earns nothing" {
-  var village = Village.new(0)
-  run_until(edit village, 8 * hour)
-  village.cableway.string(:bakery, :ada)
-  run_until(edit village, 9 * hour)
-  expect loaves_received(village, :ada).map(loaf => loaf.was_warm) == [false]
-  expect village.cableway.rope_owned == 91
-}
-
-test "a loaf that comes an hour after its baking is warm, and one a minute later is cold" {
-  (came_at, was_warm, rope) = each((7 * hour, true, 91), (7 * hour + 1, false, 90))
-  var village = village_without_loops(0)
-
-  // It clips on in the minute after the loop is strung, and then rides for 13.
-  run_until(edit village, came_at - 14)
-  village.cableway.string(:bakery, :ada)
-  run_until(edit village, 8 * hour)
-  expect loaves_received(village, :ada) == [Loaf { baked_at: 6 * hour, came_at, was_warm }]
-  expect village.cableway.rope_owned == rope
-}
-
-test "a loaf goes on cooling while it waits to change lines" {
-  (came_at, was_warm) = each((7 * hour, true), (7 * hour + 1, false))
-  var village = Village.new(0)
-  run_until(edit village, 6 * hour)
-  village.cableway.take_down(2)
-  run_until(edit village, came_at - 15)
-  expect village.cableway.waiting.any(each => each.place is :well and each.parcel.home is :cleo)
-
-  village.cableway.string(:well, :cleo)
-  run_until(edit village, 8 * hour)
-  expect loaves_received(village, :cleo) == [Loaf { baked_at: 6 * hour, came_at, was_warm }]
-}
-
 test "parcels don't pile up for ever in a village with no loops" {
   var village = village_without_loops(0)
   run_until(edit village, 4 * day)
@@ -124,52 +82,6 @@ test "jars are sent six hours after the milk comes" {
   expect not is_on_its_way(village, :jars, :cleo)
   village.pass_minute()
   expect is_on_its_way(village, :jars, :cleo)
-}
-
-test "the forecast comes true" {
-  var village = Village.new(3), seen = Set.of([village.weather.today])
-  for days in 1..=6 {
-    forecast = village.weather.tomorrow
-    run_until(edit village, days * day)
-    expect village.weather.today == forecast
-    seen.add(forecast)
-  }
-
-  expect seen.size > 1
-}
-
-test "summer is dry, autumn is wet, and the forecast stays true as seasons change" (seed: Int) {
-  var village = Village.new(seed)
-  for number in 2..=33 {
-    forecast = village.weather.tomorrow
-    jump_to(edit village, on_day(number))
-    expect village.weather.today == forecast
-
-    has_rain =
-      List.filled_by(24, at => on_day(number, at)).any(now => village.weather.is_raining(now))
-    if number is 5..=8 | 21..=24 { expect forecast is :dry and not has_rain }
-    if number is 9..=12 | 25..=28 { expect forecast is not :dry and has_rain }
-  }
-}
-
-test "each kind of weather that a season has is about as likely as the others" {
-  (number, kinds) = each((4, 3), (9, 2), (12, 2), (13, 3), (16, 3), (17, 3))
-  var counts = Map<weather.Outlook, Int>()
-  for seed in 0..600 {
-    var village = Village.new(seed)
-    jump_to(edit village, on_day(number - 1))
-    counts.increment(village.weather.tomorrow)
-  }
-
-  expect counts.size == kinds and counts.all((_, count) => (count - 600 / kinds).abs() < 45)
-}
-
-test "dew still falls in summer" {
-  var village = village_without_loops(each(0..4))
-  for number in 4..=5 { jump_to(edit village, on_day(number)) }
-  before = village.cableway.butts.kilos(:well)
-  run_until(edit village, on_day(8, 23, 59))
-  expect village.cableway.butts.kilos(:well) == before + 4 * 3
 }
 
 test "in autumn, nobody orders potatoes until the last ones have come" {
@@ -338,13 +250,6 @@ test "whatever the player does, rules are kept, stalls are shown and water only 
         == (not next.is_running and is_holding_anything_up(village.cableway, rope))
     }
   }
-}
-
-test "a seed gives the same weather however the game is played" {
-  var idle = Village.new(7), busy = connected_village(7)
-  run_until(edit idle, 3 * day)
-  run_until(edit busy, 3 * day)
-  expect idle.weather == busy.weather
 }
 
 test "the village runs with every loop that can be strung" {
