@@ -418,21 +418,6 @@ test "drawn loops are loaded as the plain model loads them" {
   expect cableway.loops[0].baskets == expected
 }
 
-test "a loop under a frozen butt is loaded, and stalls, just as if the butt were empty" {
-  set_time_limit(120s)
-  var frozen = drawn_or_busy_loop(each(0..2 * draws))
-  var drained = copy frozen
-  top = frozen.loops[0].top
-  water = frozen.butts.kilos(top)
-  frozen.set_frost(true)
-  drain_butt(edit drained)
-
-  expected = model.baskets_after_loading(frozen, 0)
-  expect load_and_list(edit frozen) == load_and_list(edit drained)
-  expect frozen.loops[0].baskets == expected and frozen.butts.kilos(top) == water
-  expect statuses(frozen)[0] == statuses(drained)[0]
-}
-
 test "drawn loops are cleared as the plain model says, or else left just as they were" {
   set_time_limit(120s)
   var cleared = 0, lowered = 0

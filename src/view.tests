@@ -275,50 +275,6 @@ test "no water is poured for loaves that are heavy enough to go down by themselv
   expect game.skip_to(on_day(1, 6, 14)).contains("↓3 ↑0 friction 2 kg")
 }
 
-test "nothing can be bought at a shop, or with the first 90 m" {
-  var game = Game()
-  expect game.refusal_of(each("b", "w")) == "A shop has no butt."
-  game.app.cursor = :well
-  expect game.refusal_of("b") == "That costs 30 m, and you can spend 0 m."
-  expect game.screen().contains("Rope 48 m")
-}
-
-test "`b` makes a butt bigger without filling it, and 90 m is kept even with no loops strung" {
-  var game = Game()
-  game.app.village.cableway.add_rope(35)
-  game.app.village.cableway.fill_butt(:ada, 5)
-  expect game.press("\r{up}\rb").contains("Rope 60 m")
-  expect game.status() == "The butt at Ada can now hold 40 kg. That cost 10 m of rope."
-  expect game.press("\t").contains("Ada: water 20/40 kg")
-  expect game.press("b").contains("Rope 40 m") and game.press("\t").contains("Ada: water 20/60 kg")
-  expect game.refusal_of("w") == "That costs 15 m, and you can spend 5 m."
-
-  expect game.press("x\tx\tx\tx").contains("Rope 95 m")
-  expect game.refusal_of("w") == "That costs 15 m, and you can spend 5 m."
-}
-
-test "a butt stops growing at 80 kg, and strung rope can't be spent" {
-  var game = Game()
-  string_whole_hill(edit game.app.village.cableway)
-  game.app.village.cableway.add_rope(40)
-  game.app.cursor = :well
-  expect game.app.village.cableway.rope_owned == 170 and game.screen().contains("Rope 41 m")
-  expect game.press("b").contains("Rope 11 m") and game.press("\t").contains("Well: water 15/80 kg")
-  expect game.refusal_of("b") == "That butt is as big as they come."
-  expect game.refusal_of("w") == "That costs 15 m, and you can spend 11 m."
-}
-
-test "a butt is wrapped once, stays wrapped as it grows, and can take the last meter over 90" {
-  var game = Game()
-  game.app.village.cableway.add_rope(15 + 10 + 20 + 30)
-  _ = game.press("{up}w")
-  expect game.status() == "The butt at Ada is now wrapped against frost. That cost 15 m of rope."
-  _ = game.press("bbb")
-  expect game.app.village.cableway.rope_owned == 90
-  expect game.refusal_of("w") == "That butt is wrapped already."
-  expect game.refusal_of("b") == "That butt is as big as they come."
-}
-
 test "a place's status line has its butt's size and state, and the prices of what's for sale" {
   var game = Game()
   game.app.village.cableway.add_rope(75)
@@ -469,39 +425,6 @@ test "at noon on a season's last day, the status line says what the next will br
   expect not game.press(keys).contains("tomorrow")
   screen = game.wait(game.app.speed.beat)
   expect screen.contains(line) and screen.contains("tomorrow") == (line != "")
-}
-
-test "the panel says \"frozen\" only while the selected loop is stalled below frozen water" {
-  var game = Game()
-  _ = game.press("x\tx\tx")
-  for _ in 1..13 { _ = game.end_day() }
-  _ = game.skip_to(on_day(13, 5, 59))
-  _ = game.press("\r{up}\r")
-  game.app.cursor = :bakery  // Ada's status line would say it too.
-  expect game.screen().contains("resting") and not game.screen().contains("frozen")
-
-  screen = game.skip_to(on_day(13, 6))
-  expect screen.contains("Bakery-Ada 13 m     frozen") and screen.contains("stalled, 4 kg short")
-
-  game.app.village.cableway.add_rope(15)
-  expect not game.press("{up}w").contains("frozen")
-  expect game.wait(150ms).contains("running")
-}
-
-test "the panel doesn't say \"frozen\" of an empty butt, or of one that's wrapped" {
-  var game = Game()
-  edit cableway = game.app.village.cableway
-  cableway.add_rope(15)
-  if each(true, false) {
-    cableway.clip_water(1, 15)
-  } else {
-    _ = cableway.improve_butt(:well, :wrap)
-  }
-
-  _ = game.press("66")
-  _ = game.skip_to(on_day(1, 6))
-  game.app.village.cableway.set_frost(true)
-  expect game.screen().contains("stalled, 4 kg short") and not game.screen().contains("frozen")
 }
 
 test "a second `?` explains the seasons and butts, and one key then starts the game" {

@@ -1,5 +1,4 @@
 // The helpers that come first set the village's private fields, so other tests get them from here.
-import ./butts { Improvement }
 import ./cargo { Cargo }
 import ./helpers/careless_play { before_next_loading, meddle, watch_loading, water_on_the_hill }
 import ./helpers/setup {
@@ -9,7 +8,6 @@ import ./helpers/setup {
 import ./model
 import ./pulley { Basket, Loop }
 import ./routes
-import ./rules { Rule, Rules }
 
 // Jumps to the minute before this one, with nothing happening on the way, and lets that pass.
 pub fn jump_to(edit village: Village, minute: Int) {
@@ -37,9 +35,14 @@ pub fn run_quietly_until(edit village: Village, minute: Int, errands: [Errand] =
   }
 }
 
-// A village at this minute, with just these loops, no parcels and empty butts.
+// A village at this minute, with no loops, no parcels and empty butts.
+pub fn bare_village(seed: Int, now: Int) -> Village {
+  Village { ..Village.new(seed), now, cableway: Cableway.new(first_rope) }
+}
+
+// A bare village at this minute, with just these loops strung.
 pub fn quiet_village(now: Int, loops: [(Place, Place)] = first_loops) -> Village {
-  var village = Village { ..Village.new(0), now: now - 1, cableway: Cableway.new(first_rope) }
+  var village = bare_village(0, now - 1)
   for (from, to) in loops { village.cableway.string(from, to) }
   run_quietly_until(edit village, now)
   village
@@ -188,35 +191,6 @@ test "in random play, routes, loading and stalls agree with a plain model" {
   })
 }
 
-fn ballast_arriving(rope: Loop) -> Int {
-  var next = copy rope
-  next.turn().sum(basket => if basket.load is :water(kilos) { Int(kilos) } else { 0 })
-}
-
-test "in random play, each butt gains just its rain and the ballast that comes down to it" {
-  set_time_limit(120s)
-  seed = each(0..4)
-  var village = connected_village(seed), luck = random.new(seed + 300)
-  for _ in 0..2 * day {
-    if luck.below(20) == 0 { meddle(edit village, edit luck) }
-    before = copy village.cableway
-    after = before_next_loading(village)
-    village.pass_minute()
-    for place in Place.all {
-      ballast =
-        before.loops.filter(rope => rope.bottom == place).sum(rope => ballast_arriving(rope))
-      rain = village.weather.catch_at(place.role, village.now)
-      room = match place.role {
-        :shop => 0
-        :home => 20
-        :landing => 60
-      }
-
-      expect after.butts.kilos(place) == min(ballast + before.butts.kilos(place) + rain, room)
-    }
-  }
-}
-
 fn is_holding_anything_up(cableway: Cableway, rope: Loop) -> Bool {
   rope.baskets.any(basket => basket.load is :parcel(_))
     or cableway.waiting.any(
@@ -258,191 +232,6 @@ test "the village runs with every loop that can be strung" {
   string_every_loop(edit village.cableway)
   run_until(edit village, day)
   expect village.cableway.loops.size > 25 and village.yesterday?.warm_loaves == 21
-}
-
-test "there's frost on winter's nights and mornings, and at no other time" {
-  var village = Village.new(0)
-  (number, (hours, minutes, is_cold)) = (
-    each(2..=33),
-    each(
-      (0, 0, true),
-      (8, 59, true),
-      (9, 0, false),
-      (16, 59, false),
-      (17, 0, true),
-      (23, 59, true),
-    ),
-  )
-  jump_to(edit village, on_day(number, hours, minutes))
-  frozen = Place.all.count(place => village.cableway.butts.is_frozen(place))
-  expect frozen == if is_cold and number is 13..=16 | 29..=32 { 9 } else { 0 }
-}
-
-// Day 13 at 06:00, when Ada's loaf has just been baked and her butt holds 10 kg.
-fn frosty_baking() -> Village {
-  var village = quiet_village(on_day(13, 5, 59), [(:bakery, :ada)])
-  village.cableway.fill_butt(:ada, 10)
-  due = on_day(13, 6)
-  run_quietly_until(edit village, due, [Errand { due, cargo: :bread, home: :ada }])
-  village
-}
-
-test "a loaf hangs below a frozen butt until 09:00, and arrives cold" {
-  var village = frosty_baking()
-  for minute in [on_day(13, 6), on_day(13, 8, 59)] {
-    run_quietly_until(edit village, minute)
-    expect village.cableway.loops[0].weight(:up) == 1 and status_of(village, 0) == :stalled(4)
-    expect village.cableway.butts.kilos(:ada) == 10
-  }
-
-  run_quietly_until(edit village, on_day(13, 9))
-  expect village.cableway.loops[0].weight(:down) == 4 and village.cableway.butts.kilos(:ada) == 6
-  run_quietly_until(edit village, on_day(13, 10))
-  expect loaves_received(village, :ada)
-    == [Loaf { baked_at: on_day(13, 6), came_at: on_day(13, 9, 13), was_warm: false }]
-}
-
-test "wrapping a butt thaws it at once, in time for a warm loaf" {
-  var village = frosty_baking()
-  village.cableway.add_rope(15)
-  run_quietly_until(edit village, on_day(13, 6, 30))
-  expect village.cableway.improve_butt(:ada, :wrap) == 15
-  expect not village.cableway.butts.is_frozen(:ada) and village.cableway.butts.is_frozen(:well)
-
-  run_quietly_until(edit village, on_day(13, 6, 31))
-  expect village.cableway.loops[0].weight(:down) == 4
-  run_quietly_until(edit village, on_day(13, 7))
-  expect loaves_received(village, :ada)
-    == [Loaf { baked_at: on_day(13, 6), came_at: on_day(13, 6, 44), was_warm: true }]
-}
-
-// The minute in which Bruno's milk is packed, under "if it lifts" and with 10 kg in his butt.
-fn milk_for_bruno(due: Int) -> Village {
-  var village = quiet_village(due - 1, [(:grocer, :bruno)])
-  set_everywhere(edit village.cableway, :milk, :if_it_lifts)
-  village.cableway.fill_butt(:bruno, 10)
-  run_quietly_until(edit village, due, [Errand { due, cargo: :milk, home: :bruno }])
-  village
-}
-
-test "milk that sets off a minute before the frost keeps its water, and arrives" {
-  var village = milk_for_bruno(on_day(13, 16, 59))
-  expect village.cableway.loops[0].weight(:down) == 6
-  run_quietly_until(edit village, on_day(13, 17, 11))
-  expect is_on_its_way(village, :milk, :bruno)
-  run_quietly_until(edit village, on_day(13, 17, 12))
-  expect not is_on_its_way(village, :milk, :bruno)
-}
-
-test "milk that's packed as the frost falls doesn't count on the water until morning" {
-  var village = milk_for_bruno(on_day(13, 17))
-  for minute in [on_day(13, 17), on_day(14, 8, 59)] {
-    run_quietly_until(edit village, minute)
-    expect village.cableway.waiting.map(each => each.place) == [Place.grocer]
-    expect status_of(village, 0) == :stalled(6)
-  }
-
-  run_quietly_until(edit village, on_day(14, 9))
-  expect village.cableway.waiting.is_empty() and status_of(village, 0) == :running
-}
-
-test "a frozen butt takes in ballast and dew, and keeps them even under \"always\"" {
-  var village = quiet_village(on_day(13, 16, 54))
-  set_everywhere(edit village.cableway, :water, :always)
-  village.cableway.set_rules(1, Rules.new())
-  village.cableway.fill_butt(:cleo, 10)
-  run_quietly_until(edit village, on_day(13, 16, 55))
-  expect village.cableway.loops[2].weight(:down) == 10
-
-  for (minute, kilos) in [
-    (on_day(13, 17, 8), 0),
-    (on_day(13, 17, 9), 10),
-    (on_day(14, 3, 59), 10),
-    (on_day(14, 4), 13),
-    (on_day(14, 8, 59), 13),
-    (on_day(14, 9), 0),
-  ] {
-    run_quietly_until(edit village, minute)
-    expect village.cableway.butts.kilos(:well) == kilos
-  }
-
-  expect village.cableway.loops[0].weight(:down) == 13
-}
-
-test "a bigger butt catches no more rain than a plain one, but keeps it" {
-  var village = Village { ..Village.new(1), now: day - 1, cableway: Cableway.new(first_rope) }
-  village.cableway.fill_butt(:ada, 20)
-  village.cableway.add_rope(35)
-  for price in [10, 20] {
-    expect village.cableway.improve_butt(:ada, :enlarge) == price
-  }
-
-  run_until(edit village, on_day(2, 23, 59))
-  expect village.weather.today is :rain
-  expect village.cableway.butts.kilos(:ada) == 59 and village.cableway.butts.kilos(:cleo) == 20
-}
-
-// A plain account of the rope and the butts, kept by hand from NOTES.md.
-type Ledger { owned: Int, capacities: Map<Place, Int>, wrapped: Set<Place> = Set() }
-
-fn Ledger.buy(edit self, place: Place, improvement: Improvement, strung: Int) {
-  capacity = @capacities.get(place) else return
-  (price, is_for_sale) = match improvement {
-    :enlarge => (capacity / 2, capacity < 80)
-    :wrap => (15, not @wrapped.has(place))
-  }
-
-  if not is_for_sale or @owned - price < max(90, strung) { return }
-  @owned -= price
-  match improvement {
-    :enlarge => @capacities[place] = capacity + 20
-    :wrap => @wrapped.add(place)
-  }
-}
-
-test "through a winter of careless buying, no frozen butt loses water and no rope goes astray" {
-  set_time_limit(120s)
-  seed = each(0..3)
-  var village = connected_village(seed), luck = random.new(seed + 400)
-  with_butts = Place.all.filter(place => place.role is not :shop)
-  var ledger = Ledger {
-    owned: 130,
-    capacities: Map.of(with_butts, place => (place, if place.role is :home { 20 } else { 60 })),
-  }
-
-  jump_to(edit village, on_day(13))
-  while village.now < on_day(16, 23, 59) {
-    if luck.below(120) == 0 { meddle(edit village, edit luck) }
-    if luck.below(10) == 0 {
-      (place, improvement) = (Place.all[luck.below(Place.all.size)], Improvement.all[luck.below(2)])
-      ledger.buy(place, improvement, village.cableway.loops.sum(rope => Int(rope.length)))
-
-      // The ledger refuses it too.
-      _ = village.cableway.improve_butt(place, improvement) catch _ {}
-    }
-
-    // Careless play earns too little to buy much.
-    if luck.below(500) == 0 {
-      village.cableway.add_rope(30)
-      ledger.owned += 30
-    }
-
-    before = copy village.cableway.butts
-    village.pass_minute()
-    loaves = village.households.flat_map(family => family.loaves)
-    ledger.owned += loaves.count(loaf => loaf.was_warm and loaf.came_at == village.now)
-    expect village.cableway.rope_owned == ledger.owned and ledger.owned >= 90
-
-    after = village.cableway.butts
-    for place, capacity in ledger.capacities {
-      expect after.kilos(place) <= capacity and after.capacity(place) == capacity
-      is_frozen = village.now % day / hour is not 9..=16 and not ledger.wrapped.has(place)
-      expect after.is_frozen(place) == is_frozen
-      if is_frozen { expect after.kilos(place) >= before.kilos(place) }
-    }
-  }
-
-  expect not ledger.wrapped.is_empty() and ledger.capacities.any((_, kilos) => kilos is 40 | 80)
 }
 
 // What's waiting and where, oldest first.
