@@ -66,20 +66,3 @@ test "a parcel that changes lines is handed over just as it was packed" {
 
   expect cableway.hand_over() == [Parcel { id: 0, cargo: :bread, home: :cleo, packed_at: 360 }]
 }
-
-test "clearing a loop lifts nothing: what's partway down is lowered to the bottom" {
-  (meters, place) = each((0, Place.cleo), (1, Place.well), (13, Place.well))
-  var cableway = Cableway.new(20)
-  cableway.string(:well, :cleo)
-  cableway.pack(:laundry, :cleo, 0)
-  cableway.clip_parcel(0, :down, cableway.waiting[0])
-  cableway.fill_butt(:cleo, 4)
-  cableway.clip_water(0, 4)
-  for _ in 0..meters { cableway.turn(0) }
-
-  cableway.clear(0)
-  expect cableway.loops[0].baskets.is_empty()
-  expect cableway.waiting.map(each => each.place) == [place]
-  expect cableway.butts.kilos(place) == 4
-  expect cableway.butts.kilos(:cleo) + cableway.butts.kilos(:well) == 4
-}

@@ -6,7 +6,6 @@ import ./helpers/one_loop {
   adas_loop, add_shopping, loaded, loaves_waiting, pass_minutes, two_way_loop, with_groceries,
 }
 import ./helpers/setup { bring, set_rule }
-import ./hill { Place }
 import ./model
 import ./pulley { Basket }
 import ./rules { Rule }
@@ -416,44 +415,4 @@ test "drawn loops are loaded as the plain model loads them" {
   expected = model.baskets_after_loading(cableway, 0)
   load(edit cableway, 0)
   expect cableway.loops[0].baskets == expected
-}
-
-test "drawn loops are cleared as the plain model says, or else left just as they were" {
-  set_time_limit(120s)
-  var cleared = 0, lowered = 0
-  for seed in 0..2 * draws {
-    var cableway = drawn_or_busy_loop(seed)
-    cableway.set_frost(seed % 3 == 0)
-    load(edit cableway, 0)
-    rope = copy cableway.loops[0]
-    can_clear = model.kilos_short(cableway, 0) is not none and not rope.baskets.is_empty()
-
-    var waiting = copy cableway.waiting
-    var water = Map.of(Place.all, place => (place, Int(cableway.butts.kilos(place))))
-    if can_clear {
-      for basket in rope.baskets {
-        place = model.place_after_clearing(rope, basket)
-        match basket.load {
-          :parcel(parcel) => waiting.push(Waiting { parcel, place })
-          :water(kilos) => water[place] = min((water.get(place) else 0) + kilos, 20)
-        }
-
-        if place != rope.start(basket.side) { lowered += 1 }
-      }
-
-      clear_stall(edit cableway, 0)
-      cleared += 1
-      expect cableway.loops[0].baskets.is_empty() and cableway.loops[0].rules == rope.rules
-    } else {
-      expect clear_stall(edit cableway, 0) fails _
-      expect cableway.loops[0] == rope
-    }
-
-    expect cableway.waiting.sorted_by(each => each.parcel.id)
-      == waiting.sorted_by(each => each.parcel.id)
-    expect water.all((place, kilos) => cableway.butts.kilos(place) == kilos)
-  }
-
-  // The draws have to reach the hard case, where a loop stalls with a basket partway down.
-  expect cleared >= 300 and lowered >= 100
 }

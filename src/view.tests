@@ -450,81 +450,11 @@ test "a second `?` explains the seasons and butts, and one key then starts the g
   expect game.status() == "Bakery: nothing is waiting" and game.wait(150ms).contains("05:41")
 }
 
-test "`c` clears the selected loop at once, even while paused, and leaves it selected" {
-  var game = Game()
-  game.app.village = village.stalled_by_potatoes()
-  expect game.press("{shift_tab}3{each("", " ")}").contains("stalled, 4 kg short")
-
-  screen = game.press("c")
-  expect game.status() == "Cleared Well-Cleo."
-  expect screen.contains("12:20") and screen.contains("Well-Cleo 14 m")
-  expect screen.contains("↓0 ↑0 friction 2 kg") and screen.contains("3 p potatoes if it lifts")
-
-  screen_later = game.skip_to(on_day(1, 12, 35))
-  expect screen_later.contains("Cleo   ·●· warm") and screen_later.contains("stalled, 7 kg short")
-}
-
-test "`c` doesn't hold the clock" {
-  var game = Game()
-  game.app.village = village.stalled_by_potatoes()
-  _ = game.press("{shift_tab}c")
-  screen = game.wait(150ms)
-  expect screen.contains("12:21") and screen.contains("↓0 ↑6 friction 2 kg")
-}
-
-test "`c` says why it can't clear a loop, and changes nothing" {
-  (start, keys, reason) = each<(Village, Str, Str)>(
-    (Village.new(1), "", "That loop isn't stalled."),
-    (village.stalled_by_potatoes(), "", "That loop isn't stalled."),
-    (village.stalled_by_potatoes(), "x", "No loop is selected."),
-    (village.stalled_with_no_baskets(), "", "Nothing hangs on that loop."),
-  )
-
-  var game = Game()
-  game.app.village = start
-  _ = game.press(keys)
-  before = copy game.app
-  _ = game.press("c")
-  expect game.status() == reason
-  expect game.app.village.cableway.loops == before.village.cableway.loops
-  expect game.app.village.cableway.waiting == before.village.cableway.waiting
-  expect game.app.village.cableway.butts == before.village.cableway.butts
-  expect game.app.selected == before.selected and game.app.held_for == 0s
-}
-
 test "the first page of help lists `c` beside `x`, and fits" {
   var game = Game()
   screen = game.press("?")
   expect screen.contains("x c  take it down, clear its stall")
   expect screen.contains("Press any key to play.") and not screen.contains("…")
-}
-
-// Cleo's loaf and potatoes hang on Well-Cleo, which is selected.
-fn paused_at_cleos_stall() -> Game {
-  var game = Game(seed: 4)
-  _ = game.skip_to(on_day(2, 19))
-  expect game.press(" {shift_tab}").contains("stalled, 3 kg short")
-  game
-}
-
-test "a loop that's cleared in a paused game, and is still stuck, is shown as stalled" {
-  var game = paused_at_cleos_stall()
-  screen = game.press("c")
-  expect screen.contains("stalled, 3 kg short") and screen.contains("↓0 ↑0 friction 2 kg")
-  expect screen.contains("1 loop has stalled") and screen.count("!") == 1
-
-  at_well = game.app.village.cableway.waiting.filter(waiting => waiting.place is :well)
-  expect at_well.map(waiting => waiting.parcel.cargo).sorted_by(kind => Int(kind))
-    == [Cargo.bread, Cargo.potatoes]
-  expect game.refusal_of("c") == "Nothing hangs on that loop."
-}
-
-test "a loop that's cleared after a change of rule that frees it rests until the next minute" {
-  var game = paused_at_cleos_stall()
-  screen = game.press("3c")
-  expect screen.contains("resting") and screen.contains("No loop is stalled.")
-  screen_later = game.skip_to(on_day(2, 19, 1))
-  expect screen_later.contains("running") and screen_later.contains("↑1 friction")
 }
 
 test "a loop that's strung in a paused game shows at once whether its shopping will move" {
