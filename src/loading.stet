@@ -47,7 +47,7 @@ fn spare_kilos(cableway: Cableway, rope: Loop, shopping: Cargo) -> Int {
 }
 
 // The most urgent shopping that's on a loop.
-fn shopping_aboard(rope: Loop) -> Cargo? {
+pub fn shopping_aboard(rope: Loop) -> Cargo? {
   claim if result is some(cargo) { cargo.is_shopping() and rope.carries(cargo) }
 
   Cargo.all.first_where(

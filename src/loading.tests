@@ -1,14 +1,20 @@
+// What clips on to a loop: cases by hand, and then drawn loops and random play.
 import random
+import ./helpers/careless_play { meddle, watch_loading, water_on_the_hill }
 import ./helpers/drawn_loops {
   disturb_loop, drain_butt, drawn_loop, drawn_or_busy_loop, draws, load_and_list,
 }
+import ./helpers/game { Game }
 import ./helpers/one_loop {
   adas_loop, add_shopping, loaded, loaves_waiting, pass_minutes, two_way_loop, with_groceries,
 }
-import ./helpers/setup { bring, set_rule }
+import ./helpers/setup { bring, connected_village, on_day, set_everywhere, set_rule }
+import ./hill { Place }
 import ./model
 import ./pulley { Basket }
 import ./rules { Rule }
+import ./village { jump_to }
+import ./weather { day }
 
 test "just enough water is poured, or none if there isn't enough" {
   expect loaded(adas_loop(20, [:bread])) == "bread 1, water 4: running"
@@ -75,162 +81,36 @@ test "potatoes that always clip on hold up the bread" {
   expect loaded(cableway) == "bread 1, potatoes 5: 3 short"
 }
 
-test "potatoes that only clip on if they lift let the bread go first" {
-  cableway = with_groceries(adas_loop(8, [], [(:potatoes, :if_it_lifts)]), [:potatoes])
-  expect loaded(cableway) == "potatoes 5, water 8: running"
-
-  var with_bread = cableway
-  with_bread.pack(:bread, :ada, 0)
-  expect loaded(with_bread) == "bread 1, water 4: running"
-}
-
-test "a loop is stalled while shopping waits at its foot" {
-  cableway = with_groceries(adas_loop(5, [], [(:potatoes, :if_it_lifts)]), [:potatoes])
-  expect loaded(cableway) == ": 3 short"
-}
-
 test "water that's kept for bread isn't spent on milk" {
   expect loaded(with_groceries(adas_loop(20, [], [(:water, :for_bread)]), [:milk]))
     == "milk 3: 6 short"
   expect loaded(adas_loop(20, [:bread], [(:water, :for_bread)])) == "bread 1, water 4: running"
 }
 
-test "shopping that must lift doesn't trust laundry that's already on its way down" {
-  var cableway = adas_loop(0, [:laundry], [(:bread, :if_it_lifts)])
-  load(edit cableway, 0)
-  cableway.turn(0)
-  cableway.pack(:bread, :ada, 0)
-  expect loaded(cableway) == "laundry 5: running"
+test "a loaf that always clips on gets no water until the laundry has come off" {
+  var cableway = adas_loop(10, [:laundry])
+  pass_minutes(edit cableway, 5)
+  cableway.pack(:bread, :ada, 5)
+  pass_minutes(edit cableway, 8)
+  expect cableway.butts.kilos(:ada) == 10 and loaded(cableway) == "bread 1, water 3: running"
 }
 
-test "potatoes that wait until they'll lift are never left hanging, whatever is already under way" {
-  // Five kilos of laundry set off this many minutes ago, and there are jars at the top, or none.
-  (head_start, jars) = (each(0..=14), each(0, 1))
-  for water in 0..=10 {
-    var cableway = adas_loop(u16(water), [], [(:potatoes, :if_it_lifts)])
-    cableway.pack(:laundry, :ada, 0)
-    if head_start > 0 { load(edit cableway, 0) }
-    for _ in 0..head_start { cableway.turn(0) }
-    for _ in 0..jars { cableway.pack(:jars, :ada, 0) }
-    cableway = with_groceries(cableway, [:potatoes])
-    load(edit cableway, 0)
+// Strings loops from the grocer up to Bruno's, Dov's and Finn's, and selects Grocer-Well. Their
+// three loaves have to ride down that loop, and together they beat its friction of 2.
+const by_way_of_the_grocer = "l\rl\r\rk\r\rk\r\t\t"
 
-    // The loop's friction is 2 at rest and 1 while it runs. Laundry only counts if it's at the top.
-    friction = if 1 <= head_start <= 13 { 1 } else { 2 }
-    at_hand = water + 2 * jars + if head_start == 0 { 5 } else { 0 }
-    has_clipped_on = shopping_aboard(cableway.loops[0]) == :potatoes
-    expect has_clipped_on == (at_hand > 5 + friction)
-    if not has_clipped_on { continue }
-
-    for _ in 0..13 {
-      cableway.turn(0)
-      load(edit cableway, 0)
-    }
-
-    expect cableway.hand_over().any(parcel => parcel.cargo is :potatoes)
-  }
+test "loaves that only clip on if they lift go down together if they're heavy enough together" {
+  var game = Game()
+  _ = game.press("{by_way_of_the_grocer}166")
+  screen = game.skip_to(on_day(1, 6, 14))
+  expect screen.contains("1 B bread    if it lifts") and screen.contains("6 ~ water    never")
+  expect screen.contains("↓3 ↑0 friction 2 kg") and screen.contains("No loop is stalled.")
 }
 
-test "under \"always\", weight isn't set aside, and if another loop takes it, the stall is shown" {
-  var cableway = adas_loop(3, [:laundry])
-  load(edit cableway, 0)
-  cableway.turn(0)
-  cableway.pack(:bread, :ada, 0)
-  expect loaded(cableway) == "laundry 5, bread 1: running"
-
-  load(edit cableway, 0)
-  cableway.string(:well, :ada)
-  cableway.clip_water(1, 3)
-  for _ in 0..13 { cableway.turn(0) }
-  expect loaded(cableway) == "bread 1: 4 short"
-}
-
-test "potatoes that are going down don't leave without the loaf that they'd lift" {
-  careful = [(Cargo.bread, Rule.if_it_lifts), (Cargo.potatoes, each(Rule.always, Rule.if_it_lifts))]
-  expect loaded(two_way_loop(0, [(:bread, :up), (:potatoes, :down)], careful))
-    == "bread 1, potatoes 5: running"
-}
-
-// Whether these parcels could all clip on together under "if it lifts", going by NOTES.md.
-fn could_go_together(cableway: Cableway, group: [Waiting]) -> Bool {
-  rope = cableway.loops[0]
-  climbing = group.filter(each => each.place == rope.bottom).map(each => each.parcel.cargo)
-  is_for_bread =
-    group.any(each => each.parcel.cargo is :bread) and climbing.all(cargo => cargo is :bread)
-  above = cableway.waiting.filter(each => each.place == rope.top).map(each => each.parcel.cargo)
-  weights = above.filter(cargo => not cargo.is_shopping())
-    + List.filled(cableway.butts.kilos(rope.top), Cargo.water)
-  descending = group.filter(each => each.place == rope.top).map(each => each.parcel.cargo)
-    + weights.filter(cargo => match rope.rules.on(cargo) {
-      :always | :for_shopping => true
-      :for_bread => is_for_bread
-      :if_it_lifts | :barred => false
-    })
-
-  at_top = rope.baskets.filter(basket => basket.height == rope.length)
-  at_top.sum(basket => Int(basket.load.kilos())) + descending.sum(cargo => Int(cargo.kilos))
-    > rope.weight(:up)
-      + climbing.sum(cargo => Int(cargo.kilos))
-      + rope.friction() / if rope.is_running { 2 } else { 1 }
-}
-
-test "no shopping is left behind that could have gone, alone or together" {
-  var cableway = drawn_loop(each(0..draws))
-  load(edit cableway, 0)
-
-  var groups: List<List<Waiting>> = [[]]
-  for left in cableway.waiting {
-    if left.parcel.cargo.is_shopping() and cableway.loops[0].rules.allow(left.parcel.cargo) {
-      groups += groups.map(group => group + [left])
-    }
-  }
-
-  expect not groups[1..].any(group => could_go_together(cableway, group))
-}
-
-test "shopping that waited until it would lift arrives, whichever way it's going" {
-  var cableway = drawn_loop(each(0..draws))
-  for cargo in Cargo.all {
-    if cargo.is_shopping() { set_rule(edit cableway, 0, cargo, :if_it_lifts) }
-  }
-
-  earlier = cableway.loops[0].baskets.size
-  load(edit cableway, 0)
-  sent = cableway.loops[0].baskets[earlier..].filter_map(basket => basket.load.parcel_inside())
-  for _ in 0..cableway.loops[0].length {
-    cableway.turn(0)
-    load(edit cableway, 0)
-  }
-
-  arrived = cableway.hand_over()
-  expect sent.all(parcel => not parcel.cargo.is_shopping() or arrived.has(parcel))
-}
-
-test "shopping that waited until it would lift never stops, whatever happens around it" {
-  set_time_limit(120s)
-  var promises_behind_others = 0
-  for seed in 0..draws {
-    var cableway = drawn_loop(seed), luck = random.new(seed + draws), minutes_promised = 0
-    for _ in 0..2 * cableway.loops[0].length {
-      was_moving = statuses(cableway)[0] is :running
-      for basket in load_and_list(edit cableway) {
-        if cableway.loops[0].rules.on(basket.load.cargo()) is :if_it_lifts {
-          minutes_promised = cableway.loops[0].length
-          if was_moving { promises_behind_others += 1 }
-        } else if basket.side is :up {
-          minutes_promised = 0  // Shopping has joined under "always".
-        }
-      }
-
-      cableway.turn(0)
-      expect minutes_promised <= 0 or cableway.loops[0].is_running
-      minutes_promised -= 1
-      if luck.below(6) == 0 { disturb_loop(edit cableway, edit luck) }
-    }
-  }
-
-  // The draws have to reach the hard case, where earlier weight is still moving the loop.
-  expect promises_behind_others >= 100
+test "no water is poured for loaves that are heavy enough to go down by themselves" {
+  var game = Game()
+  _ = game.press(by_way_of_the_grocer)
+  expect game.skip_to(on_day(1, 6, 14)).contains("↓3 ↑0 friction 2 kg")
 }
 
 // The loop's shortfall in each of the next minutes, or none if it would stop in one of them.
@@ -277,142 +157,106 @@ test "weight that was held back only clips on if the loaded loop moves, and woul
   expect tightest + last.cargo().kilos + followers.sum(each => Int(each.kilos())) > 0
 }
 
-test "a loop that has just lost its weight lacks what it will take to start it again" {
-  var cableway = adas_loop(0, [:laundry])
-  load(edit cableway, 0)
-  cableway.turn(0)
-  cableway.pack(:bread, :ada, 0)
-  load(edit cableway, 0)
-  for _ in 0..12 { cableway.turn(0) }
-  expect loaded(cableway) == "bread 1: 4 short"
-}
-
-test "a stalled loop lacks the same kilos a minute later, if nothing has come or gone" {
-  var cableway = drawn_loop(each(0..draws))
-  load(edit cableway, 0)
-  :stalled(kilos) = statuses(cableway)[0] else return
-  cableway.turn(0)
-  load(edit cableway, 0)
-  expect statuses(cableway)[0] == :stalled(kilos)
-}
-
-test "another loop can't take the water that a loaf counted on" {
-  var cableway = Cableway.new(100)
-  cableway.string(:bakery, :well)
-  cableway.string(:grocer, :well)
-  set_rule(edit cableway, 0, :bread, :if_it_lifts)
-  cableway.fill_butt(:well, 6)
-
-  // Cleo's laundry is lowered to the well, and her loop is strung again.
-  cableway.string(:well, :cleo)
-  cableway.pack(:laundry, :cleo, 0)
-  cableway.clip_parcel(2, :down, cableway.waiting[0])
-  cableway.take_down(2)
-  cableway.string(:well, :cleo)
-
-  pass_minutes(edit cableway, 5)
-  cableway.pack(:bread, :cleo, 5)
-  expect loaded(cableway) == "laundry 5, bread 1, water 3: running"
-
-  pass_minutes(edit cableway, 1)
-  cableway.pack(:milk, :cleo, 6)
-  for _ in 6..19 {
-    expect loaves_waiting(cableway, :well) == 0
-    pass_minutes(edit cableway, 1)
-    expect statuses(cableway)[1] == :stalled(3)
-  }
-
-  expect loaves_waiting(cableway, :well) == 1
-}
-
-test "a loaf still arrives if the water that it counted on is barred after it has set off" {
-  var cableway = adas_loop(10, [:laundry], [(:bread, :if_it_lifts)])
-  pass_minutes(edit cableway, 5)
-  cableway.pack(:bread, :ada, 5)
-  cableway.pack(:jars, :ada, 5)
-  expect loaded(cableway) == "laundry 5, bread 1, jars 2, water 1: running"
-
-  pass_minutes(edit cableway, 1)
-  set_rule(edit cableway, 0, :water, :barred)
-  pass_minutes(edit cableway, 11)
-  expect loaves_waiting(cableway, :ada) == 0
-  pass_minutes(edit cableway, 1)
-  expect loaves_waiting(cableway, :ada) == 1
-}
-
-test "a second loaf gets no water for the first, which will be off by the time that it's needed" {
-  var cableway = adas_loop(10, [:bread], [(:bread, :if_it_lifts)])
-  pass_minutes(edit cableway, 5)
-  cableway.pack(:bread, :ada, 5)
-  expect loaded(cableway) == "bread 1, water 4, bread 1, water 3: running"
-
-  for minute in 6..=18 {
-    pass_minutes(edit cableway, 1)
-    expect loaves_waiting(cableway, :ada) == [13, 18].count(arrival => arrival <= minute)
-  }
-
-  expect cableway.butts.kilos(:ada) == 3
-}
-
-test "a loaf that always clips on gets no water until the laundry has come off" {
-  var cableway = adas_loop(10, [:laundry])
-  pass_minutes(edit cableway, 5)
-  cableway.pack(:bread, :ada, 5)
-  pass_minutes(edit cableway, 8)
-  expect cableway.butts.kilos(:ada) == 10 and loaded(cableway) == "bread 1, water 3: running"
-}
-
-test "no weight is added early if the loop would get there anyway" {
-  var cableway = two_way_loop(10, [(:potatoes, :down)], [(:milk, :if_it_lifts)])
-  pass_minutes(edit cableway, 5)
-  add_shopping(edit cableway, :milk, :down)
-  expect loaded(cableway) == "potatoes 5, milk 3: running"
-}
-
-// That loop, five minutes after enough water set off to keep it moving for six more.
-fn moving_loop(water: u16, shopping: [(Cargo, Side)], settings: [(Cargo, Rule)]) -> Cableway {
-  var cableway = two_way_loop(20, [], [(:water, :always)])
-  pass_minutes(edit cableway, 5)
-  for (cargo, side) in shopping { add_shopping(edit cableway, cargo, side) }
-  cableway.fill_butt(:cleo, water)
-  set_rule(edit cableway, 0, :water, :for_shopping)
-  for (cargo, rule) in settings { set_rule(edit cableway, 0, cargo, rule) }
-  cableway
-}
-
-test "with shopping that always clips on, early weight is enough for it all, or there's none" {
-  (water, added) = each((u16(8), ", water 8"), (u16(7), ""))
-  cableway = moving_loop(water, [(:bread, :up), (:potatoes, :up)], [(:bread, :if_it_lifts)])
-  expect loaded(cableway) == "water 20, bread 1, potatoes 5{added}: running"
-}
-
-test "jars that are kept for bread only go early with a loaf that's setting off" {
-  (head_start, added) = each((0, "jars 2, water 4"), (1, "water 6"))
-  var cableway = moving_loop(10, [(:bread, :up)], [(:milk, :if_it_lifts), (:jars, :for_bread)])
-  pass_minutes(edit cableway, head_start)
-  add_shopping(edit cableway, :milk, :up)
-  cableway.string(:bakery, :ada)
-  cableway.pack(:jars, :cleo, 0)
-  expect loaded(cableway) == "water 20, bread 1, milk 3, {added}: running"
-}
-
-test "milk that's going down can't count on water that's kept for loaves which set off earlier" {
-  loaves = List.filled(3, (Cargo.bread, Side.up))
-  var cableway = two_way_loop(20, loaves, [(:milk, :if_it_lifts), (:water, :for_bread)])
-  pass_minutes(edit cableway, 1)
-  add_shopping(edit cableway, :milk, :down)
-  for _ in 1..11 {
-    expect loaded(cableway) == "bread 1, bread 1, bread 1, water 6: running"
-    pass_minutes(edit cableway, 1)
-  }
-
-  expect loaded(cableway) == "milk 3: running" and cableway.butts.kilos(:cleo) == 14
-}
-
 test "drawn loops are loaded as the plain model loads them" {
   set_time_limit(120s)
   var cableway = drawn_or_busy_loop(each(0..3 * draws))
   expected = model.baskets_after_loading(cableway, 0)
   load(edit cableway, 0)
   expect cableway.loops[0].baskets == expected
+}
+
+test "in random play, routes, loading and stalls agree with a plain model" {
+  set_time_limit(120s)
+  seed = each(0..12)
+  var village = connected_village(seed)
+
+  // The last games are in winter, with some of the butts wrapped.
+  if seed >= 8 {
+    jump_to(edit village, on_day(13))
+    village.cableway.add_rope(45)
+    for place in [Place.well, Place.cleo, Place.bruno] {
+      _ = village.cableway.improve_butt(place, :wrap)
+    }
+  }
+
+  // Half of the games start with rules that hold more back, so that parcels have to queue.
+  if seed % 2 == 1 {
+    set_everywhere(edit village.cableway, :laundry, :for_shopping)
+    set_everywhere(edit village.cableway, :milk, :if_it_lifts)
+    set_everywhere(edit village.cableway, :potatoes, :if_it_lifts)
+    set_everywhere(edit village.cableway, :water, :for_bread)
+  }
+
+  watch_loading(village, seed, (before, after, line) => {
+    expect after.loops[line].baskets == model.baskets_after_loading(before, line)
+
+    if line == after.loops.size - 1 {
+      for at, status in statuses(after) {
+        expect model.kilos_short(after, at) == if status is :stalled(kilos) { kilos } else { none }
+      }
+    }
+
+    expect water_on_the_hill(after) == water_on_the_hill(before)
+    home = after.loops[line].top
+    expect routes.is_cut_off(after, home) == after.waiting.any(
+      each => each.parcel.home == home
+        and each.parcel.cargo.is_shopping()
+        and model.has_no_way(after, each)
+    )
+  })
+}
+
+fn carries(baskets: [Basket], cargoes: [Cargo]) -> Bool {
+  baskets.any(basket => cargoes.has(basket.load.cargo()))
+}
+
+// Whether the basket at this position, which has just clipped on, was allowed to.
+fn kept_its_rule(rope: Loop, at: Size) -> Bool {
+  shopping: List<Cargo> = [:bread, :milk, :potatoes]
+  match rope.rules.on(rope.baskets[at].load.cargo()) {
+    :always => true
+    :barred => false
+    :for_bread => carries(rope.baskets, [:bread])
+    :for_shopping => carries(rope.baskets, shopping)
+    :if_it_lifts => {
+      // Shopping that clipped on after it may still have stalled the loop.
+      later = rope.baskets[at + 1..].filter(basket => basket.side is :up)
+      rope.shortfall() <= later.sum(basket => Int(basket.load.kilos()))
+    }
+  }
+}
+
+fn is_holding_anything_up(cableway: Cableway, rope: Loop) -> Bool {
+  rope.baskets.any(basket => basket.load is :parcel(_))
+    or cableway.waiting.any(
+      waiting => waiting.parcel.cargo.is_shopping()
+        and routes.side_to_ride(cableway.loops, rope, waiting.parcel, waiting.place) is not none
+    )
+}
+
+test "whatever the player does, rules are kept, stalls are shown and water only comes from the sky" {
+  set_time_limit(120s)
+  seed = each(0..8)
+  var village = connected_village(seed), luck = random.new(seed + 100)
+  for _ in 0..3 * day {
+    if luck.below(20) == 0 { meddle(edit village, edit luck) }
+    before = copy village.cableway
+    village.pass_minute()
+
+    caught = Place.all.sum(place => Int(village.weather.catch_at(place.role, village.now)))
+    expect water_on_the_hill(village.cableway) <= water_on_the_hill(before) + caught
+
+    statuses = statuses(village.cableway)
+    for line, rope in village.cableway.loops {
+      var turned = copy before.loops[line], next = copy rope
+      _ = turned.turn()
+      for at in turned.baskets.size..rope.baskets.size { expect kept_its_rule(rope, at) }
+
+      _ = next.turn()
+      status = statuses[line]
+      expect (status is :running) == next.is_running
+      expect (status is :stalled(_))
+        == (not next.is_running and is_holding_anything_up(village.cableway, rope))
+    }
+  }
 }

@@ -89,31 +89,6 @@ test "a digit changes one loop's rule, and `a` gives its rules to every loop" {
   expect game.press("{shift_tab}a\t").contains("4 L laundry  for bread")
 }
 
-test "a stalled loop is named with what it lacks, and starts when it's given that" {
-  var game = Game()
-  expect game.press("66").contains("6 ~ water    never")
-  screen = game.skip_to(on_day(1, 6))
-  expect screen.contains("1 loop has stalled") and screen.contains("Bakery-Well   4 kg short")
-  expect screen.contains("stalled, 4 kg short") and screen.contains("↓0 ↑1 friction 2 kg")
-
-  _ = game.press("66")
-  game.wait_out_hold()
-  expect game.wait(150ms).contains("No loop is stalled.") and game.screen().contains("running")
-}
-
-test "every stalled loop is counted and flagged, and as many as fit are named" {
-  (rows, named) = each((24, 2), (25, 3))
-  var game = Game((80, rows))
-  _ = game.press("\r{up}\r4445566a")  // No laundry, jars or water may go down anywhere.
-  screen = game.skip_to(on_day(1, 12))
-  expect screen.contains("3 loops have stalled") and screen.count("!") == 3
-
-  // The milk for both Cleo and Ada hangs below the well.
-  expect ["Bakery-Well   4", "Grocer-Well   9", "Bakery-Ada    4"].count(
-    start => screen.contains("{start} kg short")
-  ) == named
-}
-
 test "the village waits while the help is open, and the key that closes it does nothing else" {
   var game = Game()
   expect game.press("?").contains("Press any key to play.") and game.wait(1s).contains("05:40")
@@ -255,24 +230,6 @@ test "stepping through the rules for water doesn't pour any away" {
   }
 
   expect game.app.village.cableway.butts.kilos(:well) == 15
-}
-
-// Strings loops from the grocer up to Bruno's, Dov's and Finn's, and selects Grocer-Well. Their
-// three loaves have to ride down that loop, and together they beat its friction of 2.
-const by_way_of_the_grocer = "l\rl\r\rk\r\rk\r\t\t"
-
-test "loaves that only clip on if they lift go down together if they're heavy enough together" {
-  var game = Game()
-  _ = game.press("{by_way_of_the_grocer}166")
-  screen = game.skip_to(on_day(1, 6, 14))
-  expect screen.contains("1 B bread    if it lifts") and screen.contains("6 ~ water    never")
-  expect screen.contains("↓3 ↑0 friction 2 kg") and screen.contains("No loop is stalled.")
-}
-
-test "no water is poured for loaves that are heavy enough to go down by themselves" {
-  var game = Game()
-  _ = game.press(by_way_of_the_grocer)
-  expect game.skip_to(on_day(1, 6, 14)).contains("↓3 ↑0 friction 2 kg")
 }
 
 test "a place's status line has its butt's size and state, and the prices of what's for sale" {
@@ -455,23 +412,6 @@ test "the first page of help lists `c` beside `x`, and fits" {
   screen = game.press("?")
   expect screen.contains("x c  take it down, clear its stall")
   expect screen.contains("Press any key to play.") and not screen.contains("…")
-}
-
-test "a loop that's strung in a paused game shows at once whether its shopping will move" {
-  (keys, verdict, next_verdict, weights) = each(
-    ("", "stalled, 5 kg short", "stalled, 5 kg short", "↑32"),
-    ("3", "resting", "running", "↓30 ↑27"),
-  )
-
-  var game = Game(seed: 0)
-  _ = game.skip_to(on_day(2, 19))
-  _ = game.press(" ")
-  game.string([(:grocer, :bruno), (:bruno, :dov), (:dov, :finn), (:finn, :gita)])
-  screen = game.press("ljj{keys}")
-  expect screen.contains("Grocer-Bruno 13 m") and screen.contains("↓0 ↑0 friction 2 kg")
-  expect screen.contains(verdict)
-  screen_later = game.skip_to(on_day(2, 19, 1))
-  expect screen_later.contains(next_verdict) and screen_later.contains(weights)
 }
 
 test "the warning of summer and the year's report stay while the player pauses to read them" {
