@@ -1,6 +1,6 @@
 // All the loops on the hill, and where every parcel is. Only this module can move a parcel.
 import ./butts { Butts, Improvement }
-import ./cargo { Cargo, Load, Parcel }
+import ./cargo { Cargo, Parcel }
 import ./hill { Place }
 import ./pulley { Basket, Length, Loop, Side, in_baskets }
 import ./rules { Rules }

@@ -1,14 +1,10 @@
 // What clips on to a loop: cases by hand, and then drawn loops and random play.
 import random
 import ./helpers/careless_play { meddle, watch_loading, water_on_the_hill }
-import ./helpers/drawn_loops {
-  disturb_loop, drain_butt, drawn_loop, drawn_or_busy_loop, draws, load_and_list,
-}
+import ./helpers/drawn_loops { drawn_or_busy_loop, draws, load_and_list }
 import ./helpers/game { Game }
-import ./helpers/one_loop {
-  adas_loop, add_shopping, loaded, loaves_waiting, pass_minutes, two_way_loop, with_groceries,
-}
-import ./helpers/setup { bring, connected_village, on_day, set_everywhere, set_rule }
+import ./helpers/one_loop { adas_loop, loaded, pass_minutes, with_groceries }
+import ./helpers/setup { connected_village, on_day, set_everywhere }
 import ./hill { Place }
 import ./model
 import ./pulley { Basket }

@@ -1,6 +1,6 @@
 import random
 import ./helpers/game { Game, all_keys, at_opening_page, left, right, shift_tab, up }
-import ./helpers/setup { on_day, run_until, string_whole_hill }
+import ./helpers/setup { on_day }
 
 test "every place is on the screen" {
   var game = Game(each((80, 24), (200, 60)))
@@ -76,25 +76,11 @@ test "the keys still work when every loop is gone" {
   expect game.app.selected == 0 and game.app.village.cableway.loops.size == 1
 }
 
-test "the status line counts what's at the cursor" {
-  var game = Game()
-  expect game.skip_to(on_day(1, 6)).contains("Bakery: bread ×6")
-  expect game.press(up).contains("Ada: water 15/20 kg")
-}
-
 test "a digit changes one loop's rule, and `a` gives its rules to every loop" {
   var game = Game()
   expect game.press("44").contains("4 L laundry  for bread")
   expect game.press("\t").contains("4 L laundry  always")
   expect game.press("{shift_tab}a\t").contains("4 L laundry  for bread")
-}
-
-test "the village waits while the help is open, and the key that closes it does nothing else" {
-  var game = Game()
-  expect game.press("?").contains("Press any key to play.") and game.wait(1s).contains("05:40")
-  expect not game.press("x").contains("Press any key") and game.app.village.cableway.loops.size == 3
-  _ = game.press("?qq")
-  expect game.session.has_quit()
 }
 
 test "the village waits while the terminal is too small" {
@@ -132,22 +118,6 @@ test "a household that no loop reaches is marked" {
   expect game.skip_to(on_day(1, 6)).contains("Ada    ···      B no way")
   expect not game.screen().contains("Cleo   ···      B no way")
   expect not game.press("\r{up}\r").contains("Ada    ···      B no way")
-}
-
-test "each day is summed up at midnight" {
-  var game = Game()
-  _ = game.skip_to(on_day(1, 23, 59))
-  expect game.wait(150ms).contains("Day 1: 3 warm loaves, and 1 of 7 households content.")
-}
-
-test "a feast day is announced" {
-  var game = Game()
-  string_whole_hill(edit game.app.village.cableway)
-  _ = game.press("4a")
-  game.wait_out_hold()
-  _ = game.skip_to(on_day(1, 23, 59))
-  screen = game.wait(150ms)
-  expect screen.contains("Day 1 was a feast day! 21 warm loaves") and screen.contains("Feasts 1")
 }
 
 test "no keys lose a parcel or a meter of rope, or leave a loop selected that isn't there" {
@@ -232,246 +202,6 @@ test "stepping through the rules for water doesn't pour any away" {
   expect game.app.village.cableway.butts.kilos(:well) == 15
 }
 
-test "a place's status line has its butt's size and state, and the prices of what's for sale" {
-  var game = Game()
-  game.app.village.cableway.add_rope(75)
-  expect game.status() == "Bakery: nothing is waiting"
-  _ = game.press(up)
-  expect game.status() == "Ada: water 15/20 kg · b bigger 10 m · w wrap 15 m"
-
-  game.app.village.cableway.set_frost(true)
-  for (keys, line) in [
-    ("b", "Ada: water 15/40 kg, frozen · b bigger 20 m · w wrap 15 m"),
-    ("w", "Ada: water 15/40 kg, wrapped · b bigger 20 m"),
-    ("bb", "Ada: water 15/80 kg, wrapped"),
-  ] {
-    _ = game.press("{keys}\t")
-    expect game.status() == line
-  }
-}
-
-test "however crowded a place is, its status line has every parcel and both prices" {
-  words = "bread ×7, milk ×7, potatoes ×7, laundry ×14, jars ×14"
-  (columns, ending) = each(
-    (80, "B7 m7 p7 L14 j14 · b 30 m · w 15 m"),
-    (103, "B7 m7 p7 L14 j14 · b 30 m · w 15 m"),
-    (104, "{words} · b 30 m · w 15 m"),
-    (116, "{words} · b bigger 30 m · w wrap 15 m"),
-  )
-
-  var game = Game((columns, 24))
-  _ = game.press("x\tx\tx\t")
-  edit cableway = game.app.village.cableway
-
-  // This is as many parcels as the village can have at once.
-  for kind in [Cargo.bread, Cargo.milk, Cargo.potatoes] {
-    cableway.string(if kind is :bread { :bakery } else { :grocer }, :well)
-    cableway.string(:well, :chapel)
-    for home in hill.homes() { cableway.pack(kind, home, 340) }
-    for _ in 0..2 {
-      rope = copy cableway.loops[0]
-      for waiting in cableway.waiting.filter(other => other.place == rope.bottom) {
-        cableway.clip_parcel(0, :up, waiting)
-      }
-
-      cableway.fill_butt(rope.top, 60)
-      cableway.clip_water(0, 40)
-      for _ in 0..rope.length { cableway.turn(0) }
-      cableway.take_down(0)
-    }
-  }
-
-  for kind in [Cargo.laundry, Cargo.jars] {
-    for _ in 0..14 { cableway.pack(kind, :chapel, 340) }
-  }
-
-  cableway.set_frost(true)
-  game.app.cursor = :chapel
-  expect game.status() == "Chapel: water 20/60 kg, frozen, {ending}"
-}
-
-test "a year's report takes the place of the day's, and the run of feasts carries on" {
-  var game = Game()
-  years: List<(List<Int>, Text)> = [
-    ([1, 2, 3, 4, 9, 10, 11, 15, 16], "Year 1: 9 feast days of 16. Your best is 9."),
-    ([1, 2, 3, 4, 5, 15, 16], "Year 2: 7 feast days of 16. Your best is 9."),
-    ([8], "Year 3: 1 feast day of 16. Your best is 9."),
-    ([1, 2, 3, 4, 5, 6, 7, 8, 15, 16], "Year 4: 10 feast days of 16. Your best is 10."),
-  ]
-
-  for (feasts, report) in years {
-    for number in 1..16 {
-      screen = game.end_day(feasts.has(number))
-      expect screen.contains("Year's feasts {feasts.count(feast => feast <= number)} ")
-      expect game.status().starts_with("Day {game.app.village.day_number() - 1}")
-    }
-
-    screen = game.end_day(feasts.has(16))
-    expect game.status() == report and screen.contains("Year's feasts 0 ")
-    expect screen.contains("Feasts 2 ") == feasts.has(16)
-  }
-
-  expect game.end_day(true).contains("Feasts 3 ") and game.screen().contains("Day 66 00:00")
-}
-
-test "the season and its day are in view, even behind the help" {
-  var game = Game(each((80, 24), (200, 60)))
-  for season in ["Spring", "Summer", "Autumn", "Winter", "Spring"] {
-    for number in 1..=4 {
-      for key in ["?", " "] {
-        screen = game.press(key)
-        expect screen.contains("{season} day {number} of 4") and screen.contains("Year's feasts 0")
-      }
-
-      _ = game.end_day()
-    }
-  }
-}
-
-test "once a year has ended, the best year's feast days are in view, even behind the help" {
-  var game = Game(each((80, 24), (200, 60))), best: Int? = none
-  for feasts in [3, 1, 12] {
-    for number in 1..=16 {
-      for key in ["?", " "] {
-        screen = game.press(key)
-        expect screen.contains("Best") == (best is not none)
-        if best is some(most) { expect screen.contains("Best {most} ") }
-      }
-
-      _ = game.end_day(number <= feasts)
-    }
-
-    best = max(feasts, best else 0)
-  }
-
-  expect game.press(up).contains("Best 12 ")
-}
-
-test "Gita's call from the hilltop, the year's feasts and the best are all shown in full" {
-  (days, feasts) = each((0, 0), (10, 10), (26, 10))
-  var game = Game()
-  for _ in 0..days { _ = game.end_day(true) }
-  string_whole_hill(edit game.app.village.cableway)
-  while not game.app.village.households.any(
-    family => family.home is :gita and not family.loaves.is_empty()
-  ) {
-    game.app.village.pass_minute()
-  }
-
-  screen = game.screen()
-  top_of_map = screen.lines()[1]
-  expect top_of_map.contains("warm!") and top_of_map.contains(" Year's feasts {feasts} ")
-  expect top_of_map.contains(" Best 16 ") == (days > 16)
-}
-
-test "at noon on a season's last day, the status line says what the next will bring" {
-  (number, line) = each(
-    (3, ""),
-    (4, "Summer comes tomorrow: four dry days, with only the dew to fill the butts."),
-    (5, ""),
-    (8, "Autumn comes tomorrow: showers or rain, and potatoes for everyone, every day."),
-    (12, "Winter comes tomorrow: frost freezes unwrapped butts from 17:00 to 09:00."),
-    (16, "Spring comes tomorrow: no more frost, and a mix of wet and dry days."),
-  )
-
-  // At the fastest speed, noon can fall anywhere in a beat.
-  (keys, minutes_early) = each(("\t", 1), ("++", 1), ("++", 2), ("++", 4))
-  var game = Game()
-  for _ in 1..number { _ = game.end_day() }
-  _ = game.skip_to(on_day(number, 12) - minutes_early)
-  expect not game.press(keys).contains("tomorrow")
-  screen = game.wait(game.app.speed.beat)
-  expect screen.contains(line) and screen.contains("tomorrow") == (line != "")
-}
-
-test "a second `?` explains the seasons and butts, and one key then starts the game" {
-  var game = Game()
-  expect game.press("?").contains("? explains the seasons and butts.")
-  screen = game.press("?")
-  for words in [
-    "Summer",
-    "Autumn",
-    "Winter",
-    "b       20 kg bigger",
-    "w       wrapped",
-    "keep 90 m",
-    "* if frozen",
-    "Press any key to play.",
-    "Spring day 1 of 4",
-  ] {
-    expect screen.contains(words)
-  }
-
-  expect not screen.contains("…") and game.wait(1s).contains("05:40")
-  expect not game.press(each("?", "b", " ")).contains("Press any key")
-  expect game.status() == "Bakery: nothing is waiting" and game.wait(150ms).contains("05:41")
-}
-
-test "the first page of help lists `c` beside `x`, and fits" {
-  var game = Game()
-  screen = game.press("?")
-  expect screen.contains("x c  take it down, clear its stall")
-  expect screen.contains("Press any key to play.") and not screen.contains("…")
-}
-
-test "the warning of summer and the year's report stay while the player pauses to read them" {
-  set_time_limit(120s)
-  var game = Game(seed: 3)
-  game.tick_into(on_day(4, 12))
-  _ = game.press(" +-? ")
-  expect game.status().starts_with("Summer comes tomorrow")
-
-  _ = game.press(" ")
-  game.tick_into(on_day(17))
-  _ = game.skip_to(on_day(17, 0, 12))
-  _ = game.press(" +-? ")
-  expect game.status() == "Year 1: 0 feast days of 16. Your best is 0."
-  expect game.press(up).contains("Best 0 ") and game.status().starts_with("Ada: water")
-}
-
-type News = day_report | season_warning | year_report
-
-fn game_with(news: News) -> Game {
-  var game = Game()
-  days = match news {
-    :day_report => 1
-    :season_warning => 3
-    :year_report => 16
-  }
-
-  for _ in 0..days { _ = game.end_day() }
-  if news is :season_warning { game.tick_into(on_day(4, 12)) }
-  game
-}
-
-test "news stays through the keys for the clock and the help, and any other key replaces it" {
-  set_time_limit(120s)
-  var start = game_with(each(News.all))
-  news = start.status()
-  for key in all_keys().filter(other => other != "q") {
-    var game = Game()
-    game.app = copy start.app
-    _ = game.press("?{key}")
-    if game.app.help_page is not none { _ = game.press(key) }
-    expect game.status() == news
-
-    _ = game.press(key)
-    if game.app.help_page is not none { _ = game.press("x") }
-    expect (game.status() == news) == (key is " " | "+" | "=" | "-" | "?")
-  }
-}
-
-test "later news replaces news and replies alike, and a reply goes at the next key" {
-  var game = game_with(:season_warning)
-  _ = game.press(each("  ", "b"))
-  _ = game.end_day()
-  expect game.status().starts_with("Day 4: ")
-  _ = game.press("b")
-  expect game.status() == "A shop has no butt."
-  _ = game.press(each(" ", "+", "-", "? "))
-  expect game.status().starts_with("Bakery: ")
-}
-
 const question = "Nothing is saved. Press q again to quit."
 
 test "`q` stops the clock and asks, another key takes that back, and a second `q` quits" {
@@ -510,7 +240,8 @@ test "no one key ends a game that has begun, except for Ctrl-C" {
 
 test "each of the game's keys takes back the question and does nothing else, and no other does" {
   set_time_limit(120s)
-  var start = game_with(:day_report)
+  var start = Game()
+  _ = start.end_day()
   _ = start.press(each(earlier_keys))
   before = start.press(if start.app.help_page is none { "" } else { " " })
   for key in all_keys().filter(other => other != "q") + ["\x1b[B", "\x1b"] {

@@ -1,7 +1,7 @@
 // The helpers that come first set the village's private fields, so other tests get them from here.
 import ./helpers/setup {
-  connected_village, is_on_its_way, loaves_received, on_day, run_until, set_everywhere, status_of,
-  step_to, string_every_loop, village_without_loops,
+  connected_village, is_on_its_way, on_day, run_until, set_everywhere, string_every_loop,
+  village_without_loops,
 }
 
 // Jumps to the minute before this one, with nothing happening on the way, and lets that pass.

@@ -5,7 +5,7 @@ import ../app { App }
 import ../hill { Place }
 import ../view
 import ../village
-import ./setup { on_day, run_until }
+import ./setup { run_until }
 
 pub const up = "\x1b[A"
 pub const right = "\x1b[C"
