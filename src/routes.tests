@@ -1,5 +1,6 @@
 import ./cargo { Cargo }
-import ./helpers/setup { step_to }
+import ./helpers/game { Game, up }
+import ./helpers/setup { on_day, step_to }
 import ./pulley { Length }
 
 fn loops_between(ends: [(Place, Place)]) -> List<Loop> {
@@ -36,4 +37,11 @@ test "laundry takes any way down to a shop, but no dead end" {
   expect next_stops(two_ways(), :laundry, :cleo) == [Place.well, Place.ada]
   expect next_stops(two_ways()[1..], :laundry, :cleo) == [Place.ada]
   expect next_stops(two_ways()[1..], :laundry, :well).is_empty()
+}
+
+test "a household that no loop reaches is marked" {
+  var game = Game()
+  expect game.skip_to(on_day(1, 6)).contains("Ada    ···      B no way")
+  expect not game.screen().contains("Cleo   ···      B no way")
+  expect not game.press("\r{up}\r").contains("Ada    ···      B no way")
 }
