@@ -1,33 +1,13 @@
+// What the map shows: flags and ropes, the marks on butts, labels among baskets, and the seasons.
 import random
 import extra/tui { Frame }
 import ./cableway { Cableway }
 import ./cargo { Cargo }
+import ./helpers/cells { Seen, count_tiles, flags_on, has_rope_in, read_back, red, words_in }
 import ./helpers/setup { bring, on_day, run_until, string_every_loop, village_without_loops }
 
 // The canvas that a terminal of 80 by 24 leaves for the picture.
 const smallest = (52, 21)
-
-data Spot { column: Int, row: Int }
-
-// The cells that show a stall's flag, which is a `!` on red.
-fn flags_on(canvas: Canvas) -> List<Spot> {
-  var frame = Frame.new((canvas.columns, canvas.rows)), flags = List<Spot>()
-  canvas.paint(edit frame)
-  for row, runs in frame.runs() {
-    var column = 0
-    for run in runs {
-      for glyph in run.text.chars {
-        if glyph == '!' and run.style.background == :rgb(0xff, 0x5f, 0x52) {
-          flags.push(Spot { column, row })
-        }
-
-        column += 1
-      }
-    }
-  }
-
-  flags
-}
 
 fn drawn(app: App, size: (Int, Int) = smallest) -> Canvas {
   var canvas = Canvas.new(Size(size.0), Size(size.1))
@@ -35,11 +15,36 @@ fn drawn(app: App, size: (Int, Int) = smallest) -> Canvas {
   canvas
 }
 
+fn painted(canvas: Canvas) -> Frame {
+  var frame = Frame.new((canvas.columns, canvas.rows))
+  canvas.paint(edit frame)
+  frame
+}
+
+fn cells_of(canvas: Canvas) -> List<List<Seen>> { read_back(painted(canvas)) }
+
+// A game in which these loops were strung at 05:40, and nothing was changed until this minute.
+fn left_until(minute: Int, loops: [(Place, Place)]) -> App {
+  var app = App.new(0)
+  for (from, to) in loops { app.village.cableway.string(from, to) }
+  run_until(edit app.village, minute)
+  app
+}
+
 // Whether a flag is in the rows and columns that this loop's rope crosses.
-fn is_along(canvas: Canvas, flag: Spot, rope: Loop) -> Bool {
+fn is_along(canvas: Canvas, flag: Seen, rope: Loop) -> Bool {
   (from, to) = pulleys(canvas, rope.bottom, rope.top)
   min(from.x, to.x) / 2 <= flag.column <= max(from.x, to.x) / 2
     and to.y / 4 <= flag.row <= from.y / 4
+}
+
+// What can be read on a place's roof, on its front and under it.
+fn labels_at(canvas: Canvas, map: [List<Seen>], place: Place) -> List<Text> {
+  front = scenery.front(canvas, place)
+  List.filled_by(
+    3,
+    at => words_in(map[front.row - 1 + at], front.left - 1, front.left + front.size),
+  )
 }
 
 test "a stalled loop's flag and its basket both show, wherever the basket hangs" {
@@ -58,13 +63,11 @@ test "a stalled loop's flag and its basket both show, wherever the basket hangs"
   expect cableway.loops[0].baskets.map(basket => basket.height) == [height]
 
   canvas = drawn(app)
-  [flag] = flags_on(canvas) else panic("there should be one flag")
+  [flag] = flags_on(cells_of(canvas)) else panic("there should be one flag")
   expect is_along(canvas, flag, app.village.cableway.loops[0])
 
   // The other two are in "Bakery" and "Bruno".
-  var frame = Frame.new(smallest)
-  canvas.paint(edit frame)
-  expect frame.text().count("B") == 3
+  expect painted(canvas).text().count("B") == 3
 }
 
 test "a rope is red when its loop has stalled, and not before" {
@@ -73,11 +76,7 @@ test "a rope is red when its loop has stalled, and not before" {
   app.village.cableway.clip_water(0, 15)  // This leaves the well dry.
   for minute in [5 * 60 + 59, 6 * 60] {
     run_until(edit app.village, minute)
-    var frame = Frame.new(smallest)
-    drawn(app).paint(edit frame)
-    has_red_rope =
-      frame.runs().any(runs => runs.any(run => run.style.color == :rgb(0xff, 0x5f, 0x52)))
-    expect has_red_rope == (minute == 6 * 60)
+    expect has_rope_in(red, cells_of(drawn(app))) == (minute == 6 * 60)
   }
 }
 
@@ -88,9 +87,9 @@ test "loops that cross each have a flag of their own" {
   var room = Room.new(columns, rows)
   string_every_loop(edit cableway)
   for line, rope in cableway.loops {
-    before = flags_on(canvas)
+    before = flags_on(cells_of(canvas))
     draw_stall_flag(edit canvas, edit room, rope, :stalled(1))
-    after = flags_on(canvas)
+    after = flags_on(cells_of(canvas))
     expect after.size == line + 1
     expect after.all(flag => before.has(flag) or is_along(canvas, flag, rope))
   }
@@ -116,7 +115,7 @@ test "on a crowded hill, the map flags each stalled loop and no other" {
     }
 
     canvas = drawn(app)
-    flags = flags_on(canvas)
+    flags = flags_on(cells_of(canvas))
     expect flags.size == stalled.size
     expect stalled.all(rope => flags.any(flag => is_along(canvas, flag, rope)))
     most_stalled = max(most_stalled, stalled.size)
@@ -160,7 +159,7 @@ test "frozen, wrapped and bigger butts are marked, even if they're empty" {
   if is_bigger { app.improve_butt(:enlarge) }
 
   canvas = drawn(app)
-  map = read_back(canvas)
+  map = cells_of(canvas)
   expect marks_at(canvas, map, place) == marks and marks_at(canvas, map, :bakery) == ""
 }
 
@@ -178,92 +177,16 @@ test "on a crowded hill in winter, baskets and flags hide no butt's marks" {
     app.village.cableway.set_frost(true)
     app.cursor = Place.all[step % Place.all.size]
     canvas = drawn(app)
-    map = read_back(canvas)
+    map = cells_of(canvas)
     for place in Place.all {
       expect marks_at(canvas, map, place) == if place.role is :shop { "" } else { "*+" }
     }
   }
 }
 
-test "the hill has its own plants and its own color in each season" {
-  var colors = List<tui.Color>()
-  for at, plant in ["♣", "✿", "♠", "↟"] {
-    var canvas = Canvas.new(Size(smallest.0), Size(smallest.1)), frame = Frame.new(smallest)
-    noon = on_day(4 * at + 1, 12)
-    scenery.draw_land(edit canvas, Sky { now: noon, is_raining: false })
-    canvas.paint(edit frame)
-    foot = frame.runs()[canvas.rows - 1][0].style.background
-    expect frame.text().contains(plant) and not colors.has(foot)
-    colors.push(foot)
-  }
-}
-
-// A cell as the player sees it. Baskets and waiting parcels are both tiles.
-data Seen { glyph: Char, is_tile: Bool }
-
-fn read_back(canvas: Canvas) -> List<List<Seen>> {
-  looks = Cargo.all.map(kind => tokens.of_cargo(kind)) + [tokens.cold_bread]
-  var frame = Frame.new((canvas.columns, canvas.rows))
-  canvas.paint(edit frame)
-  frame.runs().map(runs => runs.flat_map(run => {
-    is_tile = run.style.color == tokens.ink.color()
-      and looks.any(look => run.style.background == look.color.color())
-    run.text.char_list().map(glyph => Seen { glyph, is_tile })
-  }))
-}
-
-// The words and numbers of a row that reach into these columns, each in full. A flag isn't one.
-fn words_in(cells: [Seen], first: Int, last: Int) -> Text {
-  var words = List<Text>(), word = ""
-  for column in 0..=cells.size {
-    if cells.get(column) is some(cell) and cell.glyph is '"'..='~' {
-      word.push_char(cell.glyph)
-    } else if not word.is_empty() {
-      if column > first and column - word.size <= last { words.push(copy word) }
-      word.clear()
-    }
-  }
-
-  words.join(" ")
-}
-
-// What can be read on a place's roof, on its front and under it.
-fn labels_at(canvas: Canvas, map: [List<Seen>], place: Place) -> List<Text> {
-  front = scenery.front(canvas, place)
-  List.filled_by(
-    3,
-    at => words_in(map[front.row - 1 + at], front.left - 1, front.left + front.size),
-  )
-}
-
-// How many of each letter the tiles in these cells come to.
-fn count_tiles(cells: [Seen]) -> Map<Char, Int> {
-  var counts = Map<Char, Int>()
-  for at, cell in cells {
-    if not cell.is_tile or cell.glyph.is_digit() { continue }
-    var digits = ""
-    for next in cells[at + 1..] {
-      if not next.is_tile or not next.glyph.is_digit() { break }
-      digits.push_char(next.glyph)
-    }
-
-    counts.get_or_insert(cell.glyph, 0) += digits.to_int() else 1
-  }
-
-  counts
-}
-
-// A game in which these loops were strung at 05:40, and nothing was changed until this minute.
-fn left_until(minute: Int, loops: [(Place, Place)]) -> App {
-  var app = App.new(0)
-  for (from, to) in loops { app.village.cableway.string(from, to) }
-  run_until(edit app.village, minute)
-  app
-}
-
 test "water that's passing the well isn't joined to the number on its roof" {
   canvas = drawn(left_until(on_day(1, 6, 27), []))
-  expect labels_at(canvas, read_back(canvas), :well)[0] == "11"
+  expect labels_at(canvas, cells_of(canvas), :well)[0] == "11"
 }
 
 test "a stalled loop's baskets hide neither Cleo's water nor Edda's jars" {
@@ -274,14 +197,14 @@ test "a stalled loop's baskets hide neither Cleo's water nor Edda's jars" {
     (:edda, :gita),
   ])
   canvas = drawn(app)
-  map = read_back(canvas)
+  map = cells_of(canvas)
   expect labels_at(canvas, map, :cleo)[0] == "1" and labels_at(canvas, map, :edda)[2] == "j"
-  expect flags_on(canvas).any(flag => is_along(canvas, flag, app.village.cableway.loops[5]))
+  expect flags_on(map).any(flag => is_along(canvas, flag, app.village.cableway.loops[5]))
 }
 
 test "the baskets of two loops that have stalled at the chapel can all be seen" {
   canvas = drawn(left_until(on_day(6, 14), [(:well, :chapel), (:chapel, :dov), (:chapel, :finn)]))
-  map = read_back(canvas)
+  map = cells_of(canvas)
   front = scenery.front(canvas, :chapel)
   nearby = map[front.row - 3..front.row + 1].flat_map(row => copy row[front.left..front.left + 12])
   expect count_tiles(nearby) == Map.of_pairs([('b', 2), ('m', 1), ('p', 1)])
@@ -315,12 +238,12 @@ fn baskets_left_out(map: [List<Seen>]) -> Int {
 fn check_map(app: App, size: (Int, Int)) -> Int {
   cableway = app.village.cableway
   canvas = drawn(app, size)
-  map = read_back(canvas)
+  map = cells_of(canvas)
   for place in Place.all {
     expect labels_at(canvas, map, place) == true_labels(app, place)
   }
 
-  flags = flags_on(canvas)
+  flags = flags_on(map)
   statuses = loading.statuses(cableway)
   expect flags.size == statuses.count(status => status is :stalled(_))
   for line, rope in cableway.loops {
@@ -426,7 +349,20 @@ test "with water on every meter of every loop, the map says how many baskets it 
 
   // Each basket has 10 kg, so the kilos on the map say how many it shows.
   baskets = cableway.loops.sum(rope => rope.baskets.size)
-  kilos_shown = read_back(drawn(app)).sum(row => count_tiles(row).get('~') else 0)
+  kilos_shown = cells_of(drawn(app)).sum(row => count_tiles(row).get('~') else 0)
   expect kilos_shown < 10 * baskets and check_map(app, smallest) == baskets - kilos_shown / 10
   expect check_map(app, (172, 57)) == 0
+}
+
+test "the hill has its own plants and its own color in each season" {
+  var colors = List<tui.Color>()
+  for at, plant in ["♣", "✿", "♠", "↟"] {
+    var canvas = Canvas.new(Size(smallest.0), Size(smallest.1))
+    noon = on_day(4 * at + 1, 12)
+    scenery.draw_land(edit canvas, Sky { now: noon, is_raining: false })
+    frame = painted(canvas)
+    foot = frame.runs()[canvas.rows - 1][0].style.background
+    expect frame.text().contains(plant) and not colors.has(foot)
+    colors.push(foot)
+  }
 }

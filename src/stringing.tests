@@ -1,5 +1,6 @@
 // Stringing loops, selecting them and taking them down.
 import random
+import ./helpers/cells { has_rope_in, read_back, yellow }
 import ./helpers/game { Game, left, right, shift_tab, up }
 
 test "a loop is previewed, strung and taken down again" {
@@ -62,10 +63,6 @@ test "the keys still work when every loop is gone" {
   expect game.app.selected == 0 and game.app.village.cableway.loops.size == 1
 }
 
-fn Game.has_yellow_rope(edit self) -> Bool {
-  @frame().runs().any(runs => runs.any(run => run.style.color == :rgb(0xff, 0xe9, 0x4a)))
-}
-
 test "`x` takes down just the loop that's shown as selected, and no key then acts on another" {
   keys = ["h", "j", "k", "l", "\r", "\r", "\rk\r", "\t", shift_tab, "x", "1", "6"]
   var game = Game(), luck = random.new(each(0..60))
@@ -75,12 +72,13 @@ test "`x` takes down just the loop that's shown as selected, and no key then act
   screen = game.screen()
   loops = copy game.app.village.cableway.loops
   others = loops.filter(rope => not screen.contains("{rope.title()} {rope.length} m"))
-  expect game.has_yellow_rope() == (others.size < loops.size)
+  expect has_rope_in(yellow, read_back(game.frame())) == (others.size < loops.size)
 
   _ = game.press("x")
   for key in ["x", "c", "a", "1", "2", "3", "4", "5", "6"] {
     after = game.press(key)
-    expect game.app.village.cableway.loops == others and not game.has_yellow_rope()
+    expect game.app.village.cableway.loops == others
+      and not has_rope_in(yellow, read_back(game.frame()))
     expect after.count("No loop is selected.") == if others.is_empty() { 1 } else { 2 }
     expect after.contains("No loops are strung.") == others.is_empty()
   }
