@@ -10,6 +10,12 @@ test "the clock runs, pauses and speeds up" {
   expect game.press("-----").contains("½×")
 }
 
+test "`=` speeds the clock up as `+` does, as far as 12×" {
+  var game = Game(seed: 0)
+  expect game.screen().contains("05:40  1×")
+  for speed in ["3×", "12×", "12×"] { expect game.press("=").contains("05:40  {speed}") }
+}
+
 test "no keys lose a parcel or a meter of rope, or leave a loop selected that isn't there" {
   set_time_limit(120s)
   seed = each(0..4)

@@ -29,6 +29,13 @@ test "--seed decides the weather" {
   expect Stdout.out.contains("then {Village.new(seed).weather.tomorrow.name}")
 }
 
+test "a seed that isn't a number starts no game" {
+  run_as_written()
+  Env.arguments = ["--seed", "abc"]
+  expect main() == 2 and Log.lines.any(line => line.contains("--seed has to be an integer"))
+  expect not Stdout.out.contains("The Clothesline Cableway")
+}
+
 test "Ctrl-C quits at once, whatever is on the screen, and isn't a success" {
   run_as_written()
   Stdin.after(1s, "{each("", " ", " ?", " q")}\x03")

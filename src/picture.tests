@@ -4,6 +4,7 @@ import extra/tui { Frame }
 import ./cableway { Cableway }
 import ./cargo { Cargo }
 import ./helpers/cells { Seen, count_tiles, flags_on, has_rope_in, read_back, red, words_in }
+import ./helpers/game { paused_game }
 import ./helpers/setup { bring, on_day, run_until, string_every_loop, village_without_loops }
 
 // The canvas that a terminal of 80 by 24 leaves for the picture.
@@ -200,6 +201,20 @@ test "a stalled loop's baskets hide neither Cleo's water nor Edda's jars" {
   map = cells_of(canvas)
   expect labels_at(canvas, map, :cleo)[0] == "1" and labels_at(canvas, map, :edda)[2] == "j"
   expect flags_on(map).any(flag => is_along(canvas, flag, app.village.cableway.loops[5]))
+}
+
+test "the baskets that have stalled at Cleo's leave a clear row above her roof's number" {
+  var game = paused_game()
+  game.string([(:bakery, :ada), (:grocer, :bruno), (:cleo, :edda), (:edda, :gita)])
+  _ = game.skip_to(on_day(6, 21))
+  map = read_back(game.frame())
+  front = scenery.front(Canvas.new(Size(smallest.0), Size(smallest.1)), :cleo)
+  number = map[front.row][front.left + 2]  // The header moves the map down by a row.
+  expect number.glyph == '1'
+  expect words_in(map[number.row - 2], number.column, number.column) == "b2mp2"
+
+  just_above = map[number.row - 1][number.column - 2..number.column + 2]
+  expect just_above.all(cell => not cell.is_tile() and cell.glyph != '!')
 }
 
 test "the baskets of two loops that have stalled at the chapel can all be seen" {

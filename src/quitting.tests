@@ -26,6 +26,16 @@ test "one `q` quits on the opening page" {
   expect game.session.has_quit()
 }
 
+test "`q` asks on the page after the opening one, and taking that back starts the game" {
+  var game = at_opening_page(seed: 0)
+  _ = game.press("?q")
+  expect not game.session.has_quit() and game.status() == question
+
+  screen = game.press(" ")
+  expect screen.contains("05:40  1×") and not screen.contains("Press any key")
+  expect game.status() != question and game.wait(150ms).contains("05:41  1×")
+}
+
 // Keys that leave a game with a page of help, a reply, a loose end, a held clock or a pause.
 const earlier_keys: List<Text> = ["", "?", "??", "x", "\r{up}", "6", " "]
 

@@ -1,7 +1,7 @@
 // Stringing loops, selecting them and taking them down.
 import random
-import ./helpers/cells { has_rope_in, read_back, yellow }
-import ./helpers/game { Game, left, right, shift_tab, up }
+import ./helpers/cells { has_rope_in, read_back, red, yellow }
+import ./helpers/game { Game, left, paused_game, right, shift_tab, up }
 
 test "a loop is previewed, strung and taken down again" {
   var game = Game()
@@ -17,6 +17,44 @@ test "a loop that can't be strung says why, and can be given up" {
   expect game.press("{up}{up}{up}\r").contains("too far")
   game.press_escape()
   expect game.screen().contains("arrows move") and game.app.village.cableway.loops.size == 3
+}
+
+test "a second Enter at the same place gives a loop up" {
+  var game = paused_game()
+  usual_keys = game.hints()
+  _ = game.press("\r")
+  expect game.status() == "Tied on at Bakery. Now move to the other end."
+  expect game.hints() == "arrows other end  enter string it  esc cancel"
+
+  expect game.press("\r").contains("Rope 48 m") and game.app.village.cableway.loops.size == 3
+  expect game.hints() == usual_keys and usual_keys.starts_with("arrows move  enter string")
+}
+
+test "a loose rope is red where a loop is already strung, and stays tied on when it's refused" {
+  var game = paused_game()
+  _ = game.press("\r")
+  game.app.cursor = :well
+  for key in ["", "\r"] {
+    _ = game.press(key)
+    expect game.status() == "There's a loop there already." and game.app.tied_at == :bakery
+    expect has_rope_in(red, read_back(game.frame()))
+  }
+
+  _ = game.press(left)
+  expect game.app.cursor == :ada and not has_rope_in(red, read_back(game.frame()))
+  _ = game.press("\r")
+  expect game.status() == "Strung a loop from Bakery to Ada."
+}
+
+test "a loop that takes more than the spare rope says how much more" {
+  var game = paused_game()
+  game.string([(:bakery, :ada), (:grocer, :bruno), (:well, :chapel)])
+  expect game.screen().contains("Rope 12 m")
+
+  _ = game.press("\r{right}\r")
+  expect game.app.tied_at == :chapel and game.app.cursor == :dov
+  expect game.status() == "You need 3 m more rope. Each warm loaf earns 1 m."
+  expect game.app.village.cableway.loops.size == 6
 }
 
 test "Tab goes around the loops, and moving to a home selects its loop" {

@@ -31,6 +31,13 @@ pub fn Game.new(size: (Int, Int) = (80, 24), seed: Int = 1) -> Game {
   game
 }
 
+// A new game with seed 0, paused at 05:40.
+pub fn paused_game() -> Game {
+  var game = Game(seed: 0)
+  expect game.press(" ").contains("05:40  PAUSED")
+  game
+}
+
 pub fn Game.frame(edit self) -> tui.Frame {
   edit app = @app
   @session.render((edit provider) => with ui.View = edit provider { view.show(edit app) })
@@ -38,12 +45,17 @@ pub fn Game.frame(edit self) -> tui.Frame {
 
 pub fn Game.screen(edit self) -> Text { @frame().text() }
 
-// The status line.
-pub fn Game.status(edit self) -> Text {
+fn Game.line_from_bottom(edit self, number: Int) -> Text {
   screen = @screen()
   lines = screen.lines()
-  lines[lines.size - 2].trim()
+  lines[lines.size - number].trim()
 }
+
+// The status line.
+pub fn Game.status(edit self) -> Text { @line_from_bottom(2) }
+
+// The bottom line, which lists the keys.
+pub fn Game.hints(edit self) -> Text { @line_from_bottom(1) }
 
 pub fn Game.loop_titles(self) -> Text {
   @app.village.cableway.loops.map(rope => rope.title()).join(" ")
