@@ -2,8 +2,8 @@
 import ./butts { Improvement }
 import ./cableway { Refusal }
 import ./cargo { Cargo }
+import ./clearing
 import ./hill { Direction, Place }
-import ./loading
 import ./pulley
 import ./seasons { Season, days_in_year }
 import ./village { Report, Village, YearReport }
@@ -166,14 +166,14 @@ pub fn App.take_down(edit self) {
   @selected = none
 }
 
-table explain_not_cleared(refusal: loading.Refusal) -> Str {
+table explain_not_cleared(refusal: clearing.Refusal) -> Str {
   :not_stalled => "That loop isn't stalled."
   :no_baskets  => "Nothing hangs on that loop."
 }
 
 pub fn App.clear_stall(edit self) {
   line = @line_to_change() else return
-  loading.clear_stall(edit @village.cableway, line) catch refusal {
+  clearing.clear_stall(edit @village.cableway, line) catch refusal {
     @notice = explain_not_cleared(refusal)
     return
   }

@@ -1,6 +1,6 @@
 // Clearing a stalled loop: where its loads go, when it's refused, and what `c` shows.
 import random
-import ./cableway { Cableway, Waiting }
+import ./cableway { Waiting }
 import ./cargo { Cargo }
 import ./helpers/careless_play { meddle }
 import ./helpers/drawn_loops { drawn_or_busy_loop, draws }
@@ -54,7 +54,7 @@ test "once a loop is cleared, the loaf goes without the potatoes if their rule h
   var village = stalled_by_potatoes()
   expect status_of(village, 2) == :stalled(4)
   set_everywhere(edit village.cableway, :potatoes, :if_it_lifts)
-  loading.clear_stall(edit village.cableway, 2)
+  clear_stall(edit village.cableway, 2)
   expect village.floors() == "bread at Well, potatoes at Well"
 
   run_quietly_until(edit village, on_day(1, 12, 21))
@@ -67,7 +67,7 @@ test "once a loop is cleared, the loaf goes without the potatoes if their rule h
 
 test "a cleared loop stalls again if no rule has changed" {
   var village = stalled_by_potatoes()
-  loading.clear_stall(edit village.cableway, 2)
+  clear_stall(edit village.cableway, 2)
   run_quietly_until(edit village, on_day(1, 12, 21))
   expect village.cableway.loops[2].weight(:up) == 6 and status_of(village, 2) == :stalled(4)
   expect village.cableway.butts.kilos(:cleo) == 5
@@ -90,7 +90,7 @@ test "a loaf that's cleared loses its climb, and gets no fresher" {
   run_quietly_until(edit village, on_day(1, 6, 30))
   expect village.cableway.loops[0].baskets.map(basket => basket.height) == [8]
   if is_cleared {
-    loading.clear_stall(edit village.cableway, 0)
+    clear_stall(edit village.cableway, 0)
     expect village.floors() == "bread at Bakery"
     run_quietly_until(edit village, on_day(1, 6, 31))
     expect village.cableway.loops[0].baskets.map(basket => basket.height) == [0]
@@ -104,7 +104,7 @@ test "a loaf that's cleared loses its climb, and gets no fresher" {
 
 test "a loop that's cleared in the minute that it stalls has to start again from rest" {
   var village = loaf_left_hanging()
-  loading.clear_stall(edit village.cableway, 0)
+  clear_stall(edit village.cableway, 0)
   village.cableway.fill_butt(:ada, 3)
   expect status_of(village, 0) == :stalled(1)
   run_quietly_until(edit village, on_day(1, 6, 10))
@@ -124,7 +124,7 @@ test "clearing puts back what hasn't moved, and water goes in its butt if it fit
   if gained > 0 { set_everywhere(edit village.cableway, :water, :barred) }
   village.cableway.fill_butt(:bruno, gained)
   village.cableway.set_frost(has_frost)
-  loading.clear_stall(edit village.cableway, 0)
+  clear_stall(edit village.cableway, 0)
   expect village.floors() == "potatoes at Grocer, laundry at Bruno"
   expect village.cableway.butts.kilos(:bruno) == kilos
 }
@@ -134,7 +134,7 @@ test "a cleared loop keeps its rope, and its turn at a shared landing" {
   var village = quiet_village(due - 1)
   errands = [Cargo.bread, Cargo.milk].map(cargo => Errand { due, cargo, home: :cleo })
   run_quietly_until(edit village, due, errands)
-  loading.clear_stall(edit village.cableway, 0)
+  clear_stall(edit village.cableway, 0)
   expect village.floors() == "bread at Bakery" and village.cableway.spare_rope() == 48
 
   village.cableway.fill_butt(:well, 6)
@@ -145,7 +145,7 @@ test "a cleared loop keeps its rope, and its turn at a shared landing" {
 test "a loop that's running isn't cleared, and its loaf arrives when it would have" {
   var village = Village.new(0)
   run_until(edit village, 6 * hour + each(0..14))
-  expect loading.clear_stall(edit village.cableway, 0) fails :not_stalled
+  expect clear_stall(edit village.cableway, 0) fails :not_stalled
   run_until(edit village, 7 * hour)
   expect loaves_received(village, :cleo)
     == [Loaf { baked_at: 6 * hour, came_at: 6 * hour + 28, was_warm: true }]
@@ -163,13 +163,13 @@ fn stalled_with_no_baskets() -> Village {
 test "a stalled loop is only cleared if it has a basket, though water will do" {
   var village = stalled_with_no_baskets()
   expect status_of(village, 0) == :stalled(6)
-  expect loading.clear_stall(edit village.cableway, 0) fails :no_baskets
+  expect clear_stall(edit village.cableway, 0) fails :no_baskets
 
   set_everywhere(edit village.cableway, :water, :always)
   village.cableway.fill_butt(:bruno, 2)
   run_quietly_until(edit village, village.now + 1)
   expect status_of(village, 0) == :stalled(4) and village.cableway.butts.kilos(:bruno) == 0
-  loading.clear_stall(edit village.cableway, 0)
+  clear_stall(edit village.cableway, 0)
   expect village.floors() == "milk at Grocer" and village.cableway.butts.kilos(:bruno) == 2
 }
 
@@ -196,11 +196,11 @@ test "drawn loops are cleared as the plain model says, or else left just as they
         if place != rope.start(basket.side) { lowered += 1 }
       }
 
-      loading.clear_stall(edit cableway, 0)
+      clear_stall(edit cableway, 0)
       cleared += 1
       expect cableway.loops[0].baskets.is_empty() and cableway.loops[0].rules == rope.rules
     } else {
-      expect loading.clear_stall(edit cableway, 0) fails _
+      expect clear_stall(edit cableway, 0) fails _
       expect cableway.loops[0] == rope
     }
 
@@ -238,7 +238,7 @@ test "in random play, `c` lifts nothing, changes no parcel and leaves every loop
       line = luck.below(20)
       before = copy village.cableway
       rope = before.loops.get(line) else continue
-      loading.clear_stall(edit village.cableway, line) catch _ { continue }
+      clear_stall(edit village.cableway, line) catch _ { continue }
 
       after = village.cableway
       expect stored_power(after) <= stored_power(before) + 0.001

@@ -4,9 +4,9 @@ import ./helpers/game { Game, up }
 import ./helpers/setup { is_on_its_way, loaves_received, on_day, set_everywhere, status_of }
 import ./hill { Place }
 import ./household { Errand, Loaf }
-import ./loading
 import ./model
 import ./rules { Rules }
+import ./stalls
 import ./village { Village, jump_to, quiet_village, run_quietly_until }
 
 test "there's frost on winter's nights and mornings, and at no other time" {
@@ -130,7 +130,7 @@ test "a loop under a frozen butt is loaded, and stalls, just as if the butt were
   expected = model.baskets_after_loading(frozen, 0)
   expect load_and_list(edit frozen) == load_and_list(edit drained)
   expect frozen.loops[0].baskets == expected and frozen.butts.kilos(top) == water
-  expect loading.statuses(frozen)[0] == loading.statuses(drained)[0]
+  expect stalls.statuses(frozen)[0] == stalls.statuses(drained)[0]
 }
 
 test "the panel says \"frozen\" only while the selected loop is stalled below frozen water" {

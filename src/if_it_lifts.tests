@@ -11,6 +11,7 @@ import ./helpers/setup { connected_village, set_everywhere, set_rule }
 import ./loading
 import ./pulley { Loop, Side }
 import ./rules { Rule }
+import ./stalls
 
 test "potatoes that only clip on if they lift let the bread go first" {
   cableway = with_groceries(adas_loop(8, [], [(:potatoes, :if_it_lifts)]), [:potatoes])
@@ -86,7 +87,7 @@ test "another loop can't take the water that a loaf counted on" {
   for _ in 6..19 {
     expect loaves_waiting(cableway, :well) == 0
     pass_minutes(edit cableway, 1)
-    expect loading.statuses(cableway)[1] == :stalled(3)
+    expect stalls.statuses(cableway)[1] == :stalled(3)
   }
 
   expect loaves_waiting(cableway, :well) == 1
@@ -229,7 +230,7 @@ test "shopping that waited until it would lift never stops, whatever happens aro
   for seed in 0..draws {
     var cableway = drawn_loop(seed), luck = random.new(seed + draws), minutes_promised = 0
     for _ in 0..2 * cableway.loops[0].length {
-      was_moving = loading.statuses(cableway)[0] is :running
+      was_moving = stalls.statuses(cableway)[0] is :running
       for basket in load_and_list(edit cableway) {
         if cableway.loops[0].rules.on(basket.load.cargo()) is :if_it_lifts {
           minutes_promised = cableway.loops[0].length

@@ -1,5 +1,4 @@
-// Decides what clips on to a loop, by the player's rules, says why a loop isn't moving, and clears
-// one that has stalled.
+// Decides what clips on to a loop, by the player's rules.
 import ./cableway { Cableway, Waiting }
 import ./cargo { Cargo }
 import ./pulley { Loop, Side }
@@ -37,7 +36,8 @@ fn spare_water(cableway: Cableway, rope: Loop, shopping: Cargo) -> u16 {
   if may_help(rope.rules.on(:water), shopping) { cableway.butts.kilos_to_pour(rope.top) } else { 0 }
 }
 
-fn spare_kilos(cableway: Cableway, rope: Loop, shopping: Cargo) -> Int {
+// The kilos of laundry, jars and water at the top of a loop that may go down to move this shopping.
+pub fn spare_kilos(cableway: Cableway, rope: Loop, shopping: Cargo) -> Int {
   // No loop counts on frozen water.
   claim if cableway.butts.is_frozen(rope.top) {
     result == kilos_of(counterweights(cableway, rope, shopping))
@@ -107,6 +107,12 @@ fn kilos_lacking(cableway: Cableway, rope: Loop, shopping: Rider) -> Int {
   needed - kilos_waiting(cableway, rope, shopping.cargo(), shopping.side)
 }
 
+// The same for the waiting shopping that lacks least. It's none if no shopping waits for this loop.
+pub fn least_lacking(cableway: Cableway, rope: Loop) -> Int? {
+  queue = riders(cableway, rope).filter(rider => rider.cargo().is_shopping())
+  queue.map(rider => kilos_lacking(cableway, rope, rider)).min()
+}
+
 spec fn is_promised(rope: Loop, shopping: Cargo) -> Bool {
   rope.rules.on(shopping) is :if_it_lifts and rope.sends_off(shopping)
 }
@@ -129,7 +135,7 @@ spec fn is_same_loop(before: Cableway, after: Cableway, line: Size) -> Bool {
 }
 
 // Whether every loop that had a parcel on it still has one.
-spec fn keeps_parcels(before: Cableway, after: Cableway) -> Bool {
+pub spec fn keeps_parcels(before: Cableway, after: Cableway) -> Bool {
   after.loops.size == before.loops.size and every line, rope in before.loops {
     if rope.has_parcel() { after.loops[line].has_parcel() }
   }
@@ -269,99 +275,4 @@ pub fn load(edit cableway: Cableway, line: Size) {
   water = cableway.butts.kilos_to_pour(rope.top)
   if water > 0 and rope.rules.on(:water) is :always { cableway.clip_water(line, water) }
   load_shopping(edit cableway, line)
-}
-
-pub type Status = running | resting | stalled(kilos_short: Int)
-
-// A copy of the cableway as the next loading will leave it, if nothing new comes first. A loop
-// that's about to set something down is left where it is, since that weight isn't at hand yet.
-fn rehearsal(cableway: Cableway) -> Cableway {
-  claim keeps_parcels(cableway, result)
-
-  var next = copy cableway
-  for line, rope in cableway.loops {
-    invariant keeps_parcels(cableway, next)
-    invariant every later in line..next.loops.size {
-      identical(next.loops[later], cableway.loops[later])
-    }
-
-    var ahead = copy rope
-    if ahead.turn().is_empty() { next.turn(line) }
-  }
-
-  for line in 0..next.loops.size {
-    invariant keeps_parcels(cableway, next)
-
-    load(edit next, line)
-  }
-
-  next
-}
-
-// The kilos that a loop lacks for what hangs on it, or else for the shopping that waits for it.
-// That's only the whole story once every loop has been loaded.
-fn kilos_short(loaded: Cableway, rope: Loop) -> Int {
-  if rope.shortfall() <= 0 { return 0 }
-  if rope.has_parcel() {
-    shopping = shopping_aboard(rope) else return rope.shortfall()
-    return rope.shortfall() - spare_kilos(loaded, rope, shopping)
-  }
-
-  queue = riders(loaded, rope).filter(rider => rider.cargo().is_shopping())
-  queue.map(rider => kilos_lacking(loaded, rope, rider)).min() else 0
-}
-
-// Whether a loop can move, or carries shopping and has enough weight waiting at its top.
-spec fn has_weight_at_hand(loaded: Cableway, line: Size) -> Bool {
-  rope = loaded.loops.get(line) else return false
-  rope.shortfall() <= 0
-    or (shopping_aboard(rope) is some(shopping)
-      and spare_kilos(loaded, rope, shopping) >= rope.shortfall())
-}
-
-// Each loop's status. One is stalled if a parcel hangs on it or shopping waits for it, and it can't
-// move even with all that may clip on. A key may have changed that since the last loading.
-pub fn statuses(cableway: Cableway) -> List<Status> {
-  claim result.size == cableway.loops.size
-
-  // It's shown as running when, and only when, it will move in the next minute.
-  claim every line, rope in cableway.loops {
-    (result[line] is :running) == (pulley.kilos_going(rope.baskets, :down) > rope.kilos_to_beat())
-  }
-
-  claim every status in result {
-    if status is :stalled(kilos) { kilos > 0 }
-  }
-
-  // If a parcel hangs on a loop that can't move, that's a stall unless the weight is at hand.
-  claim every line, rope in cableway.loops {
-    if rope.shortfall() > 0 and rope.has_parcel() {
-      result[line] is :stalled(_) or has_weight_at_hand(rehearsal(cableway), line)
-    }
-  }
-
-  loaded = rehearsal(cableway)
-  List.filled_by(cableway.loops.size, line => {
-    if cableway.loops[line].shortfall() <= 0 { return :running }
-    kilos = kilos_short(loaded, loaded.loops[line])
-    if kilos > 0 { :stalled(kilos) } else { :resting }
-  })
-}
-
-pub type Refusal = not_stalled | no_baskets
-
-// Empties the baskets of a stalled loop, or fails with a `Refusal`.
-pub fn clear_stall(edit cableway: Cableway, line: Size) {
-  require line < cableway.loops.size
-  spec rope = (old cableway).loops[line]
-  claim succeeds == (statuses(old cableway)[line] is :stalled(_) and not rope.baskets.is_empty())
-  claim if succeeds { cableway.loops[line].baskets.is_empty() }
-  claim if fails { identical(cableway, old cableway) }
-
-  // It never stops a loop that has the weight to move.
-  claim if pulley.kilos_going(rope.baskets, :down) > rope.kilos_to_beat() { fails }
-
-  if statuses(cableway)[line] is not :stalled(_) { fail Refusal.not_stalled }
-  if cableway.loops[line].baskets.is_empty() { fail Refusal.no_baskets }
-  cableway.clear(line)
 }

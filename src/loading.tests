@@ -9,6 +9,7 @@ import ./hill { Place }
 import ./model
 import ./pulley { Basket }
 import ./rules { Rule }
+import ./stalls
 import ./village { jump_to }
 import ./weather { day }
 
@@ -187,7 +188,7 @@ test "in random play, routes, loading and stalls agree with a plain model" {
     expect after.loops[line].baskets == model.baskets_after_loading(before, line)
 
     if line == after.loops.size - 1 {
-      for at, status in statuses(after) {
+      for at, status in stalls.statuses(after) {
         expect model.kilos_short(after, at) == if status is :stalled(kilos) { kilos } else { none }
       }
     }
@@ -242,7 +243,7 @@ test "whatever the player does, rules are kept, stalls are shown and water only 
     caught = Place.all.sum(place => Int(village.weather.catch_at(place.role, village.now)))
     expect water_on_the_hill(village.cableway) <= water_on_the_hill(before) + caught
 
-    statuses = statuses(village.cableway)
+    statuses = stalls.statuses(village.cableway)
     for line, rope in village.cableway.loops {
       var turned = copy before.loops[line], next = copy rope
       _ = turned.turn()

@@ -1,5 +1,5 @@
-// A slow, plain version of routing, loading and clearing, written from NOTES.md and README.md. It
-// shares no code with routes or loading, and mustn't, or one slip would change both.
+// A slow, plain version of routes, loading, stalls and clearing, written from NOTES.md and
+// README.md. It shares no code with those modules, and mustn't, or one slip would change both.
 import ./cableway { Cableway, Waiting }
 import ./cargo { Cargo, Load, Parcel }
 import ./hill { Place }

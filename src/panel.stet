@@ -5,9 +5,9 @@ import ./app { App, nothing_selected }
 import ./cableway { Cableway }
 import ./cargo { Cargo }
 import ./household
-import ./loading { Status }
 import ./pulley { Loop }
 import ./routes
+import ./stalls { Status }
 import ./tokens { Token }
 import ./village { Village }
 
@@ -24,7 +24,7 @@ pub fn tile(token: Token) -> Run {
 
 pub fn show(app: App) {
   cableway = app.village.cableway
-  statuses = loading.statuses(cableway)
+  statuses = stalls.statuses(cableway)
   ui.column(width: :fixed(28), padding: (1, 0), () => {
     households(app.village)
     ui.label("")

@@ -5,12 +5,12 @@ import ./canvas { Canvas, Rgb, rgb }
 import ./cargo { Load }
 import ./hill { Place }
 import ./household { Household }
-import ./loading { Status }
 import ./pulley { Loop, Side }
 import ./room { Room, Strip }
 import ./scenery
 import ./seasons
 import ./sky { Sky }
+import ./stalls { Status }
 import ./tokens
 import ./village { Village }
 
@@ -213,7 +213,7 @@ fn draw_calendar(edit canvas: Canvas, village: Village) {
 pub fn draw(edit canvas: Canvas, app: App) {
   village = app.village
   loops = village.cableway.loops
-  statuses = loading.statuses(village.cableway)
+  statuses = stalls.statuses(village.cableway)
   sky = Sky { now: village.now, is_raining: village.weather.is_raining(village.now) }
   scenery.draw_land(edit canvas, sky)
   draw_calendar(edit canvas, village)

@@ -111,7 +111,7 @@ test "on a crowded hill, the map flags each stalled loop and no other" {
     for _ in 0..20 { app.village.pass_minute() }
     cableway = app.village.cableway
     var stalled = List<Loop>()
-    for line, status in loading.statuses(cableway) {
+    for line, status in stalls.statuses(cableway) {
       if status is :stalled(_) { stalled.push(cableway.loops[line]) }
     }
 
@@ -259,7 +259,7 @@ fn check_map(app: App, size: (Int, Int)) -> Int {
   }
 
   flags = flags_on(map)
-  statuses = loading.statuses(cableway)
+  statuses = stalls.statuses(cableway)
   expect flags.size == statuses.count(status => status is :stalled(_))
   for line, rope in cableway.loops {
     if statuses[line] is :stalled(_) { expect flags.any(flag => is_along(canvas, flag, rope)) }

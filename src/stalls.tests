@@ -1,13 +1,12 @@
 // When a loop is called stalled, the kilos that it lacks, and how the panel shows that.
 import random { Rng }
-import ./cableway { Cableway }
+import ./clearing
 import ./helpers/careless_play { meddle }
 import ./helpers/drawn_loops { drawn_loop, draws }
 import ./helpers/game { Game, up }
 import ./helpers/one_loop { adas_loop, loaded, with_groceries }
 import ./helpers/setup { connected_village, on_day }
 import ./hill { Place }
-import ./loading
 import ./model
 import ./village { Village, jump_to }
 import ./weather { day }
@@ -44,17 +43,17 @@ test "a loop that has just lost its weight lacks what it will take to start it a
 test "a stalled loop lacks the same kilos a minute later, if nothing has come or gone" {
   var cableway = drawn_loop(each(0..draws))
   loading.load(edit cableway, 0)
-  :stalled(kilos) = loading.statuses(cableway)[0] else return
+  :stalled(kilos) = statuses(cableway)[0] else return
   cableway.turn(0)
   loading.load(edit cableway, 0)
-  expect loading.statuses(cableway)[0] == :stalled(kilos)
+  expect statuses(cableway)[0] == :stalled(kilos)
 }
 
 // Does what a few keys might do between two minutes.
 fn meddle_while_paused(edit village: Village, edit luck: Rng) {
   for _ in 0..=luck.below(4) {
     match luck.below(4) {
-      0 if not village.cableway.loops.is_empty() => loading.clear_stall(
+      0 if not village.cableway.loops.is_empty() => clearing.clear_stall(
         edit village.cableway,
         luck.below(village.cableway.loops.size),
       ) catch _ {}
@@ -95,9 +94,9 @@ test "after any keys, a loop that isn't moving is stalled just as it will be in 
       var paused = copy village
       meddle_while_paused(edit paused, edit luck)
       next = after_quiet_minute(paused.cableway) else continue
-      statuses = loading.statuses(paused.cableway)
+      statuses = statuses(paused.cableway)
       for line, rope in next.loops {
-        expected: loading.Status = if rope.is_running {
+        expected: Status = if rope.is_running {
           :running
         } else if model.kilos_short(next, line) is some(kilos) {
           :stalled(kilos)

@@ -5,6 +5,7 @@ import ../hill { Place }
 import ../loading
 import ../pulley { Side }
 import ../rules { Rule }
+import ../stalls
 import ./setup { bring, set_rule }
 
 // One loop from the bakery to Ada's, whose friction is 2, with this much water at the top.
@@ -65,7 +66,7 @@ pub fn loaded(take cableway: Cableway) -> Text {
   loading.load(edit after, 0)
   rope = after.loops[0]
   baskets = rope.baskets.map(basket => "{basket.load.cargo().name} {basket.load.kilos()}")
-  state = match loading.statuses(after)[0] {
+  state = match stalls.statuses(after)[0] {
     :running => "running"
     :resting => "resting"
     :stalled(kilos) => "{kilos} short"

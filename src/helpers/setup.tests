@@ -3,8 +3,8 @@ import ../cableway { Cableway }
 import ../cargo { Cargo }
 import ../hill { Place }
 import ../household { Loaf }
-import ../loading
 import ../rules { Rule, Rules }
+import ../stalls
 import ../village { Village }
 import ../weather { day, hour }
 
@@ -96,6 +96,6 @@ pub fn is_on_its_way(village: Village, cargo: Cargo, home: Place) -> Bool {
   village.cableway.parcels().any(parcel => parcel.cargo == cargo and parcel.home == home)
 }
 
-pub fn status_of(village: Village, line: Size) -> loading.Status {
-  loading.statuses(village.cableway)[line]
+pub fn status_of(village: Village, line: Size) -> stalls.Status {
+  stalls.statuses(village.cableway)[line]
 }
