@@ -95,22 +95,23 @@ spec fn waited_if_it_must(cableway: Cableway, line: Size, side: Side, cargo: Car
   rope.rules.on(cargo) is not :if_it_lifts or would_lift(cableway, rope, cargo, side)
 }
 
-// The kilos that are lacking to take this shopping all the way. Counterweights that have already
-// set off don't count, since they'll come off first and could leave it hanging.
-fn kilos_lacking(cableway: Cableway, rope: Loop, shopping: Rider) -> Int {
+// The kilos that would be lacking to take this waiting shopping all the way, even with all the
+// weight at hand. Counterweights that have already set off don't count, since they'll come off
+// first and could leave it hanging.
+fn shortfall_to_lift(cableway: Cableway, rope: Loop, shopping: Rider) -> Int {
   claim (result <= 0) == would_lift(cableway, rope, shopping.cargo(), shopping.side)
 
   under_way = rope.baskets.filter(basket => basket.side is :down and basket.height < rope.length)
-  needed = rope.shortfall()
+  needed = rope.shortfall_now()
     + under_way.sum(basket => Int(basket.load.kilos()))
     + if shopping.side is :up { Int(shopping.cargo().kilos) } else { 0 }
   needed - kilos_waiting(cableway, rope, shopping.cargo(), shopping.side)
 }
 
 // The same for the waiting shopping that lacks least. It's none if no shopping waits for this loop.
-pub fn least_lacking(cableway: Cableway, rope: Loop) -> Int? {
+pub fn least_shortfall_to_lift(cableway: Cableway, rope: Loop) -> Int? {
   queue = riders(cableway, rope).filter(rider => rider.cargo().is_shopping())
-  queue.map(rider => kilos_lacking(cableway, rope, rider)).min()
+  queue.map(rider => shortfall_to_lift(cableway, rope, rider)).min()
 }
 
 spec fn is_promised(rope: Loop, shopping: Cargo) -> Bool {
@@ -154,13 +155,13 @@ fn add_weight(edit cableway: Cableway, line: Size, shopping: Cargo, meters: Size
   // The weight lasts a whole trip, so it helps as much at every point of the way.
   spec before = (old cableway).loops[line]
   claim every point in 0..before.length {
-    cableway.loops[line].will_lack(point) - before.will_lack(point)
-      == cableway.loops[line].will_lack(meters) - before.will_lack(meters)
+    cableway.loops[line].spec_shortfall_after(point) - before.spec_shortfall_after(point)
+      == cableway.loops[line].spec_shortfall_after(meters) - before.spec_shortfall_after(meters)
   }
 
   // No weight is spent unless it's enough.
-  claim if before.will_lack(meters) <= spare_kilos(old cableway, before, shopping) {
-    cableway.loops[line].will_lack(meters) <= 0
+  claim if before.spec_shortfall_after(meters) <= spare_kilos(old cableway, before, shopping) {
+    cableway.loops[line].spec_shortfall_after(meters) <= 0
   } else {
     identical(cableway, old cableway)
   }
@@ -172,9 +173,10 @@ fn add_weight(edit cableway: Cableway, line: Size, shopping: Cargo, meters: Size
   for at, rider in weights {
     invariant is_same_loop(old cableway, cableway, line)
     invariant may_call_for(cableway.loops[line], shopping, meters)
-    invariant cableway.loops[line].will_lack(meters) > 0
+    invariant cableway.loops[line].spec_shortfall_after(meters) > 0
     invariant every point in 0..rope.length {
-      cableway.loops[line].will_lack(point) == rope.will_lack(point) - kilos_of(weights[..at])
+      cableway.loops[line].spec_shortfall_after(point)
+        == rope.spec_shortfall_after(point) - kilos_of(weights[..at])
     }
 
     cableway.clip_parcel(line, :down, rider.waiting)
@@ -193,7 +195,7 @@ fn balance(edit cableway: Cableway, line: Size) {
   claim keeps_parcels(old cableway, cableway)
 
   // No weight is spent unless the loop then moves.
-  claim identical(cableway, old cableway) or cableway.loops[line].shortfall() <= 0
+  claim identical(cableway, old cableway) or cableway.loops[line].shortfall_now() <= 0
 
   shopping = shopping_aboard(cableway.loops[line]) else return
   add_weight(edit cableway, line, shopping, 0)
@@ -212,7 +214,7 @@ fn keep_promise(edit cableway: Cableway, line: Size, shopping: Cargo) {
   spec before = (old cableway).loops[line]
   claim cableway.loops[line].lasts_a_trip() or identical(cableway, old cableway)
   claim cableway.loops[line].lasts_a_trip() or any meters in 0..before.length {
-    before.will_lack(meters)
+    before.spec_shortfall_after(meters)
       > spare_kilos(old cableway, before, if before.sends_off(:bread) { :bread } else { shopping })
   }
 
@@ -224,7 +226,7 @@ fn keep_promise(edit cableway: Cableway, line: Size, shopping: Cargo) {
 fn next_shopping(cableway: Cableway, rope: Loop) -> Rider? {
   riders(cableway, rope).first_where(
     rider => rider.cargo().is_shopping()
-      and (rope.rules.on(rider.cargo()) is :always or kilos_lacking(cableway, rope, rider) <= 0)
+      and (rope.rules.on(rider.cargo()) is :always or shortfall_to_lift(cableway, rope, rider) <= 0)
   )
 }
 

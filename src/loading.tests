@@ -114,7 +114,7 @@ test "no water is poured for loaves that are heavy enough to go down by themselv
 fn shortfalls(rope: Loop, minutes: Int) -> List<Int>? {
   var later = copy rope, found = List<Int>()
   for _ in 0..minutes {
-    found.push(later.shortfall())
+    found.push(later.shortfall_now())
     _ = later.turn()
     if not later.is_running { return none }
   }
@@ -131,7 +131,7 @@ test "weight that was held back only clips on if the loaded loop moves, and woul
   loads = added.filter(basket => basket.side is :down).map(basket => basket.load)
   held = loads.filter(each => rope.rules.on(each.cargo()) is :for_shopping | :for_bread)
   last = held.last() else return
-  expect rope.shortfall() <= 0
+  expect rope.shortfall_now() <= 0
 
   // Weight is for the next minute alone, unless it takes "if it lifts" shopping all the way.
   is_promised = added.any(basket => rope.rules.on(basket.load.cargo()) is :if_it_lifts)
@@ -139,7 +139,7 @@ test "weight that was held back only clips on if the loaded loop moves, and woul
     rope.baskets.any(basket => basket.load.cargo() is :bread and basket.height % rope.length == 0)
   may_be_early = is_promised and (has_fresh_loaf or rope.rules.on(last.cargo()) is :for_shopping)
   whole_trip = if may_be_early { shortfalls(rope, rope.length) } else { none }
-  tightest = whole_trip?.max() else rope.shortfall()
+  tightest = whole_trip?.max() else rope.shortfall_now()
 
   // Groceries can't count on weight that's kept for a loaf which set off earlier, so under "if it
   // lifts" they can't stand in for it either.
@@ -218,7 +218,7 @@ fn kept_its_rule(rope: Loop, at: Size) -> Bool {
     :if_it_lifts => {
       // Shopping that clipped on after it may still have stalled the loop.
       later = rope.baskets[at + 1..].filter(basket => basket.side is :up)
-      rope.shortfall() <= later.sum(basket => Int(basket.load.kilos()))
+      rope.shortfall_now() <= later.sum(basket => Int(basket.load.kilos()))
     }
   }
 }

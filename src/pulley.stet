@@ -60,7 +60,7 @@ pub spec fn Loop.kilos_to_beat(self) -> Int {
 }
 
 // The kilos that the descending side needs before the loop moves. At 0 or less, it has enough.
-pub fn Loop.shortfall(self) -> Int {
+pub fn Loop.shortfall_now(self) -> Int {
   claim result == @kilos_to_beat() + 1 - kilos_going(@baskets, :down)
 
   @weight(:up) + @drag() + 1 - @weight(:down)
@@ -74,21 +74,21 @@ spec fn Loop.kilos_left(self, side: Side, meters: Int) -> Int {
   })
 }
 
-// The kilos that the loop will lack once it has run this many meters, if nothing more clips on.
-pub spec fn Loop.will_lack(self, meters: Int) -> Int {
+// What `shortfall_after` has to return. It's worked out separately, so that no slip changes both.
+pub spec fn Loop.spec_shortfall_after(self, meters: Int) -> Int {
   friction = if @is_running or meters > 0 { @friction() / 2 } else { @friction() }
   @kilos_left(:up, meters) + friction + 1 - @kilos_left(:down, meters)
 }
 
 // Whether the weight that's aboard will carry a basket that sets off now to the other end.
 pub spec fn Loop.lasts_a_trip(self) -> Bool {
-  every meters in 0..@length { @will_lack(meters) <= 0 }
+  every meters in 0..@length { @spec_shortfall_after(meters) <= 0 }
 }
 
 // What the shortfall will be once the loop has run this many meters, if nothing more clips on.
 pub fn Loop.shortfall_after(self, meters: Size) -> Int {
-  claim result == @will_lack(meters)
-  claim if meters == 0 { result == @shortfall() }
+  claim result == @spec_shortfall_after(meters)
+  claim if meters == 0 { result == @shortfall_now() }
 
   drag = if meters == 0 { @drag() } else { @friction() / 2 }
   drag + 1 + @baskets.sum(basket => match basket.side {
@@ -100,7 +100,9 @@ pub fn Loop.shortfall_after(self, meters: Size) -> Int {
 // How far the loop will have run when it lacks most, before a basket that sets off now arrives.
 pub fn Loop.hardest_point(self) -> Size {
   claim result < @length
-  claim every meters in 0..@length { @will_lack(meters) <= @will_lack(result) }
+  claim every meters in 0..@length {
+    @spec_shortfall_after(meters) <= @spec_shortfall_after(result)
+  }
 
   var hardest: Size = 0
   for meters in 1..@length {
@@ -141,9 +143,9 @@ pub spec fn Loop.makes_promise(self) -> Bool {
 // and this isn't more water than it would lack.
 spec fn Loop.will_need(self, load: Load, side: Side) -> Bool {
   poured = if load is :water(kilos) { Int(kilos) } else { 1 }
-  side is :down
-    and @makes_promise()
-    and any meters in 0..@length { 0 < @will_lack(meters) and poured <= @will_lack(meters) }
+  side is :down and @makes_promise() and any meters in 0..@length {
+    0 < @spec_shortfall_after(meters) and poured <= @spec_shortfall_after(meters)
+  }
 }
 
 // Whether the player's rule lets this load clip on now. For "if it lifts", that also depends on
@@ -170,11 +172,11 @@ pub fn Loop.clip_on(edit self, load: Load, side: Side) {
   claim @baskets
     == old @baskets + [Basket { load, side, height: if side is :up { 0 } else { @length } }]
   claim @is_running == old @is_running
-  claim @shortfall()
-    == old @shortfall() + if side is :up { Int(load.kilos()) } else { -Int(load.kilos()) }
+  claim @shortfall_now()
+    == old @shortfall_now() + if side is :up { Int(load.kilos()) } else { -Int(load.kilos()) }
   claim every meters in 0..@length {
-    @will_lack(meters)
-      == (old self).will_lack(meters)
+    @spec_shortfall_after(meters)
+      == (old self).spec_shortfall_after(meters)
         + if side is :up { Int(load.kilos()) } else { -Int(load.kilos()) }
   }
 
@@ -245,7 +247,9 @@ pub fn Loop.turn(edit self) -> List<Basket> {
 
   // What the loop was going to lack a meter further on is just what it lacks once it's there.
   claim every meters: Size {
-    if @is_running { @will_lack(meters) == (old self).will_lack(meters + 1) }
+    if @is_running {
+      @spec_shortfall_after(meters) == (old self).spec_shortfall_after(meters + 1)
+    }
   }
 
   // A basket only comes off at the far end.
@@ -258,7 +262,7 @@ pub fn Loop.turn(edit self) -> List<Basket> {
     in_baskets(@baskets, parcel) + in_baskets(result, parcel) == in_baskets(old @baskets, parcel)
   }
 
-  @is_running = @shortfall() <= 0
+  @is_running = @shortfall_now() <= 0
   if not @is_running { return [] }
 
   moved = hauled(@baskets)

@@ -22,7 +22,7 @@ test "friction is a kilo for every eight meters" {
 test "a tie with the other side plus friction doesn't start a loop" {
   var rope = loop_with_sack(7)
   expect rope.turn().is_empty() and not rope.is_running
-  expect rope.heights() == [0, 12] and rope.shortfall() == 1
+  expect rope.heights() == [0, 12] and rope.shortfall_now() == 1
 }
 
 test "one kilo more starts it, and both baskets arrive together" {
@@ -46,5 +46,5 @@ test "a basket is left hanging when its counterweight comes off, and doesn't sli
   rope.run(4)
   rope.clip_on(sack, :up)
   rope.run(100)
-  expect rope.heights() == [8] and rope.shortfall() == 8
+  expect rope.heights() == [8] and rope.shortfall_now() == 8
 }

@@ -63,7 +63,7 @@ pub fn bring(edit cableway: Cableway, cargo: Cargo, home: Place, stops: [Place],
     waiting = copy cableway.waiting[cableway.waiting.size - 1]
     cableway.string(waiting.place, stop)
     cableway.clip_parcel(line, :up, waiting)
-    kilos = u16(cableway.loops[line].shortfall())
+    kilos = u16(cableway.loops[line].shortfall_now())
     cableway.fill_butt(stop, kilos)
     cableway.clip_water(line, kilos)
     for _ in 0..cableway.loops[line].length { cableway.turn(line) }
