@@ -144,13 +144,14 @@ pub spec fn keeps_parcels(before: Cableway, after: Cableway) -> Bool {
 
 // Clips on just enough of the weight that may help this shopping for the loop to move on once it
 // has run `meters`, or nothing if there isn't enough. Laundry and jars go before water, since they
-// have to go down anyway.
-fn add_weight(edit cableway: Cableway, line: Size, shopping: Cargo, meters: Size) {
+// have to go down anyway. Returns whether it added any.
+fn add_weight(edit cableway: Cableway, line: Size, shopping: Cargo, meters: Size) -> Bool {
   require line < cableway.loops.size
   proved require line < cableway.loops.size and may_call_for(cableway.loops[line], shopping, meters)
   claim is_same_loop(old cableway, cableway, line)
   claim cableway.butts.has_kept_ice(old cableway.butts)
   claim keeps_parcels(old cableway, cableway)
+  claim result or identical(cableway, old cableway)
 
   // The weight lasts a whole trip, so it helps as much at every point of the way.
   spec before = (old cableway).loops[line]
@@ -167,7 +168,7 @@ fn add_weight(edit cableway: Cableway, line: Size, shopping: Cargo, meters: Size
   }
 
   rope = copy cableway.loops[line]
-  if not 0 < rope.shortfall_after(meters) <= spare_kilos(cableway, rope, shopping) { return }
+  if not 0 < rope.shortfall_after(meters) <= spare_kilos(cableway, rope, shopping) { return false }
 
   weights = counterweights(cableway, rope, shopping)
   for at, rider in weights {
@@ -180,15 +181,16 @@ fn add_weight(edit cableway: Cableway, line: Size, shopping: Cargo, meters: Size
     }
 
     cableway.clip_parcel(line, :down, rider.waiting)
-    if cableway.loops[line].shortfall_after(meters) <= 0 { return }
+    if cableway.loops[line].shortfall_after(meters) <= 0 { return true }
   }
 
   prove may_help(rope.rules.on(:water), shopping)
   cableway.clip_water(line, u16(cableway.loops[line].shortfall_after(meters)))
+  true
 }
 
-// Adds the weight that the shopping aboard needs to move now.
-fn balance(edit cableway: Cableway, line: Size) {
+// Adds the weight that the shopping aboard needs to move now. Returns whether it added any.
+fn balance(edit cableway: Cableway, line: Size) -> Bool {
   require line < cableway.loops.size
   claim is_same_loop(old cableway, cableway, line)
   claim cableway.butts.has_kept_ice(old cableway.butts)
@@ -197,13 +199,13 @@ fn balance(edit cableway: Cableway, line: Size) {
   // No weight is spent unless the loop then moves.
   claim identical(cableway, old cableway) or cableway.loops[line].shortfall_now() <= 0
 
-  shopping = shopping_aboard(cableway.loops[line]) else return
+  shopping = shopping_aboard(cableway.loops[line]) else return false
   add_weight(edit cableway, line, shopping, 0)
 }
 
 // Adds the weight that this shopping, which has just clipped on under "if it lifts", will need on
-// its way. If that were left at the top, another loop could take it.
-fn keep_promise(edit cableway: Cableway, line: Size, shopping: Cargo) {
+// its way. If that were left at the top, another loop could take it. Returns whether it added any.
+fn keep_promise(edit cableway: Cableway, line: Size, shopping: Cargo) -> Bool {
   require line < cableway.loops.size
   proved require line < cableway.loops.size and is_promised(cableway.loops[line], shopping)
   claim is_same_loop(old cableway, cableway, line)
@@ -230,7 +232,8 @@ fn next_shopping(cableway: Cableway, rope: Loop) -> Rider? {
   )
 }
 
-// Weight is only added once no more shopping can clip on, so that it suits the whole load. Once
+// Each pass takes the first step that it can: clipping on shopping, adding weight to move now, or
+// adding weight for the whole trip. So weight is only added once it can suit the whole load. Once
 // some that was kept for bread is aboard, more shopping may count on it and follow.
 fn load_shopping(edit cableway: Cableway, line: Size) {
   require line < cableway.loops.size
@@ -241,17 +244,18 @@ fn load_shopping(edit cableway: Cableway, line: Size) {
   loop {
     invariant if promised is some(shopping) { is_promised(cableway.loops[line], shopping) }
 
-    if next_shopping(cableway, cableway.loops[line]) is none { balance(edit cableway, line) }
-    if promised is some(shopping) and next_shopping(cableway, cableway.loops[line]) is none {
-      keep_promise(edit cableway, line, shopping)
+    if next_shopping(cableway, cableway.loops[line]) is some(rider) {
+      spec before = cableway
+      cableway.clip_parcel(line, rider.side, rider.waiting)
+      prove is_same_loop(before, cableway, line)
+      prove cableway.loops[line].sends_off(rider.cargo())
+      if cableway.loops[line].rules.on(rider.cargo()) is :if_it_lifts { promised = rider.cargo() }
+      continue
     }
 
-    rider = next_shopping(cableway, cableway.loops[line]) else return
-    spec before = cableway
-    cableway.clip_parcel(line, rider.side, rider.waiting)
-    prove is_same_loop(before, cableway, line)
-    prove cableway.loops[line].sends_off(rider.cargo())
-    if cableway.loops[line].rules.on(rider.cargo()) is :if_it_lifts { promised = rider.cargo() }
+    if balance(edit cableway, line) { continue }
+    if promised is some(shopping) and keep_promise(edit cableway, line, shopping) { continue }
+    return
   }
 }
 
