@@ -22,14 +22,14 @@ pub const nothing_selected = "No loop is selected."
 // The opening page is the basics, when they're shown before the game has begun.
 pub type HelpPage = opening | basics | seasons
 
+// The village only runs, and keys only act on it, while the mode is `playing`.
+pub type Mode = playing | help(HelpPage) | asking_to_quit
+
 pub data App {
   village: Village,
   speed: Speed = :usual,
   is_paused: Bool = false,
-  help_page: HelpPage? = :opening,
-
-  // Whether the player has been asked to confirm that they want to quit.
-  is_about_to_quit: Bool = false,
+  mode: Mode = :help(:opening),
 
   // How much longer the village waits for the player to settle on a rule.
   held_for: Duration = 0s,
@@ -51,9 +51,7 @@ pub data App {
 
 pub fn App.new(seed: Int) -> App { App { village: Village.new(seed) } }
 
-pub fn App.is_clock_stopped(self) -> Bool {
-  @is_paused or @help_page is not none or @is_about_to_quit
-}
+pub fn App.is_clock_stopped(self) -> Bool { @is_paused or @mode is not :playing }
 
 pub fn App.beat(edit self) {
   if @held_for > 0s {

@@ -101,11 +101,11 @@ test "news stays through the keys for the clock and the help, and any other key 
     var game = Game()
     game.app = copy start.app
     _ = game.press("?{key}")
-    if game.app.help_page is not none { _ = game.press(key) }
+    if game.app.mode is :help(_) { _ = game.press(key) }
     expect game.status() == news
 
     _ = game.press(key)
-    if game.app.help_page is not none { _ = game.press("x") }
+    if game.app.mode is :help(_) { _ = game.press("x") }
     expect (game.status() == news) == (key is " " | "+" | "=" | "-" | "?")
   }
 }

@@ -52,7 +52,7 @@ test "each of the game's keys takes back the question and does nothing else, and
   var start = Game()
   _ = start.end_day()
   _ = start.press(each(earlier_keys))
-  before = start.press(if start.app.help_page is none { "" } else { " " })
+  before = start.press(if start.app.mode is :help(_) { " " } else { "" })
   for key in all_keys().filter(other => other != "q") + ["\x1b[B", "\x1b"] {
     var game = Game()
     game.app = copy start.app

@@ -1,12 +1,13 @@
-// What the screen shows, and what each key does.
+// Lays out the screen, and runs the clock and the keys while there's room to show the game.
 import extra/term_ui as ui
 import extra/tui { Style }
 import ./app { App, explain }
 import ./butts { Butts, Improvement }
 import ./canvas { Canvas }
-import ./cargo { Cargo, Load }
+import ./cargo { Load }
 import ./help
-import ./hill { Direction, Place }
+import ./hill { Place }
+import ./keys
 import ./panel
 import ./picture
 import ./tokens
@@ -20,17 +21,17 @@ const min_rows = 24
 pub fn show(edit app: App) {
   ui.with_size((columns, rows) => {
     if columns < min_columns or rows < min_rows {
-      if ui.is_pressed(:char('q')) { ui.quit() }
+      keys.only_listen_for_quit()
       return ui.text(
         "The village is waiting for a terminal of at least {min_columns} by {min_rows}. Press q to quit."
       )
     }
 
-    ui.intercept_keys(event => handle_key(edit app, event))
+    ui.intercept_keys(event => keys.handle(edit app, event))
     if not app.is_clock_stopped() and ui.every("clock", app.speed.beat) { app.beat() }
 
     game(app, columns)
-    if app.help_page is some(page) { help.show(page) }
+    if app.mode is :help(page) { help.show(page) }
   })
 }
 
@@ -47,98 +48,11 @@ fn game(app: App, columns: Int) {
   })
 
   ui.label(" {status_line(app, columns - 1)}")
-  ui.label(" {key_line(app)}", style: Style { dim: true })
-}
-
-type Action =
-  | move(Direction)
-  | tie
-  | untie
-  | select(steps: Int)
-  | step_rule(Cargo)
-  | share_rules
-  | take_down
-  | clear_stall
-  | improve_butt(Improvement)
-  | pause
-  | change_speed(steps: Int)
-  | open_help
-  | quit
-
-// It's none if the key isn't one of the game's.
-fn action_of(key: tui.Key, is_shifted: Bool) -> Action? {
-  match key {
-    :left | :char('h') => :move(:left)
-    :right | :char('l') => :move(:right)
-    :up | :char('k') => :move(:up)
-    :down | :char('j') => :move(:down)
-    :enter => :tie
-    :escape => :untie
-    :tab => :select(if is_shifted { -1 } else { 1 })
-    :char(digit) if digit is '1'..='6' => :step_rule(Cargo.all[Int(digit) - Int('1')])
-    :char('a') => :share_rules
-    :char('x') => :take_down
-    :char('c') => :clear_stall
-    :char('b') => :improve_butt(:enlarge)
-    :char('w') => :improve_butt(:wrap)
-    :char(' ') => :pause
-    :char('+') | :char('=') => :change_speed(1)
-    :char('-') => :change_speed(-1)
-    :char('?') => :open_help
-    :char('q') => :quit
-    else => none
-  }
-}
-
-// Returns whether the key was used.
-fn handle_key(edit app: App, event: tui.Event) -> Bool {
-  :key(key, mods) = event else return false
-  if mods is not :plain | :shift { return false }
-  action = action_of(key, mods is :shift)
-
-  // `q` leaves the status line's text alone, so that taking its question back loses nothing.
-  if action != :quit {
-    if app.is_about_to_quit {
-      if action is none { return false }
-      app.is_about_to_quit = false
-      return true
-    }
-
-    if app.help_page is some(page) {
-      app.help_page = if page is not :seasons and action == :open_help { :seasons } else { none }
-      return true
-    }
-
-    // The news stays while the player stops the clock to read it.
-    if action is not some(:pause | :change_speed(_) | :open_help) { app.news.clear() }
-    app.notice.clear()
-  }
-
-  act(edit app, action else return false)
-  true
-}
-
-fn act(edit app: App, action: Action) {
-  match action {
-    :move(direction) => app.move_cursor(direction)
-    :tie => app.tie()
-    :untie => app.tied_at = none
-    :select(steps) => app.select_next(steps)
-    :step_rule(kind) => app.step_rule(kind)
-    :share_rules => app.share_rules()
-    :take_down => app.take_down()
-    :clear_stall => app.clear_stall()
-    :improve_butt(improvement) => app.improve_butt(improvement)
-    :pause => app.is_paused = not app.is_paused
-    :change_speed(steps) => app.change_speed(steps)
-    :open_help => app.help_page = :basics
-    :quit if app.is_about_to_quit or app.help_page == :opening => ui.quit()
-    :quit => (app.is_about_to_quit, app.help_page) = (true, none)
-  }
+  ui.label(" {keys.hints(app)}", style: Style { dim: true })
 }
 
 fn status_line(app: App, room: Int) -> Text {
-  if app.is_about_to_quit { return "Nothing is saved. Press q again to quit." }
+  if app.mode is :asking_to_quit { return "Nothing is saved. Press q again to quit." }
   if not app.notice.is_empty() { return app.notice }
   if not app.news.is_empty() { return app.news }
   from = app.tied_at else return describe_place(app.village, app.cursor, room)
@@ -188,11 +102,6 @@ fn price_list(butts: Butts, place: Place, enlarge_label: Str, wrap_label: Str) -
   }
 
   prices
-}
-
-fn key_line(app: App) -> Str {
-  if app.tied_at is not none { return "arrows other end  enter string it  esc cancel" }
-  "arrows move  enter string  tab loop  1-6 rules  space pause  ? help  q quit"
 }
 
 fn header(app: App) {
