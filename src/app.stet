@@ -1,6 +1,6 @@
 // The game as the player sees it, and what they can do to it. It knows nothing about the screen.
 import ./butts { Improvement }
-import ./cableway { Refusal }
+import ./cableway { StringingRefusal }
 import ./cargo { Cargo }
 import ./clearing
 import ./hill { Direction, Place }
@@ -43,7 +43,7 @@ pub data App {
   selected: Size? = 0,
 
   // What the last key did, or why it did nothing.
-  notice: Text = "",
+  reply: Text = "",
 
   // How the last day or year went, or what the next season brings.
   news: Text = "",
@@ -61,7 +61,7 @@ pub fn App.beat(edit self) {
 
   for _ in 0..@speed.minutes {
     @village.pass_minute()
-    if announcement(@village) is some(text) { (@news, @notice) = (text, "") }
+    if announcement(@village) is some(text) { (@news, @reply) = (text, "") }
   }
 }
 
@@ -122,11 +122,11 @@ pub fn App.select_next(edit self, steps: Int) {
 
 // The loop that a key acts on. If there's none, it tells the player.
 fn App.line_to_change(edit self) -> Size? {
-  if @selected is none { @notice = nothing_selected }
+  if @selected is none { @reply = nothing_selected }
   @selected
 }
 
-pub fn explain(refusal: Refusal) -> Text {
+pub fn explain_stringing(refusal: StringingRefusal) -> Text {
   match refusal {
     :level => "One end has to be higher than the other."
     :too_far => "That's too far. A loop can span {pulley.max_length} m."
@@ -145,12 +145,12 @@ pub fn App.tie(edit self) {
 
   if from != @cursor {
     @village.cableway.string(from, @cursor) catch refusal {
-      @notice = explain(refusal)
+      @reply = explain_stringing(refusal)
       return
     }
 
     @selected = @village.cableway.loops.size - 1
-    @notice = "Strung a loop from {from.title} to {@cursor.title}."
+    @reply = "Strung a loop from {from.title} to {@cursor.title}."
   }
 
   @tied_at = none
@@ -159,12 +159,12 @@ pub fn App.tie(edit self) {
 pub fn App.take_down(edit self) {
   line = @line_to_change() else return
   rope = @village.cableway.loops[line]
-  @notice = "Took down {rope.title()}, and got {rope.length} m of rope back."
+  @reply = "Took down {rope.title()}, and got {rope.length} m of rope back."
   @village.cableway.take_down(line)
   @selected = none
 }
 
-table explain_not_cleared(refusal: clearing.Refusal) -> Str {
+table explain_clearing(refusal: clearing.ClearingRefusal) -> Str {
   :not_stalled => "That loop isn't stalled."
   :no_baskets  => "Nothing hangs on that loop."
 }
@@ -172,11 +172,11 @@ table explain_not_cleared(refusal: clearing.Refusal) -> Str {
 pub fn App.clear_stall(edit self) {
   line = @line_to_change() else return
   clearing.clear_stall(edit @village.cableway, line) catch refusal {
-    @notice = explain_not_cleared(refusal)
+    @reply = explain_clearing(refusal)
     return
   }
 
-  @notice = "Cleared {@village.cableway.loops[line].title()}."
+  @reply = "Cleared {@village.cableway.loops[line].title()}."
 }
 
 // The village waits a moment, or stepping past "always" would empty a butt on the way to another
@@ -187,7 +187,7 @@ pub fn App.step_rule(edit self, cargo: Cargo) {
   var rules = copy @village.cableway.loops[line].rules
   rules.step(cargo)
   @village.cableway.set_rules(line, rules)
-  @notice = "On this loop, {cargo.name} ({cargo.kilos} kg) {rules.on(cargo).meaning}."
+  @reply = "On this loop, {cargo.name} ({cargo.kilos} kg) {rules.on(cargo).meaning}."
 }
 
 // Gives every loop the selected loop's rules.
@@ -195,10 +195,10 @@ pub fn App.share_rules(edit self) {
   line = @line_to_change() else return
   rules = copy @village.cableway.loops[line].rules
   for other in 0..@village.cableway.loops.size { @village.cableway.set_rules(other, rules) }
-  @notice = "Every loop now has these rules."
+  @reply = "Every loop now has these rules."
 }
 
-fn explain_no_sale(refusal: butts.Refusal) -> Text {
+fn explain_purchase(refusal: butts.PurchaseRefusal) -> Text {
   match refusal {
     :no_butt => "A shop has no butt."
     :biggest => "That butt is as big as they come."
@@ -209,7 +209,7 @@ fn explain_no_sale(refusal: butts.Refusal) -> Text {
 
 pub fn App.improve_butt(edit self, improvement: Improvement) {
   price = @village.cableway.improve_butt(@cursor, improvement) catch refusal {
-    @notice = explain_no_sale(refusal)
+    @reply = explain_purchase(refusal)
     return
   }
 
@@ -218,5 +218,5 @@ pub fn App.improve_butt(edit self, improvement: Improvement) {
     :wrap => "is now wrapped against frost"
   }
 
-  @notice = "The butt at {@cursor.title} {outcome}. That cost {price} m of rope."
+  @reply = "The butt at {@cursor.title} {outcome}. That cost {price} m of rope."
 }

@@ -70,7 +70,12 @@ pub fn Butts.draw(edit self, place: Place, kilos: u16) {
 }
 
 pub type Improvement = enlarge | wrap
-pub type Refusal = no_butt | biggest | already_wrapped | too_costly(price: Int, spendable: Int)
+
+pub type PurchaseRefusal =
+  | no_butt
+  | biggest
+  | already_wrapped
+  | too_costly(price: Int, spendable: Int)
 
 // The meters of rope that it takes to bring a 20 kg butt to this size.
 spec fn rope_to_reach(capacity: Int) -> Int {
@@ -112,11 +117,11 @@ pub spec fn Butts.has_gained(self, before: Butts, place: Place, improvement: Imp
 
 // Returns the meters of rope that an improvement costs, or fails with why it isn't for sale.
 pub fn Butts.price(self, place: Place, improvement: Improvement) -> Size {
-  if place.role is :shop { fail Refusal.no_butt }
+  if place.role is :shop { fail PurchaseRefusal.no_butt }
   match improvement {
-    :enlarge if @capacity(place) >= max_capacity => fail Refusal.biggest
+    :enlarge if @capacity(place) >= max_capacity => fail PurchaseRefusal.biggest
     :enlarge => @capacity(place) / 2
-    :wrap if @is_wrapped(place) => fail Refusal.already_wrapped
+    :wrap if @is_wrapped(place) => fail PurchaseRefusal.already_wrapped
     :wrap => wrapping_price
   }
 }
@@ -126,7 +131,7 @@ pub fn Butts.improve(edit self, place: Place, improvement: Improvement, spendabl
   claim if succeeds { @rope_spent() == old @rope_spent() + result }
 
   price = @price(place, improvement)
-  if price > spendable { fail Refusal.too_costly(price, spendable) }
+  if price > spendable { fail PurchaseRefusal.too_costly(price, spendable) }
   match improvement {
     :enlarge => @enlarged[place] = @capacity(place) + added_capacity
     :wrap => @wrapped.add(place)

@@ -80,7 +80,7 @@ pub fn Cableway.set_frost(edit self, has_frost: Bool) {
   @butts.has_frost = has_frost
 }
 
-// Spends spare rope on a butt, for good. Returns what it cost, or fails with a `butts.Refusal`.
+// Spends spare rope on a butt, for good. Returns what it cost, or fails with a `PurchaseRefusal`.
 pub fn Cableway.improve_butt(edit self, place: Place, improvement: Improvement) -> Size {
   spec spendable = min(old @spare_rope(), old @rope_owned - old @first_rope)
   claim succeeds == (old @butts).can_buy(place, improvement, spendable)
@@ -96,7 +96,7 @@ pub fn Cableway.improve_butt(edit self, place: Place, improvement: Improvement) 
   price
 }
 
-pub type Refusal = level | too_far | already_strung | short_of_rope(meters: Int)
+pub type StringingRefusal = level | too_far | already_strung | short_of_rope(meters: Int)
 
 spec fn is_between(rope: Loop, one: Place, other: Place) -> Bool {
   (rope.bottom == one and rope.top == other) or (rope.bottom == other and rope.top == one)
@@ -114,11 +114,14 @@ spec fn Cableway.can_string(self, from: Place, to: Place) -> Bool {
 pub fn Cableway.plan(self, from: Place, to: Place) -> Loop {
   claim succeeds == @can_string(from, to)
 
-  if from.y == to.y { fail Refusal.level }
+  if from.y == to.y { fail StringingRefusal.level }
   (bottom, top) = if from.y < to.y { (from, to) } else { (to, from) }
-  length = Length.of(hill.distance(from, to)) else fail Refusal.too_far
-  if @loops.any(each => each.bottom == bottom and each.top == top) { fail Refusal.already_strung }
-  if length > @spare_rope() { fail Refusal.short_of_rope(length - @spare_rope()) }
+  length = Length.of(hill.distance(from, to)) else fail StringingRefusal.too_far
+  if @loops.any(each => each.bottom == bottom and each.top == top) {
+    fail StringingRefusal.already_strung
+  }
+
+  if length > @spare_rope() { fail StringingRefusal.short_of_rope(length - @spare_rope()) }
   Loop.new(bottom, top, length)
 }
 

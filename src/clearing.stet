@@ -3,9 +3,9 @@ import ./cableway { Cableway }
 import ./pulley
 import ./stalls { statuses }
 
-pub type Refusal = not_stalled | no_baskets
+pub type ClearingRefusal = not_stalled | no_baskets
 
-// Empties the baskets of a stalled loop, or fails with a `Refusal`.
+// Empties the baskets of a stalled loop, or fails with a `ClearingRefusal`.
 pub fn clear_stall(edit cableway: Cableway, line: Size) {
   require line < cableway.loops.size
   spec rope = (old cableway).loops[line]
@@ -16,7 +16,7 @@ pub fn clear_stall(edit cableway: Cableway, line: Size) {
   // It never stops a loop that has the weight to move.
   claim if pulley.kilos_going(rope.baskets, :down) > rope.kilos_to_beat() { fails }
 
-  if statuses(cableway)[line] is not :stalled(_) { fail Refusal.not_stalled }
-  if cableway.loops[line].baskets.is_empty() { fail Refusal.no_baskets }
+  if statuses(cableway)[line] is not :stalled(_) { fail ClearingRefusal.not_stalled }
+  if cableway.loops[line].baskets.is_empty() { fail ClearingRefusal.no_baskets }
   cableway.clear(line)
 }

@@ -1,7 +1,7 @@
 // Lays out the screen, and runs the clock and the keys while there's room to show the game.
 import extra/term_ui as ui
 import extra/tui { Style }
-import ./app { App, explain }
+import ./app { App, explain_stringing }
 import ./butts { Butts, Improvement }
 import ./canvas { Canvas }
 import ./cargo { Load }
@@ -53,11 +53,14 @@ fn game(app: App, columns: Int) {
 
 fn status_line(app: App, room: Int) -> Text {
   if app.mode is :asking_to_quit { return "Nothing is saved. Press q again to quit." }
-  if not app.notice.is_empty() { return app.notice }
+  if not app.reply.is_empty() { return app.reply }
   if not app.news.is_empty() { return app.news }
   from = app.tied_at else return describe_place(app.village, app.cursor, room)
   if from == app.cursor { return "Tied on at {from.title}. Now move to the other end." }
-  rope = app.village.cableway.plan(from, app.cursor) catch refusal { return explain(refusal) }
+  rope = app.village.cableway.plan(from, app.cursor) catch refusal {
+    return explain_stringing(refusal)
+  }
+
   "{rope.title()} would take {rope.length} m of rope, with {rope.friction()} kg of friction."
 }
 
