@@ -1,11 +1,11 @@
 // The game as the player sees it, and what they can do to it. It knows nothing about the screen.
-import ./butts { Improvement }
+import ./butts { Improvement, PurchaseRefusal }
 import ./cableway { StringingRefusal }
 import ./cargo { Cargo }
-import ./clearing
+import ./clearing { ClearingRefusal }
 import ./hill { Direction, Place }
-import ./pulley
-import ./seasons { Season, days_in_year }
+import ./rules { Rule }
+import ./seasons { Season }
 import ./village { Report, Village, YearReport }
 import ./weather
 
@@ -17,13 +17,31 @@ pub table Speed | title: Str | beat: Duration | minutes: u8 {
   fastest       | "12×"      | 50ms           | 4
 }
 
-pub const nothing_selected = "No loop is selected."
-
 // The opening page is the basics, when they're shown before the game has begun.
 pub type HelpPage = opening | basics | seasons
 
 // The village only runs, and keys only act on it, while the mode is `playing`.
 pub type Mode = playing | help(HelpPage) | asking_to_quit
+
+// What a key did, or why it did nothing.
+pub type Reply =
+  | no_selection
+  | strung(from: Place, to: Place)
+  | not_strung(StringingRefusal)
+  | took_down(title: Text, meters: Int)
+  | cleared(title: Text)
+  | not_cleared(ClearingRefusal)
+  | changed_rule(Cargo, Rule)
+  | shared_rules
+  | enlarged(Place, capacity: Int, price: Int)
+  | wrapped(Place, price: Int)
+  | not_sold(PurchaseRefusal)
+
+// What the passing of time has to tell the player.
+pub type News =
+  | day_ended(number: Int, Report, homes: Int)
+  | year_ended(YearReport)
+  | season_coming(Season)
 
 pub data App {
   village: Village,
@@ -42,11 +60,8 @@ pub data App {
   // The position of the selected loop. After one is taken down, it's none until another is chosen.
   selected: Size? = 0,
 
-  // What the last key did, or why it did nothing.
-  reply: Text = "",
-
-  // How the last day or year went, or what the next season brings.
-  news: Text = "",
+  reply: Reply? = none,
+  news: News? = none,
 }
 
 pub fn App.new(seed: Int) -> App { App { village: Village.new(seed) } }
@@ -61,40 +76,18 @@ pub fn App.beat(edit self) {
 
   for _ in 0..@speed.minutes {
     @village.pass_minute()
-    if announcement(@village) is some(text) { (@news, @reply) = (text, "") }
+    if news_of(@village) is some(news) { (@news, @reply) = (news, none) }
   }
 }
 
-// What the status line has to announce in this minute.
-fn announcement(village: Village) -> Text? {
-  if village.is_new_year() { return sum_up_year(try village.last_year) }
+// The news that this minute brings, if any.
+fn news_of(village: Village) -> News? {
+  if village.is_new_year() { return :year_ended(try village.last_year) }
   if village.now % weather.day == 0 {
-    return sum_up_day(village.day_number() - 1, try village.yesterday, village.households.size)
+    return :day_ended(village.day_number() - 1, try village.yesterday, village.households.size)
   }
 
-  season = try seasons.announced_at(village.now)
-  "{season.title} comes tomorrow: {what_it_brings(season)}."
-}
-
-table what_it_brings(season: Season) -> Str {
-  :spring => "no more frost, and a mix of wet and dry days"
-  :summer => "four dry days, with only the dew to fill the butts"
-  :autumn => "showers or rain, and potatoes for everyone, every day"
-  :winter => "frost freezes unwrapped butts from 17:00 to 09:00"
-}
-
-fn sum_up_year(report: YearReport) -> Text {
-  feasts = report.feast_days.with_noun("feast day", "feast days")
-  "Year {report.year}: {feasts} of {days_in_year}. Your best is {report.best}."
-}
-
-fn sum_up_day(day: Int, report: Report, homes: Int) -> Text {
-  loaves = report.warm_loaves.with_noun("warm loaf", "warm loaves")
-  if report.feast_days_running > 0 {
-    return "Day {day} was a feast day! {loaves}, and everyone is content."
-  }
-
-  "Day {day}: {loaves}, and {report.content_homes} of {homes} households content."
+  :season_coming(try seasons.announced_at(village.now))
 }
 
 pub fn App.change_speed(edit self, steps: Int) {
@@ -122,17 +115,8 @@ pub fn App.select_next(edit self, steps: Int) {
 
 // The loop that a key acts on. If there's none, it tells the player.
 fn App.line_to_change(edit self) -> Size? {
-  if @selected is none { @reply = nothing_selected }
+  if @selected is none { @reply = :no_selection }
   @selected
-}
-
-pub fn explain_stringing(refusal: StringingRefusal) -> Text {
-  match refusal {
-    :level => "One end has to be higher than the other."
-    :too_far => "That's too far. A loop can span {pulley.max_length} m."
-    :already_strung => "There's a loop there already."
-    :short_of_rope(meters) => "You need {meters} m more rope. Each warm loaf earns 1 m."
-  }
 }
 
 // Ties the first end of a new loop at the cursor, or else the second. Tying both at one place
@@ -145,12 +129,12 @@ pub fn App.tie(edit self) {
 
   if from != @cursor {
     @village.cableway.string(from, @cursor) catch refusal {
-      @reply = explain_stringing(refusal)
+      @reply = :not_strung(refusal)
       return
     }
 
     @selected = @village.cableway.loops.size - 1
-    @reply = "Strung a loop from {from.title} to {@cursor.title}."
+    @reply = :strung(from, @cursor)
   }
 
   @tied_at = none
@@ -159,24 +143,19 @@ pub fn App.tie(edit self) {
 pub fn App.take_down(edit self) {
   line = @line_to_change() else return
   rope = @village.cableway.loops[line]
-  @reply = "Took down {rope.title()}, and got {rope.length} m of rope back."
+  @reply = :took_down(rope.title(), rope.length)
   @village.cableway.take_down(line)
   @selected = none
-}
-
-table explain_clearing(refusal: clearing.ClearingRefusal) -> Str {
-  :not_stalled => "That loop isn't stalled."
-  :no_baskets  => "Nothing hangs on that loop."
 }
 
 pub fn App.clear_stall(edit self) {
   line = @line_to_change() else return
   clearing.clear_stall(edit @village.cableway, line) catch refusal {
-    @reply = explain_clearing(refusal)
+    @reply = :not_cleared(refusal)
     return
   }
 
-  @reply = "Cleared {@village.cableway.loops[line].title()}."
+  @reply = :cleared(@village.cableway.loops[line].title())
 }
 
 // The village waits a moment, or stepping past "always" would empty a butt on the way to another
@@ -187,7 +166,7 @@ pub fn App.step_rule(edit self, cargo: Cargo) {
   var rules = copy @village.cableway.loops[line].rules
   rules.step(cargo)
   @village.cableway.set_rules(line, rules)
-  @reply = "On this loop, {cargo.name} ({cargo.kilos} kg) {rules.on(cargo).meaning}."
+  @reply = :changed_rule(cargo, rules.on(cargo))
 }
 
 // Gives every loop the selected loop's rules.
@@ -195,28 +174,17 @@ pub fn App.share_rules(edit self) {
   line = @line_to_change() else return
   rules = copy @village.cableway.loops[line].rules
   for other in 0..@village.cableway.loops.size { @village.cableway.set_rules(other, rules) }
-  @reply = "Every loop now has these rules."
-}
-
-fn explain_purchase(refusal: butts.PurchaseRefusal) -> Text {
-  match refusal {
-    :no_butt => "A shop has no butt."
-    :biggest => "That butt is as big as they come."
-    :already_wrapped => "That butt is wrapped already."
-    :too_costly(price, spendable) => "That costs {price} m, and you can spend {spendable} m."
-  }
+  @reply = :shared_rules
 }
 
 pub fn App.improve_butt(edit self, improvement: Improvement) {
   price = @village.cableway.improve_butt(@cursor, improvement) catch refusal {
-    @reply = explain_purchase(refusal)
+    @reply = :not_sold(refusal)
     return
   }
 
-  outcome: Text = match improvement {
-    :enlarge => "can now hold {@village.cableway.butts.capacity(@cursor)} kg"
-    :wrap => "is now wrapped against frost"
+  @reply = match improvement {
+    :enlarge => :enlarged(@cursor, @village.cableway.butts.capacity(@cursor), price)
+    :wrap => :wrapped(@cursor, price)
   }
-
-  @reply = "The butt at {@cursor.title} {outcome}. That cost {price} m of rope."
 }

@@ -69,8 +69,8 @@ fn clear_messages(edit app: App, action: Action?) {
     // The question only covers the status line, so that taking it back loses nothing.
     some(:quit) => {}
     // The news stays while the player stops the clock to read it.
-    some(:pause | :change_speed(_) | :open_help) => app.reply.clear()
-    else => (app.reply, app.news) = ("", "")
+    some(:pause | :change_speed(_) | :open_help) => app.reply = none
+    else => (app.reply, app.news) = (none, none)
   }
 }
 

@@ -1,13 +1,14 @@
 // The panel beside the picture: the households, the selected loop and its rules, and any stalls.
 import extra/term_ui as ui
 import extra/tui { Run, Style }
-import ./app { App, nothing_selected }
+import ./app { App }
 import ./cableway { Cableway }
 import ./cargo { Cargo }
 import ./household
 import ./pulley { Loop }
 import ./routes
 import ./stalls { Status }
+import ./status_line { nothing_selected }
 import ./tokens { Token }
 import ./village { Village }
 

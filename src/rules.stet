@@ -1,12 +1,12 @@
 // The player's rules for which baskets may clip on to a loop.
 import ./cargo { Cargo }
 
-pub table Rule | title: Str     | meaning: Str {
-  always       | "always"       | "will clip on at once"
-  if_it_lifts  | "if it lifts"  | "will wait until there's the weight to move it"
-  for_shopping | "for shopping" | "will only go down when shopping needs it"
-  for_bread    | "for bread"    | "will only go down when bread needs it"
-  barred       | "never"        | "may not clip on"
+pub table Rule | title: Str {
+  always       | "always"
+  if_it_lifts  | "if it lifts"
+  for_shopping | "for shopping"
+  for_bread    | "for bread"
+  barred       | "never"
 }
 
 // The rules that make sense for a cargo, in the order that the player steps through them.

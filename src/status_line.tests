@@ -2,7 +2,6 @@
 import ./cargo { Cargo }
 import ./helpers/game { Game, up }
 import ./helpers/setup { on_day }
-import ./hill
 
 test "the status line counts what's at the cursor" {
   var game = Game()

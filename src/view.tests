@@ -4,7 +4,7 @@ import ./helpers/game { Game, all_keys, up }
 test "every place is on the screen" {
   var game = Game(each((80, 24), (200, 60)))
   screen = game.screen()
-  for place in Place.all { expect screen.contains(place.title) }
+  for place in hill.Place.all { expect screen.contains(place.title) }
 }
 
 test "the village waits while the terminal is too small" {
