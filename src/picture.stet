@@ -6,7 +6,7 @@ import ./cargo { Load }
 import ./hill { Place }
 import ./household { Household }
 import ./pulley { Loop, Side }
-import ./room { Room, Strip }
+import ./room { Margin, Room, Strip }
 import ./scenery
 import ./seasons
 import ./sky { Sky }
@@ -56,10 +56,13 @@ fn draw_strands(edit canvas: Canvas, bottom: Place, top: Place, color: Rgb, trav
   }
 }
 
-pub table status_color(status: Status) -> Rgb {
+// This is for a stalled loop and its flag, and for a loose end that can't be tied.
+const warning_red = rgb(0xff5f52)
+
+table status_color(status: Status) -> Rgb {
   :running    => rgb(0xffffff)
   :resting    => rgb(0xb8ab8c)
-  :stalled(_) => rgb(0xff5f52)
+  :stalled(_) => warning_red
 }
 
 // The one cell that a dot is in.
@@ -78,8 +81,8 @@ fn draw_baskets(edit canvas: Canvas, edit room: Room, rope: Loop, now: Int) -> I
   for (side, cell), loads in bunches {
     tiles = tokens.of_loads(loads, now)
     width = tokens.width(tiles)
-    wanted = Strip { ..cell, width }.moved(if side is :up { 1 - width } else { 1 }, 0)
-    match room.reserve_near(wanted) {
+    column = if side is :up { cell.column + 1 - width } else { cell.column + 1 }
+    match room.reserve_near(Strip { column, row: cell.row, width }) {
       some(strip) => tokens.draw(edit canvas, strip.column, strip.row, tiles)
       none => left_out += loads.size
     }
@@ -109,20 +112,20 @@ fn draw_all_baskets(edit canvas: Canvas, edit room: Room, village: Village, stat
 const flag_places = [8, 7, 9, 6, 10, 5, 11, 4, 12, 3, 13, 2, 14, 1, 15]
 
 // A flag goes on its rope, or beside the middle of that if labels and other flags take it all.
-fn draw_stall_flag(edit canvas: Canvas, edit room: Room, rope: Loop, status: Status) {
+fn draw_stall_flag(edit canvas: Canvas, edit room: Room, rope: Loop) {
   (from, to) = pulleys(canvas, rope.bottom, rope.top)
   cells = flag_places.map(part => from.toward(to, part, 16).cell())
   cell = room.reserve_near(cells.first_where(each => room.is_free(each)) else cells[0])
     else panic("labels and flags never fill all the room around a rope")
-  canvas.write(cell.column, cell.row, "!", rgb(0xffffff), status_color(status), is_bold: true)
+  canvas.write(cell.column, cell.row, "!", rgb(0xffffff), warning_red, is_bold: true)
 }
 
 // Whatever hung on a roof or under a name would look like the place's own, even with none there.
 fn reserve_building(edit room: Room, front: scenery.Front) {
-  walls = Strip { column: front.left, row: front.row, width: front.size }.widened()
-  room.reserve(walls.moved(0, -1))
-  room.reserve(walls.widened())
-  room.reserve(walls.widened().moved(0, 1))
+  name = Strip { column: front.left, row: front.row, width: front.size }
+  roof = Strip { ..name, row: front.row - 1 }
+  room.reserve_around(roof, Margin { sides: 1 })
+  room.reserve_around(name, Margin { sides: 2, below: 1 })
 }
 
 // The parcels that wait at a place are under its name, and nothing may touch them.
@@ -136,8 +139,7 @@ fn draw_waiting(edit canvas: Canvas, edit room: Room, village: Village, place: P
   column = (front.left + (front.size - width) / 2).clamp(0, canvas.columns - width)
   strip = Strip { column, row: front.row + 1, width }
   tokens.draw(edit canvas, strip.column, strip.row, tiles)
-  room.reserve(strip.widened())
-  room.reserve(strip.widened().moved(0, 1))
+  room.reserve_around(strip, Margin { sides: 1, below: 1 })
 }
 
 // The water in a butt is on its roof, with the butt's marks after it, and nothing may touch them.
@@ -162,8 +164,7 @@ fn draw_butt(edit canvas: Canvas, edit room: Room, butts: Butts, place: Place) {
   }
 
   canvas.write(strip.column + 2, strip.row, marks, tokens.ink, rgb(0xd8ecff), is_bold: true)
-  room.reserve(strip.widened())
-  room.reserve(strip.widened().moved(0, -1))
+  room.reserve_around(strip, Margin { sides: 1, above: 1 })
 }
 
 const shout_minutes = 25
@@ -186,7 +187,7 @@ fn draw_shout(edit canvas: Canvas, edit room: Room, family: Household, now: Int)
   }
 
   canvas.write(strip.column, strip.row, words, token.color, tokens.ink, is_bold: true)
-  room.reserve(strip.widened())
+  room.reserve_around(strip, Margin { sides: 1 })
 }
 
 // The loop that's being strung, which is red where it can't go.
@@ -194,7 +195,7 @@ fn draw_loose_end(edit canvas: Canvas, app: App) {
   from = app.tied_at else return
   if from == app.cursor { return }
   var color = rgb(0x7cf5e8)
-  _ = app.village.cableway.plan(from, app.cursor) catch _ { color = status_color(:stalled(0)) }
+  _ = app.village.cableway.plan(from, app.cursor) catch _ { color = warning_red }
   (bottom, top) = if from.y < app.cursor.y { (from, app.cursor) } else { (app.cursor, from) }
   draw_strands(edit canvas, bottom, top, color, 0)
 }
@@ -239,9 +240,7 @@ pub fn draw(edit canvas: Canvas, app: App) {
 
   // The flags get their room before the baskets, since the panel may not name every stalled loop.
   for line, rope in loops {
-    if statuses[line] is :stalled(_) {
-      draw_stall_flag(edit canvas, edit room, rope, statuses[line])
-    }
+    if statuses[line] is :stalled(_) { draw_stall_flag(edit canvas, edit room, rope) }
   }
 
   draw_all_baskets(edit canvas, edit room, village, statuses)

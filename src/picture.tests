@@ -89,7 +89,7 @@ test "loops that cross each have a flag of their own" {
   string_every_loop(edit cableway)
   for line, rope in cableway.loops {
     before = flags_on(cells_of(canvas))
-    draw_stall_flag(edit canvas, edit room, rope, :stalled(1))
+    draw_stall_flag(edit canvas, edit room, rope)
     after = flags_on(cells_of(canvas))
     expect after.size == line + 1
     expect after.all(flag => before.has(flag) or is_along(canvas, flag, rope))

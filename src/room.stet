@@ -3,10 +3,7 @@
 // Some cells side by side.
 pub data Strip { column: Int, row: Int, width: Int }
 
-// This strip with one more cell at each end.
-pub fn Strip.widened(self) -> Strip { Strip { ..self, column: @column - 1, width: @width + 2 } }
-
-pub fn Strip.moved(self, right: Int, down: Int) -> Strip {
+fn Strip.moved(self, right: Int, down: Int) -> Strip {
   Strip { ..self, column: @column + right, row: @row + down }
 }
 
@@ -19,6 +16,16 @@ pub type Room { columns: Int, rows: Int, taken: List<Strip> = [] }
 pub fn Room.new(columns: Int, rows: Int) -> Room { Room { columns, rows } }
 
 pub fn Room.reserve(edit self, strip: Strip) { @taken.push(strip) }
+
+// The cells to keep clear around a strip: columns on each side of it, and rows above and below.
+pub data Margin { sides: Int, above: Int = 0, below: Int = 0 }
+
+pub fn Room.reserve_around(edit self, strip: Strip, margin: Margin) {
+  (column, width) = (strip.column - margin.sides, strip.width + 2 * margin.sides)
+  for row in strip.row - margin.above..=strip.row + margin.below {
+    @reserve(Strip { column, row, width })
+  }
+}
 
 // Whether each of a strip's cells is on the map, and in no strip that has been reserved.
 spec fn Room.has_cells_for(self, strip: Strip) -> Bool {
@@ -89,4 +96,11 @@ test "a strip is moved in from the edge, but no further than its reach" {
   expect room.reserve_near(Strip { column: 18, row: 0, width: 4 })?.column == 16
   expect room.reserve_near(Strip { column: 17, row: 0, width: 8 }) is none
   expect room.reserve_near(Strip { column: 16, row: 0, width: 8 })?.column == 8
+}
+
+test "a margin keeps its cells clear, corners and all, and no others" {
+  var room = Room.new(20, 9)
+  room.reserve_around(Strip { column: 8, row: 4, width: 3 }, Margin { sides: 2, above: 1 })
+  (column, row) = (each(0..20), each(0..9))
+  expect room.is_free(Strip { column, row, width: 1 }) == not (column is 6..=12 and row is 3 | 4)
 }

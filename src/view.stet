@@ -4,7 +4,6 @@ import extra/tui { Style }
 import ./app { App }
 import ./canvas { Canvas }
 import ./help
-import ./hill
 import ./keys
 import ./panel
 import ./picture

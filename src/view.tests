@@ -1,10 +1,11 @@
 // The layout, on terminals that are large, just large enough or too small.
 import ./helpers/game { Game, all_keys, up }
+import ./hill { Place }
 
 test "every place is on the screen" {
   var game = Game(each((80, 24), (200, 60)))
   screen = game.screen()
-  for place in hill.Place.all { expect screen.contains(place.title) }
+  for place in Place.all { expect screen.contains(place.title) }
 }
 
 test "the village waits while the terminal is too small" {
