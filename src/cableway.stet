@@ -1,6 +1,6 @@
 // All the loops on the hill, and where every parcel is. Only this module can move a parcel.
 import ./butts { Butts, Improvement }
-import ./cargo { Cargo, Parcel }
+import ./cargo { Cargo, Load, Parcel }
 import ./hill { Place }
 import ./pulley { Basket, Length, Loop, Side, in_baskets }
 import ./rules { Rules }
@@ -321,4 +321,8 @@ pub fn Cableway.hand_over(edit self) -> List<Parcel> {
 pub fn Cableway.parcels(self) -> List<Parcel> {
   riding = @loops.flat_map(each => each.baskets.filter_map(basket => basket.load.parcel_inside()))
   @waiting.map(each => each.parcel) + riding
+}
+
+pub fn Cableway.loads_waiting_at(self, place: Place) -> List<Load> {
+  @waiting.filter(each => each.place == place).map(each => Load.parcel(each.parcel))
 }

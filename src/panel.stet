@@ -23,9 +23,9 @@ pub fn tile(token: Token) -> Run {
   }
 }
 
-pub fn show(app: App) {
+// `statuses` has one for each loop.
+pub fn show(app: App, statuses: [Status]) {
   cableway = app.village.cableway
-  statuses = stalls.statuses(cableway)
   ui.column(width: :fixed(28), padding: (1, 0), () => {
     households(app.village)
     ui.label("")
@@ -35,7 +35,7 @@ pub fn show(app: App) {
       ui.label(if cableway.loops.is_empty() { "No loops are strung." } else { nothing_selected })
     }
 
-    stalls(cableway.loops, statuses)
+    stalled_loops(cableway.loops, statuses)
   })
 }
 
@@ -112,7 +112,7 @@ fn selected_loop(cableway: Cableway, rope: Loop, status: Status) {
   }
 }
 
-fn stalls(loops: [Loop], statuses: [Status]) {
+fn stalled_loops(loops: [Loop], statuses: [Status]) {
   var lines = List<Text>()
   for line, rope in loops {
     if statuses[line] is :stalled(kilos) {

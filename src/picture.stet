@@ -130,11 +130,11 @@ fn reserve_building(edit room: Room, front: scenery.Front) {
 
 // The parcels that wait at a place are under its name, and nothing may touch them.
 fn draw_waiting(edit canvas: Canvas, edit room: Room, village: Village, place: Place) {
-  here = village.cableway.waiting.filter(waiting => waiting.place == place)
-  if here.is_empty() { return }
+  loads = village.cableway.loads_waiting_at(place)
+  if loads.is_empty() { return }
 
   front = scenery.front(canvas, place)
-  tiles = tokens.of_loads(here.map(waiting => Load.parcel(waiting.parcel)), village.now)
+  tiles = tokens.of_loads(loads, village.now)
   width = tokens.width(tiles)
   column = (front.left + (front.size - width) / 2).clamp(0, canvas.columns - width)
   strip = Strip { column, row: front.row + 1, width }
@@ -211,10 +211,10 @@ fn draw_calendar(edit canvas: Canvas, village: Village) {
   canvas.write(canvas.columns - feasts.size, 0, feasts, rgb(0xffffff), tokens.ink)
 }
 
-pub fn draw(edit canvas: Canvas, app: App) {
+// `statuses` has one for each loop.
+pub fn draw(edit canvas: Canvas, app: App, statuses: [Status]) {
   village = app.village
   loops = village.cableway.loops
-  statuses = stalls.statuses(village.cableway)
   sky = Sky { now: village.now, is_raining: village.weather.is_raining(village.now) }
   scenery.draw_land(edit canvas, sky)
   draw_calendar(edit canvas, village)

@@ -12,7 +12,7 @@ const smallest = (52, 21)
 
 fn drawn(app: App, size: (Int, Int) = smallest) -> Canvas {
   var canvas = Canvas.new(Size(size.0), Size(size.1))
-  draw(edit canvas, app)
+  draw(edit canvas, app, stalls.statuses(app.village.cableway))
   canvas
 }
 
@@ -228,7 +228,8 @@ test "the baskets of two loops that have stalled at the chapel can all be seen" 
 
 fn letter_of(load: Load, now: Int) -> Char { tokens.of_loads([load], now)[0].text.char_list()[0] }
 
-// What a place's roof, its front and the row under it ought to read.
+// What a place's roof, its front and the row under it ought to read. It finds what waits there by
+// itself, so that a slip in `loads_waiting_at` would show.
 fn true_labels(app: App, place: Place) -> List<Text> {
   cableway = app.village.cableway
   var roof = if cableway.butts.kilos(place) > 0 { "{cableway.butts.kilos(place)}" } else { "" }

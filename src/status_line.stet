@@ -2,7 +2,6 @@
 import ./app { App, News, Reply }
 import ./butts { Butts, Improvement, PurchaseRefusal }
 import ./cableway { StringingRefusal }
-import ./cargo { Load }
 import ./clearing { ClearingRefusal }
 import ./hill { Place }
 import ./pulley
@@ -111,7 +110,7 @@ fn describe_loose_end(village: Village, from: Place, to: Place) -> Text {
 // At a crowded place, the prices and then the parcels are shortened to fit in `columns`.
 fn describe_place(village: Village, place: Place, columns: Int) -> Text {
   cableway = village.cableway
-  loads = cableway.waiting.filter(each => each.place == place).map(each => Load.parcel(each.parcel))
+  loads = cableway.loads_waiting_at(place)
   names = loads
     .group_by(load => load.cargo())
     .map((kind, all) => if all.size > 1 { "{kind.name} ×{all.size}" } else { "{kind.name}" })

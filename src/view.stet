@@ -1,4 +1,4 @@
-// Lays out the screen, and runs the clock and the keys while there's room to show the game.
+// Lays out the screen, and runs the clock and the keys while the terminal is large enough.
 import extra/term_ui as ui
 import extra/tui { Style }
 import ./app { App }
@@ -7,6 +7,7 @@ import ./help
 import ./keys
 import ./panel
 import ./picture
+import ./stalls
 import ./status_line
 import ./weather
 
@@ -32,15 +33,16 @@ pub fn show(edit app: App) {
 }
 
 fn game(app: App, columns: Int) {
+  statuses = stalls.statuses(app.village.cableway)
   header(app)
   ui.row(height: :fill, () => {
     ui.canvas((edit frame) => {
       var canvas = Canvas.new(frame.columns, frame.rows)
-      picture.draw(edit canvas, app)
+      picture.draw(edit canvas, app, statuses)
       canvas.paint(edit frame)
     })
 
-    panel.show(app)
+    panel.show(app, statuses)
   })
 
   ui.label(" {status_line.text(app, columns - 1)}")
