@@ -3,11 +3,11 @@ import ./butts { Improvement, PurchaseRefusal }
 import ./cableway { StringingRefusal }
 import ./cargo { Cargo }
 import ./clearing { ClearingRefusal }
+import ./clock
 import ./hill { Direction, Place }
 import ./rules { Rule }
 import ./seasons { Season }
 import ./village { Report, Village, YearReport }
-import ./weather
 
 // At each beat of the timer, `minutes` pass in the village.
 pub table Speed | title: Str | beat: Duration | minutes: u8 {
@@ -83,7 +83,7 @@ pub fn App.beat(edit self) {
 // The news that this minute brings, if any.
 fn news_of(village: Village) -> News? {
   if village.is_new_year() { return :year_ended(try village.last_year) }
-  if village.now % weather.day == 0 {
+  if village.now % clock.day == 0 {
     return :day_ended(village.day_number() - 1, try village.yesterday, village.households.size)
   }
 

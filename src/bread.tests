@@ -1,6 +1,7 @@
 // Whether bread comes warm, what that earns, and how the screen shows it.
 import random
 import ./cargo { Cargo }
+import ./clock { hour }
 import ./helpers/game { Game, up }
 import ./helpers/setup {
   loaves_received, on_day, run_until, string_whole_hill, village_without_loops,
@@ -8,7 +9,6 @@ import ./helpers/setup {
 import ./hill { Place }
 import ./household { Loaf }
 import ./village { Village }
-import ./weather { hour }
 
 test "the first loops bring Cleo a warm loaf, which earns a meter of rope" {
   var village = Village.new(each(0..4))
@@ -145,7 +145,7 @@ test "in random play, each mark tells how the loaf from that baking came" {
   for seed in 0..4 {
     var game = Game(seed: seed), luck = random.new(seed), delivered = List<(cargo.Parcel, Int)>()
     string_whole_hill(edit game.app.village.cableway)
-    for _ in 0..4 * weather.day {
+    for _ in 0..4 * clock.day {
       if luck.below(100) == 0 {
         game.app.selected = luck.below(10)
         game.app.step_rule(Cargo.all[luck.below(Cargo.all.size)])

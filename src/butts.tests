@@ -1,11 +1,11 @@
 // The water that butts gain, and spending rope on them.
 import random
+import ./clock { day, hour }
 import ./helpers/careless_play { before_next_loading, meddle }
 import ./helpers/game { Game, up }
 import ./helpers/setup { connected_village, on_day, run_until, string_whole_hill }
 import ./pulley { Loop }
 import ./village { bare_village, jump_to }
-import ./weather { day, hour }
 
 test "a bigger butt catches no more rain than a plain one, but keeps it" {
   var village = bare_village(1, day - 1)

@@ -2,6 +2,7 @@
 import random
 import ./cableway { Waiting }
 import ./cargo { Cargo }
+import ./clock { day, hour }
 import ./helpers/careless_play { meddle }
 import ./helpers/drawn_loops { drawn_or_busy_loop, draws }
 import ./helpers/game { Game, shift_tab }
@@ -13,7 +14,6 @@ import ./household { Errand, Loaf }
 import ./loading
 import ./model
 import ./village { Village, jump_to, quiet_village, run_quietly_until }
-import ./weather { day, hour }
 
 // What's waiting and where, oldest first.
 fn Village.floors(self) -> Text {

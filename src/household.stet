@@ -1,9 +1,9 @@
 // What a household orders and sends down each day, and how its bread arrived.
 import random { Rng }
 import ./cargo { Cargo, Parcel }
+import ./clock { day, hour }
 import ./hill { Place }
 import ./seasons { season_at }
-import ./weather { day, hour }
 
 pub const bakings = [6 * hour, 12 * hour, 18 * hour]
 pub const warm_minutes = 60

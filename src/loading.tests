@@ -1,5 +1,6 @@
 // What clips on to a loop: cases by hand, and then drawn loops and random play.
 import random
+import ./clock { day }
 import ./helpers/careless_play { meddle, watch_loading, water_on_the_hill }
 import ./helpers/drawn_loops { drawn_or_busy_loop, draws, load_and_list }
 import ./helpers/game { Game }
@@ -11,7 +12,6 @@ import ./pulley { Basket }
 import ./rules { Rule }
 import ./stalls
 import ./village { jump_to }
-import ./weather { day }
 
 test "just enough water is poured, or none if there isn't enough" {
   expect loaded(adas_loop(20, [:bread])) == "bread 1, water 4: running"

@@ -1,5 +1,5 @@
-// The year, which has four seasons of four days each. Time is in minutes from the first midnight.
-import ./weather { Outlook, day, hour }
+// The year, which has four seasons of four days each.
+import ./clock { day, hour }
 
 pub const days_in_season = 4
 pub const days_in_year = 4 * days_in_season
@@ -22,15 +22,6 @@ pub fn announced_at(now: Int) -> Season? {
     season_at(now + day)
   } else {
     none
-  }
-}
-
-// The weather that a day may have. Each is as likely as the others.
-pub fn Season.outlooks(self) -> List<Outlook> {
-  match self {
-    :spring | :winter => [:dry, :showers, :rain]
-    :summer => [:dry]
-    :autumn => [:showers, :rain]
   }
 }
 

@@ -1,6 +1,6 @@
 // The light at each time of day, and what's in the sky.
 import ./canvas { Percent, Rgb, rgb }
-import ./weather { day, hour }
+import ./clock { day, hour }
 
 const dawn = 4 * hour
 const dusk = 19 * hour

@@ -1,6 +1,7 @@
 // When a loop is called stalled, the kilos that it lacks, and how the panel shows that.
 import random { Rng }
 import ./clearing
+import ./clock { day }
 import ./helpers/careless_play { meddle }
 import ./helpers/drawn_loops { drawn_loop, draws }
 import ./helpers/game { Game, up }
@@ -9,7 +10,6 @@ import ./helpers/setup { connected_village, on_day }
 import ./hill { Place }
 import ./model
 import ./village { Village, jump_to }
-import ./weather { day }
 
 test "a loop is stalled while shopping waits at its foot" {
   cableway = with_groceries(adas_loop(5, [], [(:potatoes, :if_it_lifts)]), [:potatoes])

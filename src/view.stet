@@ -3,13 +3,13 @@ import extra/term_ui as ui
 import extra/tui { Style }
 import ./app { App }
 import ./canvas { Canvas }
+import ./clock
 import ./help
 import ./keys
 import ./panel
 import ./picture
 import ./stalls
 import ./status_line
-import ./weather
 
 const min_columns = 80
 const min_rows = 24
@@ -52,9 +52,7 @@ fn game(app: App, columns: Int) {
 fn header(app: App) {
   village = app.village
   ui.row(gap: 2, padding: (1, 0), () => {
-    ui.label("Day {village.day_number()} {weather.clock_face(village.now)}", style: Style {
-      bold: true,
-    })
+    ui.label("Day {village.day_number()} {clock.face(village.now)}", style: Style { bold: true })
 
     ui.label(if app.is_paused { "PAUSED" } else { app.speed.title }, width: :fixed(6))
     ui.label("Today {village.weather.today.name}, then {village.weather.tomorrow.name}")

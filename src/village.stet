@@ -2,11 +2,12 @@
 import random { Rng }
 import ./cableway { Cableway }
 import ./cargo { Parcel }
+import ./clock { day, hour }
 import ./hill { Place }
 import ./household { Errand, Household, Loaf }
 import ./loading
 import ./seasons { days_in_year, season_at }
-import ./weather { Weather, day, hour }
+import ./weather { Weather }
 
 const first_minute = 5 * hour + 40
 const first_rope = 90

@@ -1,15 +1,8 @@
-// The village's clock, and the rain that fills its butts. Time is in minutes from the first
-// midnight.
+// Each day's weather, and the rain and dew that fill the butts.
 import random { Rng }
+import ./clock { day, hour }
 import ./hill
 import ./seasons { Season }
-
-pub const hour = 60
-pub const day = 24 * hour
-
-pub fn clock_face(now: Int) -> Text {
-  "{(now % day / hour).zero_pad(2)}:{(now % hour).zero_pad(2)}"
-}
 
 pub table Outlook | wet_hours: u8 {
   dry             | 0
@@ -23,8 +16,17 @@ pub type Weather {
   wet_hours: List<Int>,
 }
 
+// The weather that a day may have. Each is as likely as the others.
+fn outlooks_in(season: Season) -> List<Outlook> {
+  match season {
+    :spring | :winter => [:dry, :showers, :rain]
+    :summer => [:dry]
+    :autumn => [:showers, :rain]
+  }
+}
+
 fn pick_outlook(season: Season, edit rng: Rng) -> Outlook {
-  outlooks = season.outlooks()
+  outlooks = outlooks_in(season)
   outlooks[rng.below(outlooks.size)]
 }
 
@@ -50,8 +52,6 @@ pub fn Weather.catch_at(self, role: hill.Role, now: Int) -> u16 {
   rain: u16 = if @is_raining(now) and now % minutes_per_kilo(role) == 0 { 1 } else { 0 }
   if now % day == dew_time { rain + dew_kilos } else { rain }
 }
-
-expect clock_face(3 * day + 6 * hour + 5) == "06:05"
 
 test "a day's catch follows its outlook" (seed: u8) {
   (outlook, at_home, on_landing) =

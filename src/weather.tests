@@ -58,9 +58,9 @@ test "a seed gives the same weather however the game is played" {
 
 test "the moon comes out on a clear night, and rain is drawn when it falls" {
   var game = Game(), has_seen_moon = false
-  for hour in 6..50 {
-    screen = game.skip_to(hour * 60)
-    expect screen.contains("╎") == game.app.village.weather.is_raining(hour * 60)
+  for hours in 6..50 {
+    screen = game.skip_to(hours * hour)
+    expect screen.contains("╎") == game.app.village.weather.is_raining(hours * hour)
     if screen.contains("☾") { has_seen_moon = true }
   }
 

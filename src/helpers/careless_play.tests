@@ -2,11 +2,11 @@
 import random { Rng }
 import ../cableway { Cableway }
 import ../cargo { Cargo }
+import ../clock { day }
 import ../hill { Place }
 import ../loading
 import ../rules { Rules }
 import ../village { Village }
-import ../weather { day }
 import ./setup { step_to }
 
 // Does something that a careless player might.

@@ -1,12 +1,12 @@
 // Helpers for any test: telling the time, setting rules, stringing loops and running a village.
 import ../cableway { Cableway }
 import ../cargo { Cargo }
+import ../clock { day, hour }
 import ../hill { Place }
 import ../household { Loaf }
 import ../rules { Rule, Rules }
 import ../stalls
 import ../village { Village }
-import ../weather { day, hour }
 
 // The minute at which the clock shows this time on the day with this number.
 pub fn on_day(number: Int, hours: Int = 0, minutes: Int = 0) -> Int {
