@@ -16,6 +16,8 @@ spec fn on_loops(loops: [Loop], parcel: Parcel) -> Int {
   loops.sum(each => in_baskets(each.baskets, parcel))
 }
 
+// A total that only the proofs keep. A bare `ProofOnly<Int>` has 64 bits, so they'd have to assume
+// that it never overflows. A spec type's numbers have no limit.
 spec data Meters { total: Int }
 
 pub type Cableway {
@@ -136,32 +138,33 @@ pub fn Cableway.string(edit self, from: Place, to: Place) {
 
 pub fn Cableway.set_rules(edit self, line: Size, rules: Rules) { @loops[line].rules = rules }
 
-// The parcels of these baskets, each at `up_end` or `down_end` by the side that it was on.
-spec fn set_down(baskets: [Basket], up_end: Place, down_end: Place) -> [Waiting] {
+// The parcels of these baskets, all at one place.
+spec fn set_down_at(baskets: [Basket], place: Place) -> [Waiting] {
   basket = baskets.last() else return []
-  earlier = set_down(baskets[..baskets.size - 1], up_end, down_end)
+  earlier = set_down_at(baskets[..baskets.size - 1], place)
   :parcel(parcel) = basket.load else return earlier
-  earlier + [Waiting { parcel, place: if basket.side is :up { up_end } else { down_end } }]
+  earlier + [Waiting { parcel, place }]
+}
+
+// The parcels of these baskets, at `top` if they climbed, and otherwise at `bottom`.
+spec fn set_down_at_ends(baskets: [Basket], top: Place, bottom: Place) -> [Waiting] {
+  basket = baskets.last() else return []
+  earlier = set_down_at_ends(baskets[..baskets.size - 1], top, bottom)
+  :parcel(parcel) = basket.load else return earlier
+  earlier + [Waiting { parcel, place: if basket.side is :up { top } else { bottom } }]
 }
 
 spec fn water_in(baskets: [Basket]) -> Int {
   baskets.sum(basket => if basket.load is :water(kilos) { Int(kilos) } else { 0 })
 }
 
-// Empties each basket at `up_end` or `down_end`, by the side that it was on.
-fn unload(
-  edit waiting: List<Waiting>,
-  edit butts: Butts,
-  baskets: [Basket],
-  up_end: Place,
-  down_end: Place,
-) {
-  claim waiting == old waiting + set_down(baskets, up_end, down_end)
+// Empties these baskets at one place.
+fn unload(edit waiting: List<Waiting>, edit butts: Butts, baskets: [Basket], place: Place) {
+  claim waiting == old waiting + set_down_at(baskets, place)
   claim butts.has_kept_ice(old butts)
-  claim every place: Place {
-    butts.kilos(place)
-      <= (old butts).kilos(place)
-        + if place == up_end or place == down_end { water_in(baskets) } else { 0 }
+  claim every other: Place {
+    butts.kilos(other)
+      <= (old butts).kilos(other) + if other == place { water_in(baskets) } else { 0 }
   }
 
   claim every parcel: Parcel {
@@ -169,11 +172,30 @@ fn unload(
   }
 
   for basket in baskets {
-    place = if basket.side is :up { up_end } else { down_end }
     match basket.load {
       :parcel(parcel) => waiting.push(Waiting { parcel, place })
       :water(kilos) => butts.fill(place, kilos)
     }
+  }
+}
+
+// Empties each basket that has come off a loop at the end that it has reached. They go one by one,
+// and not a side at a time, since their order decides whose jars are packed first.
+fn unload_arrivals(edit waiting: List<Waiting>, edit butts: Butts, baskets: [Basket], rope: Loop) {
+  claim waiting == old waiting + set_down_at_ends(baskets, rope.top, rope.bottom)
+  claim butts.has_kept_ice(old butts)
+  claim every place: Place {
+    butts.kilos(place)
+      <= (old butts).kilos(place)
+        + if place == rope.top or place == rope.bottom { water_in(baskets) } else { 0 }
+  }
+
+  claim every parcel: Parcel {
+    on_floors(waiting, parcel) == on_floors(old waiting, parcel) + in_baskets(baskets, parcel)
+  }
+
+  for basket in baskets {
+    unload(edit waiting, edit butts, [basket], rope.end(basket.side))
   }
 }
 
@@ -182,10 +204,10 @@ pub fn Cableway.take_down(edit self, line: Size) {
   require line < @loops.size
   spec gone = (old @loops)[line]
   claim @spare_rope() == old @spare_rope() + gone.length and @rope_owned == old @rope_owned
-  claim @waiting == old @waiting + set_down(gone.baskets, gone.bottom, gone.bottom)
+  claim @waiting == old @waiting + set_down_at(gone.baskets, gone.bottom)
 
   rope = @loops.remove(line)
-  unload(edit @waiting, edit @butts, rope.baskets, rope.bottom, rope.bottom)
+  unload(edit @waiting, edit @butts, rope.baskets, rope.bottom)
 }
 
 // Empties a loop's baskets, and leaves it strung. Each goes back to the end where it clipped on,
@@ -206,9 +228,7 @@ pub fn Cableway.clear(edit self, line: Size) {
   spec highest = before.baskets.filter(basket => basket.height == before.length)
   spec lower = before.baskets.filter(basket => basket.height != before.length)
   claim @waiting
-    == old @waiting
-      + set_down(highest, before.top, before.top)
-      + set_down(lower, before.bottom, before.bottom)
+    == old @waiting + set_down_at(highest, before.top) + set_down_at(lower, before.bottom)
 
   // No water is lifted: only the butt at the bottom can gain any that had left the top.
   claim every place: Place {
@@ -227,8 +247,8 @@ pub fn Cableway.clear(edit self, line: Size) {
     in_baskets(at_top, parcel) + in_baskets(below, parcel) == in_baskets(baskets, parcel)
   }
 
-  unload(edit @waiting, edit @butts, at_top, rope.top, rope.top)
-  unload(edit @waiting, edit @butts, below, rope.bottom, rope.bottom)
+  unload(edit @waiting, edit @butts, at_top, rope.top)
+  unload(edit @waiting, edit @butts, below, rope.bottom)
 }
 
 // Makes a new parcel, which waits at its shop or at its home.
@@ -273,8 +293,9 @@ pub fn Cableway.clip_water(edit self, line: Size, kilos: u16) {
   @loops[line].clip_on(:water(kilos), :down)
 }
 
-// A loop after a minute, and the baskets that came off it.
-fn turned(rope: Loop) -> (Loop, List<Basket>) {
+// A loop after a minute, and the baskets that came off it. `Loop.turn` edits its loop, so the
+// claims below need this to speak of both as values.
+spec fn turned(rope: Loop) -> (Loop, List<Basket>) {
   var after = copy rope
   arrived = after.turn()
   (after, arrived)
@@ -289,10 +310,10 @@ pub fn Cableway.turn(edit self, line: Size) {
   claim identical(@loops, (old @loops).with_item_at(line, turned(rope).0))
 
   // What climbed is set down at its top, and what descended at its bottom.
-  claim @waiting == old @waiting + set_down(turned(rope).1, rope.top, rope.bottom)
+  claim @waiting == old @waiting + set_down_at_ends(turned(rope).1, rope.top, rope.bottom)
 
   arrived = @loops[line].turn()
-  unload(edit @waiting, edit @butts, arrived, @loops[line].top, @loops[line].bottom)
+  unload_arrivals(edit @waiting, edit @butts, arrived, @loops[line])
 }
 
 fn Waiting.has_arrived(self) -> Bool { @parcel.is_meant_for(@place) }
