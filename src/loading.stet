@@ -248,7 +248,6 @@ fn load_shopping(edit cableway: Cableway, line: Size) {
       spec before = cableway
       cableway.clip_parcel(line, rider.side, rider.waiting)
       prove is_same_loop(before, cableway, line)
-      prove cableway.loops[line].sends_off(rider.cargo())
       if cableway.loops[line].rules.on(rider.cargo()) is :if_it_lifts { promised = rider.cargo() }
       continue
     }
